@@ -1,0 +1,87 @@
+// The company's records, and the copies of them that providers remember.
+import ./cast { Name, Provider, Server }
+import ./clock { day }
+
+// What a name stands for. Providers remember that a name stands for nothing, too.
+pub type Target = server(Server) | alias(Name) | nothing
+
+// In minutes. Real resolvers commonly cap a lifetime at a week.
+pub type Lifetime = Int where 1 <= it <= 7 * day
+
+pub data Record { target: Target, lifetime: Lifetime }
+
+// There's a record for each name, in the order of `Name.all`.
+pub type Zone = [Record; 6]
+
+// A record as it was when a provider asked for it.
+pub data Answer { target: Target, given_at: Int, expires_at: Int, forgotten_at: Int }
+  where given_at < expires_at <= forgotten_at
+
+pub type Dns { pub readonly now: Int, zone: Zone, answers: Map<(Provider, Name), Answer> }
+  // Whatever is done, a provider holds on to an answer, unchanged, until its time is up.
+  claim every method { keeps_answers(old self, self) }
+
+pub spec fn keeps_answers(before: Dns, after: Dns) -> Bool {
+  after.now >= before.now and every provider: Provider {
+    every name: Name {
+      if before.held(provider, name) is some(answer) and after.now < answer.forgotten_at {
+        after.held(provider, name) == answer
+      }
+    }
+  }
+}
+
+pub fn Dns.new(zone: Zone, now: Int) -> Dns { Dns { now, zone, answers: Map() } }
+
+pub fn Dns.record(self, name: Name) -> Record { @zone[Int(name)] }
+
+// The answer that the provider is still using for this name, if it has one.
+pub fn Dns.held(self, provider: Provider, name: Name) -> Answer? {
+  answer = try @answers.get((provider, name))
+  if @now < answer.forgotten_at { answer } else { none }
+}
+
+// What the provider would say if it were asked now.
+pub fn Dns.belief(self, provider: Provider, name: Name) -> Target {
+  @held(provider, name)?.target else @record(name).target
+}
+
+pub fn Dns.set_record(edit self, name: Name, record: Record) {
+  claim @record(name) == record and @now == old @now
+  claim every other: Name { other == name or @record(other) == old @record(other) }
+
+  // No edit reaches an answer that has been handed out, and that includes a shorter lifetime.
+  claim every provider: Provider {
+    every asked: Name { @held(provider, asked) == old @held(provider, asked) }
+  }
+
+  @zone[Int(name)] = record
+}
+
+pub fn Dns.tick(edit self) {
+  claim @now == old @now + 1
+
+  @now += 1
+}
+
+// Has the provider fetch the record, unless it holds an answer already.
+pub fn Dns.ask(edit self, provider: Provider, name: Name) {
+  // A new answer is the record as it stands. It lasts for the lifetime that the record states, and
+  // then for the provider's overstay.
+  claim if old @held(provider, name) is none {
+    @held(provider, name) is some(answer)
+      and answer.target == @record(name).target
+      and answer.expires_at == @now + @record(name).lifetime
+      and answer.forgotten_at == answer.expires_at + provider.overstay
+  }
+
+  if @held(provider, name) is not none { return }
+  record = @record(name)
+  expires_at = @now + record.lifetime
+  @answers[(provider, name)] = Answer {
+    target: record.target,
+    given_at: @now,
+    expires_at,
+    forgotten_at: expires_at + provider.overstay,
+  }
+}

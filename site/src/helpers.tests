@@ -1,0 +1,21 @@
+import ./clock { day, hour }
+import ./dns { Dns, Record }
+
+// The old names lead to the old servers for a day at a time, and www is an alias for an hour.
+pub fn sample_dns() -> Dns {
+  Dns(
+    [
+      Record { target: :server(:old_web), lifetime: day },
+      Record { target: :alias(:tallow), lifetime: hour },
+      Record { target: :server(:old_mail), lifetime: day },
+      Record { target: :server(:new_web), lifetime: hour },
+      Record { target: :alias(:lumen), lifetime: hour },
+      Record { target: :server(:new_mail), lifetime: hour },
+    ],
+    0,
+  )
+}
+
+pub fn pass(edit dns: Dns, minutes: Int) {
+  for _ in 0..minutes { dns.tick() }
+}
