@@ -17,6 +17,8 @@ pub type Zone = [Record; 6]
 pub data Answer { target: Target, given_at: Int, expires_at: Int, forgotten_at: Int }
   where given_at < expires_at <= forgotten_at
 
+pub data Memory { provider: Provider, name: Name, answer: Answer }
+
 pub type Dns { pub readonly now: Int, zone: Zone, answers: Map<(Provider, Name), Answer> }
   // Whatever is done, a provider holds on to an answer, unchanged, until its time is up.
   claim every method { keeps_answers(old self, self) }
@@ -39,6 +41,29 @@ pub fn Dns.record(self, name: Name) -> Record { @zone[Int(name)] }
 pub fn Dns.held(self, provider: Provider, name: Name) -> Answer? {
   answer = try @answers.get((provider, name))
   if @now < answer.forgotten_at { answer } else { none }
+}
+
+// Every answer that some provider is still using, whether or not it has expired.
+pub fn Dns.memories(self) -> List<Memory> {
+  claim every memory in result { @held(memory.provider, memory.name) == memory.answer }
+  claim every provider: Provider {
+    every name: Name {
+      if @held(provider, name) is some(answer) { result.has(Memory { provider, name, answer }) }
+    }
+  }
+
+  var found = List<Memory>()
+  for (provider, name), answer in @answers {
+    invariant every key, seen in @answers {
+      if not _rest.has(key) and @now < seen.forgotten_at {
+        found.has(Memory { provider: key.0, name: key.1, answer: seen })
+      }
+    }
+
+    if @now < answer.forgotten_at { found.push(Memory { provider, name, answer }) }
+  }
+
+  found
 }
 
 // What the provider would say if it were asked now.
