@@ -1,0 +1,80 @@
+// Every message that has been sent, and what became of it.
+import ./cast { Name, Provider }
+
+// Why a trip didn't get through.
+pub table Fault | label: Str {
+  no_answer     | "no server answered"
+  no_such_name  | "no such name"
+  circle        | "went in a circle"
+  switched_off  | "was on the old server when it was switched off"
+}
+
+// A message that's `retrying` is still with its sender, and one that's `kept` is on the old server.
+pub type Fate = retrying | kept | delivered | bounced(Fault)
+
+pub table Status | label: Str {
+  delivered      | "Delivered"
+  waiting        | "Waiting"
+  bounced        | "Bounced"
+}
+
+pub table status_of(fate: Fate) -> Status {
+  :delivered         => :delivered
+  :retrying or :kept => :waiting
+  :bounced(_)        => :bounced
+}
+
+pub data Message { provider: Provider, to: Name, sent_at: Int, fate: Fate }
+
+// A message's id is its position.
+pub type Ledger {
+  pub readonly messages: List<Message> = [],
+  pub readonly delivered: Int = 0,
+  pub readonly waiting: Int = 0,
+  pub readonly bounced: Int = 0,
+}
+  // Every message is counted once, and under the right heading.
+  claim @delivered + @waiting + @bounced == @messages.size
+  claim @delivered == @messages.count(message => message.fate == :delivered)
+  claim @waiting == @messages.count(message => message.fate is :retrying | :kept)
+  claim @bounced == @messages.count(message => message.fate is :bounced(_))
+  claim every method { keeps_history(old self, self) }
+
+// No message is ever dropped, and one that was delivered or bounced stays that way.
+pub spec fn keeps_history(before: Ledger, after: Ledger) -> Bool {
+  after.messages.size >= before.messages.size and every id in 0..before.messages.size {
+    (was, now) = (before.messages[id], after.messages[id])
+    now == Message { ..was, fate: now.fate } and (was.fate is :retrying | :kept or now == was)
+  }
+}
+
+pub fn Ledger.new() -> Ledger { Ledger {} }
+
+pub fn Ledger.post(edit self, message: Message) {
+  claim @messages == old @messages + [message]
+
+  @messages.push(message)
+  match status_of(message.fate) {
+    :delivered => @delivered += 1
+    :waiting => @waiting += 1
+    :bounced => @bounced += 1
+  }
+}
+
+// Records what has become of a message that was waiting.
+pub fn Ledger.update(edit self, id: Size, fate: Fate) {
+  require id < @messages.size and status_of(@messages[id].fate) == :waiting
+  claim @messages.size == old @messages.size and @messages[id].fate == fate
+  claim every other in 0..@messages.size { other == id or @messages[other] == old @messages[other] }
+
+  @messages[id].fate = fate
+  @waiting -= 1
+  match status_of(fate) {
+    :delivered => @delivered += 1
+    :waiting => @waiting += 1
+    :bounced => @bounced += 1
+  }
+}
+
+// How many messages are on the old server.
+pub fn Ledger.kept(self) -> Int { @messages.count(message => message.fate == :kept) }
