@@ -28,9 +28,7 @@ pub fn follow(dns: Dns, provider: Provider, start: Name) -> Chain {
   Chain { names, destination: :circle }
 }
 
-// A real lookup, after which the provider remembers every link that it used.
-pub fn look_up(edit dns: Dns, provider: Provider, start: Name) -> Destination {
-  chain = follow(dns, provider, start)
+// Has the provider remember every link of a chain that it has just followed.
+pub fn remember(edit dns: Dns, provider: Provider, chain: Chain) {
   for name in chain.names { dns.ask(provider, name) }
-  chain.destination
 }

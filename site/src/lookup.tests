@@ -2,6 +2,12 @@ import ./clock { day, hour }
 import ./dns { Record }
 import ./helpers { pass, sample_dns }
 
+fn look_up(edit dns: Dns, provider: Provider, name: Name) -> Destination {
+  chain = follow(dns, provider, name)
+  remember(edit dns, provider, chain)
+  chain.destination
+}
+
 test "a fresh alias can lead to an old address" {
   var dns = sample_dns()
   expect look_up(edit dns, :harbor, :www_tallow) == :server(:old_web)
