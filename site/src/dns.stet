@@ -33,6 +33,18 @@ pub spec fn keeps_answers(before: Dns, after: Dns) -> Bool {
   }
 }
 
+// What traffic can do: the records and the held answers stay as they were, and any new answer
+// agrees with the records.
+pub spec fn only_refreshes(before: Dns, after: Dns) -> Bool {
+  keeps_answers(before, after) and after.zone == before.zone and every provider: Provider {
+    every name: Name {
+      if after.held(provider, name) is some(answer) {
+        before.held(provider, name) == answer or answer.target == before.record(name).target
+      }
+    }
+  }
+}
+
 pub fn Dns.new(zone: Zone, now: Int) -> Dns { Dns { now, zone, answers: Map() } }
 
 pub fn Dns.record(self, name: Name) -> Record { @zone[Int(name)] }

@@ -62,3 +62,12 @@ pub proof fn nobody_is_sent_there(dns: Dns, server: Server, provider: Provider, 
     lookup.follow(dns, provider, name).destination != :server(server)
   }
 }
+
+// If a server was going to be drained by some minute, then it still is.
+pub spec fn keeps_countdowns(before: Dns, after: Dns) -> Bool {
+  every server: Server {
+    every minute: Int {
+      if is_drained_by(before, server, minute) { is_drained_by(after, server, minute) }
+    }
+  }
+}

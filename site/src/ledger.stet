@@ -78,3 +78,11 @@ pub fn Ledger.update(edit self, id: Size, fate: Fate) {
 
 // How many messages are on the old server.
 pub fn Ledger.kept(self) -> Int { @messages.count(message => message.fate == :kept) }
+
+pub fn Ledger.bounce_kept(edit self) {
+  claim @messages.size == old @messages.size
+
+  for id in 0..@messages.size {
+    if @messages[id].fate == :kept { @update(id, :bounced(:switched_off)) }
+  }
+}

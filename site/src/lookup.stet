@@ -1,7 +1,7 @@
 // Following a name through its aliases. A provider remembers each link of the chain separately, so
 // a chain can mix old answers with new ones.
 import ./cast { Name, Provider, Server }
-import ./dns { Dns }
+import ./dns { Dns, only_refreshes }
 
 pub type Destination = server(Server) | no_such_name | circle
 
@@ -30,5 +30,11 @@ pub fn follow(dns: Dns, provider: Provider, start: Name) -> Chain {
 
 // Has the provider remember every link of a chain that it has just followed.
 pub fn remember(edit dns: Dns, provider: Provider, chain: Chain) {
-  for name in chain.names { dns.ask(provider, name) }
+  claim only_refreshes(old dns, dns)
+
+  for name in chain.names {
+    invariant only_refreshes(old dns, dns)
+
+    dns.ask(provider, name)
+  }
 }

@@ -1,0 +1,119 @@
+// The whole simulation: what the administrator can do, and what happens in each minute.
+import ./cast { Name, Provider, Server, Service }
+import ./dns { Dns, Record }
+import ./drain
+import ./ledger { Ledger }
+import ./post
+import ./routing { Fleet, Route }
+
+// The last four are about a service's old server.
+pub type Move =
+  | set_record(Name, Record)
+  | forward(Service, Name?)
+  | retire(Service)
+  | pull_plug(Service)
+  | switch_on(Service)
+
+// A visit or a message, depending on the name that it's for.
+pub data Trip { provider: Provider, name: Name }
+
+pub data Visitors { new_site: Int = 0, old_site: Int = 0, lost: Int = 0 }
+
+pub type World {
+  pub readonly dns: Dns,
+  pub readonly fleet: Fleet,
+  pub readonly ledger: Ledger,
+  pub readonly visitors: Visitors = Visitors {},
+}
+
+pub fn World.new(take dns: Dns, moving_day: Int) -> World {
+  World { dns, fleet: Fleet { moving_day }, ledger: Ledger() }
+}
+
+pub fn World.now(self) -> Int { @dns.now }
+
+// Whether the service's old server can go. It's the only test behind the words "Ready to retire".
+pub fn World.is_ready(self, service: Service) -> Bool {
+  spec server = cast.old_server(service)
+  spec holds_mail = service == :mail and @ledger.messages.any(message => message.fate == :kept)
+
+  // It's ready exactly when no record and no remembered answer names it, and it holds no mail.
+  claim result == (drain.is_drained_by(@dns, server, @dns.now) and not holds_mail)
+
+  drain.is_drained(@dns, cast.old_server(service)) and (service == :web or @ledger.kept() == 0)
+}
+
+// The harm that must never happen: a ready server is where somebody, asking for any name at any
+// provider, would be sent or forwarded.
+pub proof fn nobody_reaches_a_ready_server(world: World, service: Service, trip: Trip) {
+  claim if world.is_ready(service) {
+    not routing.plan(world.dns, world.fleet, trip.provider, trip.name)
+      .touches(cast.old_server(service))
+  }
+}
+
+// Returns false, and changes nothing, for an attempt to retire a server that isn't ready.
+pub fn World.apply(edit self, move: Move) -> Bool {
+  claim result == not (move is :retire(service) and not (old self).is_ready(service))
+  claim result or identical(self, old self)
+
+  // Nothing that the administrator does reaches an answer that has been handed out.
+  claim every provider: Provider {
+    every name: Name { @dns.held(provider, name) == old @dns.held(provider, name) }
+  }
+
+  // Only pulling the plug touches the mail.
+  claim move == :pull_plug(:mail) or @ledger == old @ledger
+  claim ledger.keeps_history(old @ledger, @ledger)
+    and @ledger.messages.size == old @ledger.messages.size
+
+  match move {
+    :set_record(name, record) => @dns.set_record(name, record)
+    :forward(service, name) => @fleet.old_one(service).forwards_to = name
+    :switch_on(service) => @fleet.old_one(service).is_on = true
+    :retire(service) => {
+      if not @is_ready(service) { return false }
+      @fleet.old_one(service).is_on = false
+    }
+    :pull_plug(service) => {
+      @fleet.old_one(service).is_on = false
+      if service == :mail { @ledger.bounce_kept() }
+    }
+  }
+
+  true
+}
+
+// Lets a minute pass, in which these trips are made. Returns the routes that they took.
+pub fn World.advance(edit self, trips: [Trip]) -> List<Route> {
+  claim @dns.now == old @dns.now + 1
+  claim dns.keeps_answers(old @dns, @dns)
+
+  // A countdown is never put back by traffic, and a drained server stays drained.
+  claim drain.keeps_countdowns(old @dns, @dns)
+
+  // Each message that's sent gets one new entry in the ledger.
+  claim @ledger.messages.size
+    == old @ledger.messages.size + trips.count(trip => trip.name.service == :mail)
+  claim ledger.keeps_history(old @ledger, @ledger)
+
+  @dns.tick()
+  if @dns.now % post.retry_interval == 0 { post.retry_waiting(edit @ledger, edit @dns, @fleet) }
+
+  var routes = List<Route>()
+  for trip in trips {
+    invariant dns.only_refreshes(old @dns, @dns)
+
+    route = routing.travel(edit @dns, @fleet, trip.provider, trip.name)
+    match (trip.name.service, route.ending) {
+      (:mail, _) => post.send(edit @ledger, route, @fleet, @dns.now)
+      (:web, :reached(:old_web)) => @visitors.old_site += 1
+      (:web, :reached(_)) => @visitors.new_site += 1
+      (:web, :failed(_)) => @visitors.lost += 1
+    }
+
+    routes.push(route)
+  }
+
+  routes
+}

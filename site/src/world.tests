@@ -1,0 +1,88 @@
+import ./clock { day, hour }
+import ./helpers { sample_dns }
+import ./ledger { Fate }
+
+const letter = Trip { provider: :harbor, name: :mail_tallow }
+
+const to_new_mail =
+  Move.set_record(:mail_tallow, Record { target: :server(:new_mail), lifetime: 5 })
+
+fn World.idle(edit self, minutes: Int) {
+  for _ in 0..minutes { _ = @advance([]) }
+}
+
+fn World.fates(self) -> List<Fate> { @ledger.messages.map(message => message.fate) }
+
+// A world in which one message reached the old server at minute 1, after the staff had moved.
+fn with_kept_message() -> World {
+  var world = World(sample_dns(), 0)
+  _ = world.advance([letter])
+  world
+}
+
+test "the old mailboxes are read until moving day, and not after" {
+  var world = World(sample_dns(), 2)
+  _ = world.advance([letter])
+  _ = world.advance([letter])
+  expect world.fates() == [:delivered, :kept]
+}
+
+test "a drained server isn't ready until it has passed on its mail" {
+  var world = with_kept_message()
+  expect world.apply(to_new_mail)
+  world.idle(day)
+  expect drain.is_drained(world.dns, :old_mail)
+  expect not world.apply(:retire(:mail))
+
+  expect world.apply(:forward(:mail, :mail_lumen))
+  world.idle(post.retry_interval)
+  expect world.fates() == [:delivered]
+  expect world.apply(:retire(:mail)) and not world.fleet.mail.is_on and world.fleet.web.is_on
+}
+
+test "forwarding in a circle bounces the mail that was kept" {
+  var world = with_kept_message()
+  expect world.apply(:forward(:mail, :mail_tallow))
+  world.idle(post.retry_interval)
+  expect world.fates() == [:bounced(:circle)]
+}
+
+test "kept mail stays where it is while nothing answers at the forwarding name" {
+  var world = with_kept_message()
+  expect world.apply(:set_record(:mail_lumen, Record { target: :server(:new_web), lifetime: 5 }))
+  expect world.apply(:forward(:mail, :mail_lumen))
+  world.idle(day)
+  expect world.fates() == [:kept]
+}
+
+test "pulling the plug bounces kept mail, and senders try for eight hours" {
+  var world = with_kept_message()
+  expect world.apply(:pull_plug(:mail))
+  world.idle(8)
+  _ = world.advance([letter])
+  world.idle(8 * hour - 1)
+  expect world.fates() == [:bounced(:switched_off), :retrying]
+  world.idle(1)
+  expect world.fates() == [:bounced(:switched_off), :bounced(:no_answer)]
+}
+
+test "a sender that's retrying finds the new address, but a visitor is gone" {
+  var world = World(sample_dns(), 0)
+  expect world.apply(:set_record(:mail_tallow, Record {
+    target: :server(:old_mail),
+    lifetime: hour,
+  }))
+
+  expect world.apply(:pull_plug(:mail)) and world.apply(:pull_plug(:web))
+  _ = world.advance([
+    letter,
+    Trip { provider: :harbor, name: :tallow },
+    Trip { provider: :harbor, name: :lumen },
+  ])
+  expect world.apply(to_new_mail)
+  world.idle(hour - 1)
+  expect world.fates() == [:retrying]
+  world.idle(post.retry_interval)
+  expect world.fates() == [:delivered]
+  expect world.visitors == Visitors { new_site: 1, lost: 1 }
+}
