@@ -1,0 +1,105 @@
+// One attempt at a scenario: the world, and the story of what has happened in it.
+import ./cast { Service }
+import ./clock { hour }
+import ./drain
+import ./routing { Route }
+import ./scenario { Scenario }
+import ./traffic
+import ./world { Move, World }
+
+pub type Event =
+  | made(Move)
+  | inherited(Move)
+  | moving_day
+  | drained(Service)
+  | ready(Service)
+  | trouble(Route)
+  | lease_ended
+
+pub data Entry { at: Int, event: Event }
+
+// The trips that were made in one slot of time, by how they went.
+pub data Tally { direct: Int = 0, by_old: Int = 0, failed: Int = 0 }
+
+pub const slot_minutes = 30
+
+// Failures that follow each other more closely than this are one spell of trouble.
+const quiet_minutes = 2 * hour
+
+pub type Game {
+  pub readonly scenario: Scenario,
+  pub readonly world: World,
+  pub readonly journal: List<Entry> = [],
+  pub readonly tallies: List<Tally> = [],
+  last_failure_at: Int? = none,
+}
+
+pub fn Game.new(chosen: Scenario) -> Game {
+  var game = Game { scenario: chosen, world: chosen.opening() }
+  for move in chosen.inherited_moves() {
+    if game.world.apply(move) { game.note(:inherited(move)) }
+  }
+
+  game
+}
+
+pub fn Game.now(self) -> Int { @world.now() }
+
+pub fn Game.is_over(self) -> Bool { @now() >= @scenario.lease_ends_at }
+
+// Returns false if the move was refused.
+pub fn Game.make(edit self, move: Move) -> Bool {
+  if @is_over() or not @world.apply(move) { return false }
+  @note(:made(move))
+  true
+}
+
+// Lets a minute pass, unless the lease has ended. Returns the routes that were taken in it.
+pub fn Game.step(edit self) -> List<Route> {
+  if @is_over() { return [] }
+  before = Service.all.map(service => @progress(service))
+  routes = @world.advance(traffic.trips_at(@scenario, @now() + 1))
+
+  if @now() == @scenario.moving_day { @note(:moving_day) }
+  @count(routes)
+  for i, service in Service.all {
+    if @progress(service) is some(event) and before[i] != event { @note(event) }
+  }
+
+  if @is_over() { @note(:lease_ended) }
+  routes
+}
+
+pub fn Game.run_until(edit self, minute: Int) {
+  while @now() < minute and not @is_over() { _ = @step() }
+}
+
+// How close a running old server has come to being ready.
+fn Game.progress(self, service: Service) -> Event? {
+  if not @world.fleet.old_one(service).is_on { return none }
+  if not drain.is_drained(@world.dns, cast.old_server(service)) { return none }
+  if @world.is_ready(service) { :ready(service) } else { :drained(service) }
+}
+
+fn Game.count(edit self, routes: [Route]) {
+  if (@now() - scenario.start - 1) % slot_minutes == 0 { @tallies.push(Tally {}) }
+  slot = @tallies.size - 1
+  for route in routes {
+    if route.ending is :failed(_) {
+      @tallies[slot].failed += 1
+      @note_failure(route)
+    } else if route.touches(cast.old_server(route.name.service)) {
+      @tallies[slot].by_old += 1
+    } else {
+      @tallies[slot].direct += 1
+    }
+  }
+}
+
+fn Game.note_failure(edit self, route: Route) {
+  is_same_spell = @last_failure_at is some(last) and @now() - last < quiet_minutes
+  if not is_same_spell { @note(:trouble(route)) }
+  @last_failure_at = @now()
+}
+
+fn Game.note(edit self, take event: Event) { @journal.push(Entry { at: @now(), event }) }

@@ -1,0 +1,31 @@
+// What the administrator is judged on when the lease ends.
+import ./cast { Name, Provider, Service }
+import ./routing
+import ./world { World }
+
+pub table Goal    | label: Str {
+  servers_retired | "Both old servers are retired"
+  names_moved     | "Every name leads to a new server"
+  no_visitor_lost | "No visitor was lost"
+  mail_delivered  | "Every message was delivered"
+}
+
+pub fn Goal.is_met(self, world: World) -> Bool {
+  match self {
+    :servers_retired => Service.all.all(service => is_retired(world, service))
+    :names_moved =>
+      Provider.all.all(provider => Name.all.all(name => has_moved(world, provider, name)))
+    :no_visitor_lost => world.visitors.lost == 0
+    :mail_delivered => world.ledger.delivered == world.ledger.messages.size
+  }
+}
+
+// A server that's off isn't retired while people are still being led to it.
+pub fn is_retired(world: World, service: Service) -> Bool {
+  not world.fleet.old_one(service).is_on and world.is_ready(service)
+}
+
+fn has_moved(world: World, provider: Provider, name: Name) -> Bool {
+  route = routing.plan(world.dns, world.fleet, provider, name)
+  route.ending == :reached(cast.new_server(name.service)) and route.onward is none
+}
