@@ -85,13 +85,13 @@ fn Game.count(edit self, routes: [Route]) {
   if (@now() - scenario.start - 1) % slot_minutes == 0 { @tallies.push(Tally {}) }
   slot = @tallies.size - 1
   for route in routes {
-    if route.ending is :failed(_) {
-      @tallies[slot].failed += 1
-      @note_failure(route)
-    } else if route.touches(cast.old_server(route.name.service)) {
-      @tallies[slot].by_old += 1
-    } else {
-      @tallies[slot].direct += 1
+    match route.course() {
+      :direct => @tallies[slot].direct += 1
+      :by_old => @tallies[slot].by_old += 1
+      :failed => {
+        @tallies[slot].failed += 1
+        @note_failure(route)
+      }
     }
   }
 }

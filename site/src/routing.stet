@@ -28,6 +28,13 @@ pub fn Route.touches(self, server: Server) -> Bool {
   @first.destination == :server(server) or @onward?.destination == some(:server(server))
 }
 
+pub type Course = by_old | direct | failed
+
+pub fn Route.course(self) -> Course {
+  if @ending is :failed(_) { return :failed }
+  if @touches(cast.old_server(@name.service)) { :by_old } else { :direct }
+}
+
 // The route that someone at this provider would take now. Nothing is remembered.
 pub fn plan(dns: Dns, fleet: Fleet, provider: Provider, name: Name) -> Route {
   claim result.provider == provider and result.name == name

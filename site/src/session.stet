@@ -1,0 +1,54 @@
+// The game that's being played, and the clock that drives it.
+import ./clock { hour }
+import ./game { Game }
+import ./sparks
+
+pub table Speed | label: Str | minutes_a_second: F64 {
+  slow          | "Slow"     | 10.0
+  steady        | "Steady"   | 40.0
+  fast          | "Fast"     | 160.0
+}
+
+pub var game = Game(:by_the_book)
+pub var is_playing = false
+pub var speed = Speed.steady
+
+pub live world = @game.world
+pub live now = @game.now()
+pub live is_over = @game.is_over()
+
+task run_clock {
+  run while @is_playing
+
+  var last_frame = await Window.next_frame(), minutes_due = 0.0
+  loop {
+    frame = await Window.next_frame()
+
+    // A hidden tab gets no frames, so a long gap counts as a short one.
+    minutes_due += min(frame - last_frame, 250.0) / 1000.0 * @speed.minutes_a_second
+    last_frame = frame
+    minutes = minutes_due.floor()
+    minutes_due -= minutes
+    if minutes > 0.0 { run_for(minutes.to_int_clamped(0, hour)) }
+  }
+}
+
+// The clock stops early when something happens, so that nobody sails past moving day.
+fn run_for(minutes: Int) {
+  entries = @game.journal.size
+  for _ in 0..minutes {
+    sparks.launch(@game.step())
+    if @game.journal.size > entries or @game.is_over() {
+      @is_playing = false
+      break
+    }
+  }
+}
+
+pub fn toggle_clock() { @is_playing = not @is_playing and not @game.is_over() }
+
+pub fn set_speed(speed: Speed) { @speed = speed }
+
+pub fn skip_an_hour() { run_for(hour) }
+
+pub fn skip_to_next_event() { run_for(@game.scenario.lease_ends_at - @game.now()) }

@@ -1,0 +1,24 @@
+.top-bar {
+  position: sticky;
+  top: 0;
+  z-index: 5;
+  display: flex;
+  flex-wrap: wrap;
+  align-items: center;
+  justify-content: space-between;
+  gap: 0.5rem 1.5rem;
+  padding: 0.6rem var(--gutter);
+  border-bottom: 1px solid var(--border);
+  background: var(--card);
+}
+
+h1 { font: 600 1.25rem/1.2 var(--font-serif); }
+hgroup p { margin: 0; color: var(--muted-foreground); font-size: 0.85rem; }
+.old-brand { color: var(--old-text); font-weight: 600; }
+.new-brand { color: var(--new-text); font-weight: 600; }
+
+.time { display: flex; flex-wrap: wrap; align-items: center; gap: 0.5rem; }
+.clock { display: grid; min-width: 11rem; margin-right: 0.5rem; text-align: right; font-variant-numeric: tabular-nums; }
+.clock strong { font-size: 1.4rem; line-height: 1.15; }
+.clock small { color: var(--muted-foreground); }
+.play { min-width: 6rem; }
