@@ -66,3 +66,6 @@ body { background: light-dark(#f4f0e8, #12110f); }
   border-radius: 3px;
   background: var(--tone);
 }
+
+dialog { width: min(34rem, 100vw - 2rem); }
+:root:has(:modal) { overflow: hidden; }

@@ -1,4 +1,5 @@
 // The game that's being played, and the clock that drives it.
+import ./cast { Name, Provider }
 import ./clock { hour }
 import ./game { Game }
 import ./sparks
@@ -9,6 +10,10 @@ pub table Speed | label: Str | minutes_a_second: F64 {
   fast          | "Fast"     | 160.0
 }
 
+// The dialog that's open. The clock waits for it, so that what it says stays true.
+pub type Sheet = trace(Provider, Name)
+
+pub var sheet: Sheet? = none
 pub var game = Game(:by_the_book)
 pub var is_playing = false
 pub var speed = Speed.steady
@@ -18,7 +23,7 @@ pub live now = @game.now()
 pub live is_over = @game.is_over()
 
 task run_clock {
-  run while @is_playing
+  run while @is_playing and @sheet is none
 
   var last_frame = await Window.next_frame(), minutes_due = 0.0
   loop {
@@ -52,3 +57,7 @@ pub fn set_speed(speed: Speed) { @speed = speed }
 pub fn skip_an_hour() { run_for(hour) }
 
 pub fn skip_to_next_event() { run_for(@game.scenario.lease_ends_at - @game.now()) }
+
+pub fn open(sheet: Sheet) { @sheet = sheet }
+
+pub fn close() { @sheet = none }

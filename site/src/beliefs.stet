@@ -1,0 +1,96 @@
+// The company's records, each beside what every provider believes about it.
+import fields
+import icons { Icon }
+import extra/data_table
+import ./cast { Name, Provider }
+import ./clock
+import ./dns { Answer }
+import ./routing
+import ./session
+import ./words
+
+data Row { name: Name }
+Row is fields.Fields
+
+pub view Beliefs() {
+  live columns = [column("name", "Name"), column("record", "Your record")]
+    + Provider.all.map(provider => column(provider.name, provider.label))
+  live table = data_table.table(
+    Name.all.map(name => Row { name }),
+    row => row.name.name,
+    @columns,
+    is_paged: true,
+  )
+
+  <section class="panel beliefs">
+    <header>
+      <h2>"Who believes what"</h2>
+      <ul class="legend">
+        <li class="plain-key"><Icon name={icons.history}/>"Differs from your record"</li>
+        <li class="overstay-key">"Expired, but still in use"</li>
+      </ul>
+    </header>
+    <data_table.Table table={@table} label="Records and beliefs" class="belief-table">
+      view cell(row, field) {
+        if Provider.from_name(field) is some(provider) {
+          <Belief provider={provider} name={row.name}/>
+        } else if field == "record" {
+          <OwnRecord name={row.name}/>
+        } else {
+          <strong class="name">{row.name.label}</strong>
+        }
+      }
+    </data_table.Table>
+  </section>
+}
+
+fn column(field: Str, label: Str) -> data_table.Column {
+  data_table.column(field, label, sortable: false, has_data: field == "name")
+}
+
+view OwnRecord(name: Name) {
+  live record = session.world.dns.record(name)
+
+  <div class="record">
+    <span>{words.short_target(@record.target)}</span>
+    <small>"lifetime {clock.span(@record.lifetime)}"</small>
+  </div>
+}
+
+view Belief(provider: Provider, name: Name) {
+  live held = session.world.dns.held(provider, name)
+  live target = session.world.dns.belief(provider, name)
+  live is_outdated = @target != session.world.dns.record(name).target
+  live is_in_use = session.game.scenario.is_in_use(name, session.now)
+  live course = routing.plan(session.world.dns, session.world.fleet, provider, name).course()
+
+  <button
+    class="plain belief {if @is_in_use { words.tone(@course) } else { "unused" }}"
+    class.held={@held is not none}
+    class.outdated={@is_outdated}
+    class.overstaying={@held is some(answer) and session.now >= answer.expires_at}
+    aria-label="{provider.label} on {name.label}: {words.target(@target)}"
+    on.click={session.open(:trace(provider, name))}
+  >
+    <span>
+      {words.short_target(@target)} if @is_outdated { <Icon name={icons.history}/> }
+    </span>
+    if @held is some(answer) {
+      <small>{time_left(answer, session.now)}</small>
+      <i style.width="{percent_left(answer, session.now)}%"></i>
+    } else {
+      <small>
+        if @is_in_use { "asks afresh" } else { "not announced" }
+      </small>
+    }
+  </button>
+}
+
+fn time_left(answer: Answer, now: Int) -> Text {
+  if now < answer.expires_at { return "expires in {clock.span(answer.expires_at - now)}" }
+  "overstays {clock.span(answer.forgotten_at - now)}"
+}
+
+fn percent_left(answer: Answer, now: Int) -> Int {
+  100 * (answer.forgotten_at - now) / (answer.forgotten_at - answer.given_at)
+}

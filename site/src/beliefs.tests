@@ -1,0 +1,47 @@
+import test_tabs { css, open_tab }
+
+with test_tabs
+
+// Molasses was given this address on Sunday at 11:40, for a day, and it overstays by six hours.
+const molasses = "Molasses on tallow.example: Old web"
+
+test "a belief counts down through its lifetime, and then through its overstay" {
+  tab = open_tab("/")
+  cell = `[aria-label="Molasses on tallow.example: Old web"]`
+  expect tab.texts(css("{cell} small")) == ["expires in 2h 40m"]
+  expect tab.count(css("{cell}.overstaying")) == 0
+
+  // Of its 30 hours, 8 hours and 40 minutes are left.
+  expect tab.attribute(css("{cell} i"), "style")?.contains("28%") == true
+
+  for _ in 0..3 { tab.click("+1 hour") }
+  expect tab.texts(css("{cell} small")) == ["overstays 5h 40m"]
+  expect tab.count(css("{cell}.overstaying")) == 1
+  tab.click(molasses)
+  expect tab.is_visible("Remembered since Sun 11:40, expired Mon 11:40, but used until Mon 17:40.")
+}
+
+test "a trace shows each link of an alias with its own times" {
+  tab = open_tab("/")
+  tab.click("Molasses on www.tallow.example: Alias of tallow.example")
+  expect tab.texts(css(".trace strong")) == [
+    "www.tallow.example: Alias of tallow.example",
+    "tallow.example: Old web",
+    "Arrives at Old web",
+  ]
+  expect tab.texts(css(".trace small")) == [
+    "Remembered since Mon 07:05, expires Tue 07:05, but used until Tue 13:05.",
+    "Remembered since Sun 11:40, expires Mon 11:40, but used until Mon 17:40.",
+  ]
+}
+
+test "the clock waits while a dialog is open, and goes on afterward" {
+  tab = open_tab("/")
+  tab.click("Run")
+  tab.click(molasses)
+  test_tabs.wait(2s)
+  tab.press("escape")
+  expect tab.texts(css(".clock strong")) == ["Mon 09:00"]
+  test_tabs.wait(1s)
+  expect tab.texts(css(".clock strong")) != ["Mon 09:00"]
+}
