@@ -69,3 +69,6 @@ body { background: light-dark(#f4f0e8, #12110f); }
 
 dialog { width: min(34rem, 100vw - 2rem); }
 :root:has(:modal) { overflow: hidden; }
+
+.choices { display: flex; flex-flow: row wrap; gap: 0.4rem; padding: 0; border: 0; }
+.choices.two { display: grid; grid-template-columns: repeat(auto-fit, minmax(14rem, 1fr)); }

@@ -1,5 +1,6 @@
 import ./beliefs { Beliefs }
 import ./map { TrafficMap }
+import ./record_editor { RecordEditor }
 import ./session { Sheet }
 import ./top_bar { TopBar }
 import ./trace { TraceDialog }
@@ -18,5 +19,6 @@ view Page() {
 view OpenSheet(sheet: Sheet) {
   match sheet {
     :trace(provider, name) => <TraceDialog provider={provider} name={name}/>
+    :record(name) => <RecordEditor name={name}/>
   }
 }

@@ -31,6 +31,9 @@ header { display: flex; flex-wrap: wrap; align-items: baseline; justify-content:
 small { color: var(--muted-foreground); font-size: 0.78rem; font-variant-numeric: tabular-nums; }
 span { display: flex; align-items: center; justify-content: space-between; font-weight: 600; }
 
+.record { border-color: var(--input); background: var(--card); box-shadow: 0 1px 2px #0002; }
+.record:hover { border-color: var(--primary); color: var(--primary-text); }
+
 .belief { color: var(--tone-text); border-color: transparent; background-color: color-mix(in srgb, var(--tone) 7%, var(--card)); }
 .belief.held { background-color: color-mix(in srgb, var(--tone) 15%, var(--card)); }
 .belief.outdated, .belief:hover { border-color: var(--tone); }

@@ -51,10 +51,15 @@ fn column(field: Str, label: Str) -> data_table.Column {
 view OwnRecord(name: Name) {
   live record = session.world.dns.record(name)
 
-  <div class="record">
-    <span>{words.short_target(@record.target)}</span>
+  <button
+    class="plain record"
+    aria-label="Edit {name.label}"
+    disabled={session.is_over}
+    on.click={session.open(:record(name))}
+  >
+    <span>{words.short_target(@record.target)} <Icon name={icons.pencil}/></span>
     <small>"lifetime {clock.span(@record.lifetime)}"</small>
-  </div>
+  </button>
 }
 
 view Belief(provider: Provider, name: Name) {

@@ -1,3 +1,4 @@
+import test_tabs { BrowserTab }
 import ./clock { day, hour }
 import ./dns { Dns, Record }
 
@@ -18,4 +19,10 @@ pub fn sample_dns() -> Dns {
 
 pub fn pass(edit dns: Dns, minutes: Int) {
   for _ in 0..minutes { dns.tick() }
+}
+
+pub fn edit_record(tab: BrowserTab, name: Str, choices: [Str]) {
+  tab.click("Edit {name}")
+  for choice in choices { tab.click(choice) }
+  tab.click("Save")
 }

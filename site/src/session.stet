@@ -3,6 +3,7 @@ import ./cast { Name, Provider }
 import ./clock { hour }
 import ./game { Game }
 import ./sparks
+import ./world { Move }
 
 pub table Speed | label: Str | minutes_a_second: F64 {
   slow          | "Slow"     | 10.0
@@ -11,7 +12,7 @@ pub table Speed | label: Str | minutes_a_second: F64 {
 }
 
 // The dialog that's open. The clock waits for it, so that what it says stays true.
-pub type Sheet = trace(Provider, Name)
+pub type Sheet = trace(Provider, Name) | record(Name)
 
 pub var sheet: Sheet? = none
 pub var game = Game(:by_the_book)
@@ -39,13 +40,13 @@ task run_clock {
 }
 
 // The clock stops early when something happens, so that nobody sails past moving day.
-fn run_for(minutes: Int) {
+fn run_for(minutes: Int, stops_early: Bool = true) {
   entries = @game.journal.size
   for _ in 0..minutes {
     sparks.launch(@game.step())
     if @game.journal.size > entries or @game.is_over() {
       @is_playing = false
-      break
+      if stops_early { break }
     }
   }
 }
@@ -54,10 +55,12 @@ pub fn toggle_clock() { @is_playing = not @is_playing and not @game.is_over() }
 
 pub fn set_speed(speed: Speed) { @speed = speed }
 
-pub fn skip_an_hour() { run_for(hour) }
+pub fn skip_an_hour() { run_for(hour, stops_early: false) }
 
 pub fn skip_to_next_event() { run_for(@game.scenario.lease_ends_at - @game.now()) }
 
 pub fn open(sheet: Sheet) { @sheet = sheet }
 
 pub fn close() { @sheet = none }
+
+pub fn make(move: Move) { _ = @game.make(move) }

@@ -1,0 +1,26 @@
+.dry-run {
+  display: flex;
+  align-items: center;
+  gap: 0.75rem;
+  padding: 0.6rem 0.8rem;
+  border-radius: 0.5rem;
+  background: color-mix(in srgb, var(--tone) 11%, var(--card));
+  color: var(--tone-text);
+}
+
+.dry-run div { display: grid; }
+.dry-run small { color: var(--muted-foreground); }
+
+.choice {
+  display: flex;
+  align-items: center;
+  gap: 0.45rem;
+  margin: 0;
+  padding: 0.4rem 0.65rem;
+  border: 1px solid var(--border);
+  border-radius: 0.5rem;
+  font-weight: 400;
+  cursor: pointer;
+}
+
+.choice:has(:checked) { border-color: var(--primary); background: color-mix(in srgb, var(--primary) 9%, var(--card)); }

@@ -1,0 +1,69 @@
+// The dialog that edits one record.
+import ./cast { Name }
+import ./clock { day, hour }
+import ./dns { Dns, Lifetime, Record, Target }
+import ./move_dialog { Choice, MoveDialog }
+import ./session
+import ./words
+import ./world { Move }
+
+const lifetimes: List<Lifetime> = [5, hour, 4 * hour, 12 * hour, day, 2 * day]
+
+pub view RecordEditor(name: Name) {
+  var draft = session.world.dns.record(name)
+  live move: Move? = if @draft == session.world.dns.record(name) {
+    none
+  } else {
+    :set_record(name, @draft)
+  }
+
+  <MoveDialog title="Edit {name.label}" move={@move}>
+    <fieldset class="choices two">
+      <legend>"Answer with"</legend>
+      for i, target in targets(name) key i {
+        <Choice
+          group="target"
+          is_chosen={@draft.target == target}
+          on.choose={@draft.target = target}
+        >
+          {words.target(target)}
+        </Choice>
+      }
+    </fieldset>
+    <fieldset class="choices">
+      <legend>"Lifetime, which is how long providers may remember the answer"</legend>
+      for lifetime in lifetimes {
+        <Choice
+          group="lifetime"
+          is_chosen={@draft.lifetime == lifetime}
+          on.choose={@draft.lifetime = lifetime}
+        >
+          {clock.span(lifetime)}
+        </Choice>
+      }
+    </fieldset>
+    <p class="copies">{copies_out(session.world.dns, name)}</p>
+  </MoveDialog>
+}
+
+fn targets(name: Name) -> List<Target> {
+  var choices: List<Target> = [
+    :server(cast.old_server(name.service)),
+    :server(cast.new_server(name.service)),
+  ]
+  for other in Name.all {
+    if other != name and other.service == name.service { choices.push(:alias(other)) }
+  }
+
+  choices.push(:nothing)
+  choices
+}
+
+fn copies_out(dns: Dns, name: Name) -> Text {
+  copies = dns.memories().filter(memory => memory.name == name)
+  last = copies.max_by(memory => memory.answer.forgotten_at)
+    else return "No provider remembers this name, so a change reaches everyone at once."
+  holders = copies.size.with_noun("provider holds", "providers hold")
+  until = clock.moment(last.answer.forgotten_at)
+  "{holders} a copy that no edit can reach. The last to let go is {last.provider.label}, at {until}."
+}
