@@ -29,6 +29,9 @@ body { background: light-dark(#f4f0e8, #12110f); }
   padding: 0.75rem var(--gutter) 2rem;
 }
 
+.stage { display: grid; grid-template-columns: minmax(0, 1fr) 24rem; gap: 0.75rem; }
+.cards { display: grid; gap: 0.75rem; }
+
 .panel {
   display: flex;
   flex-direction: column;

@@ -1,6 +1,9 @@
 import ./beliefs { Beliefs }
+import ./cast { Service }
 import ./map { TrafficMap }
 import ./record_editor { RecordEditor }
+import ./server_card { ServerCard }
+import ./server_dialogs { ForwardingEditor, PlugDialog }
 import ./session { Sheet }
 import ./top_bar { TopBar }
 import ./trace { TraceDialog }
@@ -9,7 +12,12 @@ view Page() {
   <div>
     <TopBar/>
     <main class="console">
-      <TrafficMap/>
+      <div class="stage">
+        <TrafficMap/>
+        <div class="cards">
+          for service in Service.all { <ServerCard service={service}/> }
+        </div>
+      </div>
       <Beliefs/>
     </main>
     if session.sheet is some(sheet) { <OpenSheet sheet={sheet}/> }
@@ -20,5 +28,7 @@ view OpenSheet(sheet: Sheet) {
   match sheet {
     :trace(provider, name) => <TraceDialog provider={provider} name={name}/>
     :record(name) => <RecordEditor name={name}/>
+    :forwarding(service) => <ForwardingEditor service={service}/>
+    :plug(service) => <PlugDialog service={service}/>
   }
 }

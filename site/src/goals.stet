@@ -1,5 +1,6 @@
 // What the administrator is judged on when the lease ends.
 import ./cast { Name, Provider, Service }
+import ./outlook
 import ./routing
 import ./world { World }
 
@@ -12,17 +13,12 @@ pub table Goal    | label: Str {
 
 pub fn Goal.is_met(self, world: World) -> Bool {
   match self {
-    :servers_retired => Service.all.all(service => is_retired(world, service))
+    :servers_retired => Service.all.all(service => outlook.of(world, service) == :retired)
     :names_moved =>
       Provider.all.all(provider => Name.all.all(name => has_moved(world, provider, name)))
     :no_visitor_lost => world.visitors.lost == 0
     :mail_delivered => world.ledger.delivered == world.ledger.messages.size
   }
-}
-
-// A server that's off isn't retired while people are still being led to it.
-pub fn is_retired(world: World, service: Service) -> Bool {
-  not world.fleet.old_one(service).is_on and world.is_ready(service)
 }
 
 fn has_moved(world: World, provider: Provider, name: Name) -> Bool {

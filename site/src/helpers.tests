@@ -26,3 +26,9 @@ pub fn edit_record(tab: BrowserTab, name: Str, choices: [Str]) {
   for choice in choices { tab.click(choice) }
   tab.click("Save")
 }
+
+pub fn forward(tab: BrowserTab, server: Str, name: Str) {
+  tab.click("Forwarding for {server}")
+  tab.click(name)
+  tab.click("Save")
+}

@@ -1,5 +1,5 @@
 // The game that's being played, and the clock that drives it.
-import ./cast { Name, Provider }
+import ./cast { Name, Provider, Service }
 import ./clock { hour }
 import ./game { Game }
 import ./sparks
@@ -12,7 +12,7 @@ pub table Speed | label: Str | minutes_a_second: F64 {
 }
 
 // The dialog that's open. The clock waits for it, so that what it says stays true.
-pub type Sheet = trace(Provider, Name) | record(Name)
+pub type Sheet = trace(Provider, Name) | record(Name) | forwarding(Service) | plug(Service)
 
 pub var sheet: Sheet? = none
 pub var game = Game(:by_the_book)

@@ -1,0 +1,56 @@
+// What an old server's card says.
+import ./cast { Name, Provider, Service }
+import ./drain
+import ./routing
+import ./world { Trip, World }
+
+pub type Outlook =
+  // A record still names it. `soonest` is when it would be drained if that were changed now.
+  | in_records(soonest: Int)
+  | draining(until: Int)
+  | holding_mail
+  | ready
+  | retired
+  | off_too_soon
+
+pub fn of(world: World, service: Service) -> Outlook {
+  spec server = cast.old_server(service)
+  claim (result is :ready | :retired) == world.is_ready(service)
+  claim (result is :retired | :off_too_soon) == not world.fleet.old_one(service).is_on
+
+  // A server is never marked ready while an unexpired answer leads to it.
+  claim every provider: Provider {
+    every name: Name {
+      if result is :ready | :retired and world.dns.held(provider, name) is some(answer) {
+        answer.target != :server(server)
+      }
+    }
+  }
+
+  // Nor while anybody, asking for any name at any provider, would be sent or forwarded there.
+  claim every trip: Trip {
+    if result is :ready | :retired {
+      not routing.plan(world.dns, world.fleet, trip.provider, trip.name).touches(server)
+    }
+  }
+
+  // The countdown ends in the very minute that the server is drained.
+  claim if result is :draining(until) {
+    drain.is_drained_by(world.dns, server, until)
+      and not drain.is_drained_by(world.dns, server, until - 1)
+  }
+
+  is_on = world.fleet.old_one(service).is_on
+  if world.is_ready(service) {
+    return if is_on { :ready } else { :retired }
+  }
+
+  if not is_on { return :off_too_soon }
+
+  until = drain.last_forgotten_at(world.dns, cast.old_server(service))
+  if not drain.records_naming(world.dns, cast.old_server(service)).is_empty() {
+    return :in_records(until)
+  }
+
+  if until > world.now() { :draining(until) } else { :holding_mail }
+}

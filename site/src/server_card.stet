@@ -1,0 +1,126 @@
+// An old server: how long until it can go, what's holding it up, and its controls.
+import icons { Icon }
+import ./cast { Service }
+import ./clock { moment, span }
+import ./drain
+import ./outlook { Outlook }
+import ./session
+
+pub view ServerCard(service: Service) {
+  live server = cast.old_server(service)
+  live state = outlook.of(session.world, service)
+
+  <section class="panel server-card card-{service.name} {tone(@state)}" aria-label={@server.label}>
+    <header>
+      <h2>
+        <Icon name={if service == :web { icons.globe } else { icons.mail }}/>{@server.label}
+      </h2>
+      <strong class="headline">{headline(@state)}</strong>
+    </header>
+    <p class="detail">{detail(@state, service)}</p>
+    <Blockers service={service}/>
+    <Controls service={service} is_ready={@state == :ready}/>
+  </section>
+}
+
+table tone(state: Outlook) -> Literal {
+  :ready or :retired => "tone-new"
+  :off_too_soon      => "tone-failed"
+  else               => "tone-old"
+}
+
+fn headline(state: Outlook) -> Text {
+  match state {
+    :in_records(_) => "Still needed"
+    :draining(until) => "{span(until - session.now)} to go"
+    :holding_mail => "Holding mail"
+    :ready => "Ready to retire"
+    :retired => "Retired"
+    :off_too_soon => "Off too soon"
+  }
+}
+
+fn detail(state: Outlook, service: Service) -> Text {
+  match state {
+    :in_records(soonest) =>
+      "Repointed now, it would drain in {span(soonest - session.now)}{lateness(soonest)}."
+    :draining(until) => "It will have drained at {moment(until)}{lateness(until)}."
+    :holding_mail if session.world.fleet.old_one(service).forwards_to is none =>
+      "It has drained, but its mail has to be forwarded."
+    :holding_mail => "It has drained, and tries to pass on its mail every ten minutes."
+    :ready => "Nothing leads here any more."
+    :retired => "It's switched off, and nobody will miss it."
+    :off_too_soon => "People are still led here, and nothing answers."
+  }
+}
+
+// A server can't be retired in the minute that the lease ends, so that's too late as well.
+fn lateness(minute: Int) -> Text {
+  if minute >= session.game.scenario.lease_ends_at { ", too late for the lease" } else { "" }
+}
+
+view Blockers(service: Service) {
+  live records = drain.records_naming(session.world.dns, cast.old_server(service)).size
+  live answers = drain.stragglers(session.world.dns, cast.old_server(service))
+  live overstaying = @answers.count(memory => session.now >= memory.answer.expires_at)
+
+  <ul class="blockers">
+    <Blocker count={@records} label={if @records == 1 { "record" } else { "records" }}/>
+    <Blocker count={@answers.size - @overstaying} label="unexpired"/>
+    <Blocker count={@overstaying} label="overstaying"/>
+    if service == :mail {
+      <Blocker count={session.world.ledger.kept()} label="mail held"/>
+    }
+  </ul>
+}
+
+view Blocker(count: Int, label: Str) {
+  <li class.clear={count == 0}><strong>{count.with_commas()}</strong>" {label}"</li>
+}
+
+view Controls(service: Service, is_ready: Bool) {
+  live machine = session.world.fleet.old_one(service)
+  live label = cast.old_server(service).label
+
+  <fieldset class="controls" disabled={session.is_over}>
+    if @machine.is_on {
+      <button
+        class="small forwarding"
+        aria-label="Forwarding for {@label}"
+        on.click={session.open(:forwarding(service))}
+      >
+        <Icon name={icons.forward}/>
+        if @machine.forwards_to is some(name) {
+          "Forwards to {name.short}"
+        } else {
+          "Forwarding is off"
+        }
+      </button>
+      if is_ready {
+        <button
+          class="small primary"
+          aria-label="Retire {@label}"
+          on.click={session.make(:retire(service))}
+        >
+          <Icon name={icons.power}/>"Retire"
+        </button>
+      } else {
+        <button
+          class="small ghost"
+          aria-label="Pull the plug on {@label}"
+          on.click={session.open(:plug(service))}
+        >
+          <Icon name={icons.unplug}/>"Pull the plug"
+        </button>
+      }
+    } else {
+      <button
+        class="small"
+        aria-label="Switch on {@label}"
+        on.click={session.make(:switch_on(service))}
+      >
+        <Icon name={icons.plug}/>"Switch on"
+      </button>
+    }
+  </fieldset>
+}

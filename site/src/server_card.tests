@@ -1,0 +1,105 @@
+import test_tabs { BrowserTab, css, open_tab }
+import ./helpers { edit_record, forward }
+
+with test_tabs
+
+fn web_card(tab: BrowserTab) -> List<Text> {
+  tab.texts(css(".card-web :is(.headline, .detail, li)"))
+}
+
+fn time(tab: BrowserTab) -> Text { tab.texts(css(".clock strong"))[0] }
+
+test "the countdown follows the last answer, and shortening the lifetime doesn't move it" {
+  tab = open_tab("/")
+
+  // Harbor's answer is the last to go, on Tuesday at 07:20.
+  at_first: List<Text> = [
+    "Still needed",
+    "Repointed now, it would drain in 22h 20m.",
+    "1 record",
+    "6 unexpired",
+    "0 overstaying",
+  ]
+  expect web_card(tab) == at_first
+  edit_record(tab, "tallow.example", ["5m"])
+  expect web_card(tab) == at_first
+
+  // By noon, the answers at Thrifty and Molasses have expired, and both still use them.
+  edit_record(tab, "tallow.example", ["New web"])
+  for _ in 0..3 { tab.click("+1 hour") }
+  expect web_card(tab) == [
+    "19h 20m to go",
+    "It will have drained at Tue 07:20.",
+    "0 records",
+    "4 unexpired",
+    "2 overstaying",
+  ]
+  expect not tab.is_visible("Retire Old web")
+
+  while not tab.is_visible("Retire Old web") { tab.click("Next event") }
+  expect time(tab) == "Tue 07:20" and web_card(tab)[0] == "Ready to retire"
+}
+
+test "a ready server stops being ready when a record names it again" {
+  tab = open_tab("/")
+  edit_record(tab, "tallow.example", ["New web"])
+  while not tab.is_visible("Retire Old web") { tab.click("Next event") }
+  edit_record(tab, "www.lumen.example", ["Old web"])
+  expect web_card(tab)[0] == "Still needed" and not tab.is_visible("Retire Old web")
+}
+
+test "a second click on Retire doesn't switch the server on again" {
+  tab = open_tab("/")
+  edit_record(tab, "tallow.example", ["New web"])
+  while not tab.is_visible("Retire Old web") { tab.click("Next event") }
+  tab.double_click("Retire Old web")
+  expect web_card(tab)[0] == "Retired"
+}
+
+test "a countdown that outlasts the lease says so" {
+  tab = open_tab("/")
+  tab.click("Next event")
+  expect web_card(tab)[1].ends_with(", too late for the lease.")
+}
+
+test "the old mail server isn't ready until its mail has been forwarded" {
+  tab = open_tab("/")
+  edit_record(tab, "mail.tallow.example", ["5m"])
+  tab.click("Next event")
+  edit_record(tab, "mail.tallow.example", ["New mail"])
+  tab.click("Next event")
+  expect tab.texts(css(".card-mail .headline")) == ["Holding mail"]
+
+  forward(tab, "Old mail", "mail.lumen.example")
+  expect tab.is_visible("Forwards to mail.lumen")
+  tab.click("Next event")
+  tab.click("Retire Old mail")
+  expect tab.texts(css(".card-mail :is(.headline, li)"))
+    == ["Retired", "0 records", "0 unexpired", "0 overstaying", "0 mail held"]
+}
+
+test "pulling the plug asks first, and can be reversed" {
+  tab = open_tab("/")
+  tab.click("Pull the plug on Old web")
+  tab.click("Cancel")
+  expect web_card(tab)[0] == "Still needed"
+  tab.click("Pull the plug on Old web")
+  tab.click(css("dialog button.danger"))
+  expect web_card(tab)[0] == "Off too soon" and tab.count(css(".wire.tone-failed")) == 6
+  tab.click("Switch on Old web")
+  expect web_card(tab)[0] == "Still needed" and tab.count(css(".wire.tone-failed")) == 0
+}
+
+test "forwarding a server to its own name is drawn and traced as a circle" {
+  tab = open_tab("/")
+  forward(tab, "Old web", "www.tallow.example")
+  expect tab.attribute(css(".forward.tone-failed"), "d") == "M580 22 C628 22 628 46 580 46"
+  tab.click("Harbor on tallow.example: Old web")
+  expect tab.texts(css(".trace strong")) == [
+    "tallow.example: Old web",
+    "Old web forwards it",
+    "www.tallow.example: Alias of tallow.example",
+    "tallow.example: Old web",
+    "Fails: went in a circle",
+  ]
+}
