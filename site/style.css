@@ -29,6 +29,7 @@ body { background: light-dark(#f4f0e8, #12110f); }
   padding: 0.75rem var(--gutter) 2rem;
 }
 
+.overview { display: grid; grid-template-columns: minmax(0, 1fr) 17rem 17rem; gap: 0.75rem; }
 .stage { display: grid; grid-template-columns: minmax(0, 1fr) 24rem; gap: 0.75rem; }
 .cards { display: grid; gap: 0.75rem; }
 
@@ -71,7 +72,11 @@ body { background: light-dark(#f4f0e8, #12110f); }
 }
 
 dialog { width: min(34rem, 100vw - 2rem); }
+.wide-dialog { width: min(60rem, 100vw - 2rem); max-width: none; }
 :root:has(:modal) { overflow: hidden; }
 
 .choices { display: flex; flex-flow: row wrap; gap: 0.4rem; padding: 0; border: 0; }
 .choices.two { display: grid; grid-template-columns: repeat(auto-fit, minmax(14rem, 1fr)); }
+
+/* The mail log's rows scroll, so that its toolbar and its buttons stay in view. */
+.wide-dialog div:has(> table) { max-height: max(12rem, 100dvh - 20rem); }

@@ -1,10 +1,13 @@
 import ./beliefs { Beliefs }
 import ./cast { Service }
+import ./mail_log { MailLog }
 import ./map { TrafficMap }
 import ./record_editor { RecordEditor }
+import ./scoreboard { MailTotals, VisitorTotals }
 import ./server_card { ServerCard }
 import ./server_dialogs { ForwardingEditor, PlugDialog }
 import ./session { Sheet }
+import ./timeline { Timeline }
 import ./top_bar { TopBar }
 import ./trace { TraceDialog }
 
@@ -12,6 +15,7 @@ view Page() {
   <div>
     <TopBar/>
     <main class="console">
+      <div class="overview"><Timeline/><VisitorTotals/><MailTotals/></div>
       <div class="stage">
         <TrafficMap/>
         <div class="cards">
@@ -30,5 +34,6 @@ view OpenSheet(sheet: Sheet) {
     :record(name) => <RecordEditor name={name}/>
     :forwarding(service) => <ForwardingEditor service={service}/>
     :plug(service) => <PlugDialog service={service}/>
+    :mail_log => <MailLog/>
   }
 }

@@ -12,7 +12,12 @@ pub table Speed | label: Str | minutes_a_second: F64 {
 }
 
 // The dialog that's open. The clock waits for it, so that what it says stays true.
-pub type Sheet = trace(Provider, Name) | record(Name) | forwarding(Service) | plug(Service)
+pub type Sheet =
+  | trace(Provider, Name)
+  | record(Name)
+  | forwarding(Service)
+  | plug(Service)
+  | mail_log
 
 pub var sheet: Sheet? = none
 pub var game = Game(:by_the_book)

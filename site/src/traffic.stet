@@ -6,16 +6,16 @@ import ./clock
 import ./scenario { Scenario }
 import ./world { Trip }
 
-// How busy each hour of the day is, from midnight.
+// How busy each hour of the day is from midnight on, in twelfths of the most that could come.
 const busyness = [2, 2, 1, 1, 1, 2, 3, 5, 7, 9, 10, 10, 9, 9, 10, 10, 9, 8, 7, 7, 6, 5, 4, 3]
 
-// At the busiest hours, there are this many trips in a minute.
-const peak_trips = 5
+// No minute has more trips than this.
+pub const peak_trips = 5
 
 pub fn trips_at(scenario: Scenario, minute: Int) -> List<Trip> {
   var rng = random.stream(Int(scenario), minute), trips = List<Trip>()
   for _ in 0..peak_trips {
-    if rng.below(10) >= busyness[clock.hour_of_day(minute)] { continue }
+    if rng.below(12) >= busyness[clock.hour_of_day(minute)] { continue }
     service: Service = if rng.below(4) == 0 { :mail } else { :web }
     names = Name.all.filter(name => name.service == service and scenario.is_in_use(name, minute))
     provider = Provider.all[rng.below(Provider.all.size)]

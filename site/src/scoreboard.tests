@@ -1,0 +1,79 @@
+import test_tabs { BrowserTab, css, open_tab }
+import ./cast { Service }
+import ./clock { day, hour }
+import ./traffic
+
+with test_tabs
+
+// The trips after `from` and up to `to`, counted straight from the traffic.
+fn trips(service: Service, from: Int, to: Int, is_old: Bool = true) -> Int {
+  var count = 0
+  for minute in from + 1..=to {
+    count += traffic.trips_at(:by_the_book, minute)
+      .count(it => it.name.service == service and it.name.is_old == is_old)
+  }
+
+  count
+}
+
+fn totals(tab: BrowserTab, panel: Str) -> List<Int> {
+  tab.texts(css("{panel} dd")).map(text => text.replace(",", "").to_int() else -1)
+}
+
+fn pull_plug(tab: BrowserTab, server: Str) {
+  tab.click("Pull the plug on {server}")
+  tab.click(css("dialog button.danger"))
+}
+
+test "the totals put each visitor and message under the right heading" {
+  tab = open_tab("/")
+  (start, noon) = (9 * hour, day + 12 * hour)
+  tab.click("Next event")
+  pull_plug(tab, "Old web")
+  tab.click("+1 hour")
+  expect totals(tab, ".visitors") == [
+    trips(:web, start, noon + hour, is_old: false),
+    trips(:web, start, noon),
+    trips(:web, noon, noon + hour),
+  ]
+
+  // Mail for the old name is delivered until moving day, and is held from that minute on.
+  delivered = trips(:mail, start, noon - 1) + trips(:mail, start, noon + hour, is_old: false)
+  held = trips(:mail, noon - 1, noon + hour)
+  expect held > 0 and totals(tab, ".mail") == [delivered, held, 0]
+  expect tab.is_visible("See all {(delivered + held).with_commas()} sent")
+  expect tab.texts(css(".card-mail li"))[3] == "{held} mail held"
+
+  pull_plug(tab, "Old mail")
+  expect totals(tab, ".mail") == [delivered, 0, held]
+}
+
+test "the timeline stacks each half hour's trips, with the failures at the bottom" {
+  tab = open_tab("/")
+  pull_plug(tab, "Old web")
+  tab.click("+1 hour")
+  (lost, sent) = (trips(:web, 570, 600), trips(:mail, 570, 600))
+  expect tab.count(css(".timeline rect")) == 4
+  expect tab.count(css(`.timeline .tone-failed[x="572"]` + "[height='{lost}'][y='{150 - lost}']"))
+    == 1
+  expect tab.count(
+    css(`.timeline .tone-old[x="572"]` + "[height='{sent}'][y='{150 - lost - sent}']")
+  ) == 1
+
+  // Moving day is 27 hours into 39.
+  expect tab.attribute(css(".overlap"), "style")?.contains("69.23") == true
+}
+
+test "the mail log lists the newest message first" {
+  tab = open_tab("/")
+  tab.click("See all 0 sent")
+  expect tab.is_visible("No mail has been sent yet. Run the clock, and some will come.")
+  tab.click("Close")
+  pull_plug(tab, "Old mail")
+  tab.click("+1 hour")
+  sent = trips(:mail, 540, 600)
+  tab.click("See all {sent} sent")
+  cells = tab.texts(css("dialog tbody td"))
+  expect cells[0] == "{sent}"
+    and cells[3..6] == ["mail.tallow.example", "Waiting", "the sender is retrying"]
+}
