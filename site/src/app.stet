@@ -1,5 +1,8 @@
+import widgets/dialog
+import widgets/toasts
 import ./beliefs { Beliefs }
 import ./cast { Service }
+import ./journal { Journal }
 import ./mail_log { MailLog }
 import ./map { TrafficMap }
 import ./record_editor { RecordEditor }
@@ -23,8 +26,11 @@ view Page() {
         </div>
       </div>
       <Beliefs/>
+      <Journal/>
     </main>
     if session.sheet is some(sheet) { <OpenSheet sheet={sheet}/> }
+    <dialog.ConfirmDialog/>
+    <toasts.ToastList/>
   </div>
 }
 

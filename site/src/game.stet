@@ -2,10 +2,11 @@
 import ./cast { Service }
 import ./clock { hour }
 import ./drain
+import ./ledger { Fault }
 import ./routing { Route }
 import ./scenario { Scenario }
 import ./traffic
-import ./world { Move, World }
+import ./world { Move, Trip, World }
 
 pub type Event =
   | made(Move)
@@ -13,7 +14,7 @@ pub type Event =
   | moving_day
   | drained(Service)
   | ready(Service)
-  | trouble(Route)
+  | trouble(Trip, Fault)
   | lease_ended
 
 pub data Entry { at: Int, event: Event }
@@ -88,17 +89,18 @@ fn Game.count(edit self, routes: [Route]) {
     match route.course() {
       :direct => @tallies[slot].direct += 1
       :by_old => @tallies[slot].by_old += 1
-      :failed => {
-        @tallies[slot].failed += 1
-        @note_failure(route)
-      }
+      :failed => @tallies[slot].failed += 1
+    }
+
+    if route.ending is :failed(fault) {
+      @note_failure(Trip { provider: route.provider, name: route.name }, fault)
     }
   }
 }
 
-fn Game.note_failure(edit self, route: Route) {
+fn Game.note_failure(edit self, trip: Trip, fault: Fault) {
   is_same_spell = @last_failure_at is some(last) and @now() - last < quiet_minutes
-  if not is_same_spell { @note(:trouble(route)) }
+  if not is_same_spell { @note(:trouble(trip, fault)) }
   @last_failure_at = @now()
 }
 

@@ -79,7 +79,7 @@ test "the handover misses every goal if it's left alone" {
   var game = Game(:handover)
   game.run_until(3 * day)
   expect Goal.all.all(goal => not goal.is_met(game.world))
-  expect game.journal.count(entry => entry.event is :trouble(_)) == 1
+  expect game.journal.count(entry => entry.event is :trouble(_, _)) == 1
   expect not game.make(:switch_on(:web))
 }
 

@@ -1,8 +1,11 @@
 // The game that's being played, and the clock that drives it.
+import widgets/toasts
 import ./cast { Name, Provider, Service }
 import ./clock { hour }
-import ./game { Game }
+import ./game { Event, Game }
+import ./recording
 import ./sparks
+import ./words
 import ./world { Move }
 
 pub table Speed | label: Str | minutes_a_second: F64 {
@@ -54,7 +57,15 @@ fn run_for(minutes: Int, stops_early: Bool = true) {
       if stops_early { break }
     }
   }
+
+  for entry in @game.journal[entries..] { announce(entry.event) }
 }
+
+fn announce(event: Event) {
+  toasts.show(words.event(event), kind: if event is :trouble(_, _) { :error } else { :info })
+}
+
+pub fn pause() { @is_playing = false }
 
 pub fn toggle_clock() { @is_playing = not @is_playing and not @game.is_over() }
 
@@ -69,3 +80,8 @@ pub fn open(sheet: Sheet) { @sheet = sheet }
 pub fn close() { @sheet = none }
 
 pub fn make(move: Move) { _ = @game.make(move) }
+
+pub fn rewind(position: Size) {
+  @game = recording.up_to(@game, position).play()
+  @is_playing = false
+}

@@ -1,6 +1,10 @@
 // How the console words and colors things.
+import ./cast { old_server }
+import ./clock
 import ./dns { Target }
+import ./game { Event }
 import ./routing { Course }
+import ./world { Move }
 
 pub table tone(course: Course) -> Literal {
   :by_old => "tone-old"
@@ -18,4 +22,29 @@ pub fn target(target: Target) -> Text {
 
 pub fn short_target(full: Target) -> Text {
   if full is :alias(name) { "→ {name.short}" } else { target(full) }
+}
+
+pub fn event(event: Event) -> Text {
+  match event {
+    :made(move) => "You {deed(move)}."
+    :inherited(move) => "Your predecessor {deed(move)}."
+    :moving_day =>
+      "It's moving day. The new servers are on, and the staff have left the old mailboxes."
+    :drained(service) => "{old_server(service).label} has drained, but still holds mail."
+    :ready(service) => "{old_server(service).label} is ready to retire."
+    :trouble(trip, fault) =>
+      "Someone at {trip.provider.label} couldn't reach {trip.name.label}: {fault.label}."
+    :lease_ended => "The lease on the old servers has ended."
+  }
+}
+
+fn deed(move: Move) -> Text {
+  match move {
+    :set_record(name, record) => "set {name.label} to “{target(record.target)}”, with a lifetime of {clock.span(record.lifetime)}"
+    :forward(service, some(name)) => "forwarded {old_server(service).label} to {name.label}"
+    :forward(service, none) => "stopped forwarding {old_server(service).label}"
+    :retire(service) => "retired {old_server(service).label}"
+    :pull_plug(service) => "pulled the plug on {old_server(service).label}"
+    :switch_on(service) => "switched on {old_server(service).label}"
+  }
 }

@@ -1,0 +1,58 @@
+// What has been done and what has happened, newest first, with the points to rewind to.
+import icons { Icon }
+import widgets/dialog
+import ./clock
+import ./game { Entry, Event }
+import ./session
+import ./words
+
+pub view Journal() {
+  <section class="panel journal" aria-label="Journal" tabindex="-1">
+    <h2>"Journal"</h2>
+    if session.game.journal.is_empty() {
+      <p class="muted">
+        "Your changes will be listed here, and you can rewind to before any of them."
+      </p>
+    }
+    <ol>
+      for position, entry in reverse session.game.journal key position {
+        <Line position={position} entry={entry}/>
+      }
+    </ol>
+  </section>
+}
+
+view Line(position: Size, entry: Entry) {
+  <li class={tone(entry.event)}>
+    <time>{clock.moment(entry.at)}</time>
+    <span>{words.event(entry.event)}</span>
+    if rewind_label(entry.event) is some(label) {
+      <button
+        class="ghost small"
+        aria-label="{label}: {words.event(entry.event)}"
+        on.click={await ask_to_rewind(position, entry.at)}
+      >
+        <Icon name={icons.rotate_ccw}/>{label}
+      </button>
+    }
+  </li>
+}
+
+table tone(event: Event) -> Literal {
+  :trouble(_, _)                          => "tone-failed"
+  :moving_day or :drained(_) or :ready(_) => "tone-new"
+  else                                    => "action"
+}
+
+table rewind_label(event: Event) -> Str? {
+  :made(_)                                => "Undo"
+  :moving_day or :drained(_) or :ready(_) => "Rewind"
+  else                                    => none
+}
+
+fn ask_to_rewind(position: Size, minute: Int) {
+  session.pause()
+  question = "Go back to {clock.moment(minute)}?"
+  detail = "Everything that was done from there on is undone, and the same traffic will come again."
+  if await dialog.confirm(question, detail: detail, accept: "Go back") { session.rewind(position) }
+}

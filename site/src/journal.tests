@@ -1,0 +1,53 @@
+import test_tabs { css, open_tab }
+import ./helpers { edit_record, forward }
+
+with test_tabs
+
+const moving_day =
+  "It's moving day. The new servers are on, and the staff have left the old mailboxes."
+
+test "the journal lists moves and events, newest first, and an event is announced" {
+  tab = open_tab("/")
+  edit_record(tab, "tallow.example", ["5m"])
+  tab.click("Next event")
+  expect tab.has_text(css(".toast"), moving_day)
+  tab.click("+1 hour")
+  forward(tab, "Old mail", "mail.lumen.example")
+  expect tab.texts(css(".journal :is(time, li > span)")) == [
+    "Tue 13:00",
+    "You forwarded Old mail to mail.lumen.example.",
+    "Tue 12:00",
+    moving_day,
+    "Mon 09:00",
+    "You set tallow.example to “Old web”, with a lifetime of 5m.",
+  ]
+}
+
+test "undoing a mistake goes back to just before it, and keeps what was done earlier" {
+  tab = open_tab("/")
+  tab.click("+1 hour")
+  edit_record(tab, "tallow.example", ["5m"])
+  before = tab.texts(css(".belief, .record, dd, .clock, .journal li"))
+  forward(tab, "Old web", "lumen.example")
+  tab.click("Next event")
+  expect tab.has_text(css(".journal"), "no server answered.")
+
+  undo = "Undo: You forwarded Old web to lumen.example."
+  tab.click(undo)
+  tab.click("Cancel")
+  expect tab.is_visible("Forwards to lumen")
+  tab.click(undo)
+  tab.click("Go back")
+  expect tab.texts(css(".belief, .record, dd, .clock, .journal li")) == before
+  expect not tab.is_visible("Forwards to lumen")
+}
+
+test "a game that's over can be rewound to moving day" {
+  tab = open_tab("/")
+  tab.click("Next event")
+  tab.click("Next event")
+  tab.click("Rewind: {moving_day}")
+  tab.click("Go back")
+  expect tab.texts(css(".journal time, .clock strong")) == ["Tue 12:00", "Tue 12:00"]
+  expect not tab.is_disabled("Run")
+}
