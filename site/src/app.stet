@@ -6,6 +6,8 @@ import ./journal { Journal }
 import ./mail_log { MailLog }
 import ./map { TrafficMap }
 import ./record_editor { RecordEditor }
+import ./report { Report }
+import ./scenarios { ScenarioChooser }
 import ./scoreboard { MailTotals, VisitorTotals }
 import ./server_card { ServerCard }
 import ./server_dialogs { ForwardingEditor, PlugDialog }
@@ -41,5 +43,7 @@ view OpenSheet(sheet: Sheet) {
     :forwarding(service) => <ForwardingEditor service={service}/>
     :plug(service) => <PlugDialog service={service}/>
     :mail_log => <MailLog/>
+    :scenarios => <ScenarioChooser/>
+    :report => <Report/>
   }
 }

@@ -26,6 +26,7 @@ test "the clock stops itself on moving day, and for good when the lease ends" {
   wait(15s)
   expect tab.texts(css(".clock > *")) == ["Tue 12:00", "Lease ends in 12h"]
   tab.click("Next event")
+  tab.click("Look back")
   expect tab.texts(css(".clock > *")) == ["Wed 00:00", "The lease has ended"]
   expect tab.is_disabled("Run")
 }

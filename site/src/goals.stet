@@ -14,11 +14,15 @@ pub table Goal    | label: Str {
 pub fn Goal.is_met(self, world: World) -> Bool {
   match self {
     :servers_retired => Service.all.all(service => outlook.of(world, service) == :retired)
-    :names_moved =>
-      Provider.all.all(provider => Name.all.all(name => has_moved(world, provider, name)))
+    :names_moved => names_moved(world) == Name.all.size
     :no_visitor_lost => world.visitors.lost == 0
     :mail_delivered => world.ledger.delivered == world.ledger.messages.size
   }
+}
+
+// How many names lead straight to a new server, at every provider.
+pub fn names_moved(world: World) -> Int {
+  Name.all.count(name => Provider.all.all(provider => has_moved(world, provider, name)))
 }
 
 fn has_moved(world: World, provider: Provider, name: Name) -> Bool {

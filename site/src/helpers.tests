@@ -32,3 +32,8 @@ pub fn forward(tab: BrowserTab, server: Str, name: Str) {
   tab.click(name)
   tab.click("Save")
 }
+
+pub fn start_scenario(tab: BrowserTab, title: Str) {
+  tab.click("Scenarios")
+  tab.click("Start {title}")
+}

@@ -46,6 +46,7 @@ test "a game that's over can be rewound to moving day" {
   tab = open_tab("/")
   tab.click("Next event")
   tab.click("Next event")
+  tab.click("Look back")
   tab.click("Rewind: {moving_day}")
   tab.click("Go back")
   expect tab.texts(css(".journal time, .clock strong")) == ["Tue 12:00", "Tue 12:00"]

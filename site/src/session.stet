@@ -4,6 +4,7 @@ import ./cast { Name, Provider, Service }
 import ./clock { hour }
 import ./game { Event, Game }
 import ./recording
+import ./scenario { Scenario }
 import ./sparks
 import ./words
 import ./world { Move }
@@ -21,6 +22,8 @@ pub type Sheet =
   | forwarding(Service)
   | plug(Service)
   | mail_log
+  | scenarios
+  | report
 
 pub var sheet: Sheet? = none
 pub var game = Game(:by_the_book)
@@ -58,7 +61,11 @@ fn run_for(minutes: Int, stops_early: Bool = true) {
     }
   }
 
-  for entry in @game.journal[entries..] { announce(entry.event) }
+  if @game.is_over() {
+    @sheet = :report
+  } else {
+    for entry in @game.journal[entries..] { announce(entry.event) }
+  }
 }
 
 fn announce(event: Event) {
@@ -84,4 +91,10 @@ pub fn make(move: Move) { _ = @game.make(move) }
 pub fn rewind(position: Size) {
   @game = recording.up_to(@game, position).play()
   @is_playing = false
+}
+
+pub fn start(scenario: Scenario) {
+  @game = Game(scenario)
+  @is_playing = false
+  @sheet = none
 }

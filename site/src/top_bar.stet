@@ -13,6 +13,9 @@ pub view TopBar() {
         <span class="new-brand">"Lumen"</span>
       </p>
     </hgroup>
+    <button class="ghost scenario" aria-label="Scenarios" on.click={session.open(:scenarios)}>
+      {session.game.scenario.title}<Icon name={icons.chevron_down}/>
+    </button>
     <div class="time">
       <div class="clock">
         <strong>{clock.moment(session.now)}</strong>

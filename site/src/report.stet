@@ -1,0 +1,71 @@
+// The verdict, once the lease has ended.
+import icons { Icon }
+import widgets/dialog
+import ./cast { Service }
+import ./goals { Goal }
+import ./outlook
+import ./scenario { Scenario }
+import ./session
+import ./world { World }
+
+pub view Report() {
+  live is_clean = Goal.all.all(goal => goal.is_met(session.world))
+  live next = Scenario.all.get(Int(session.game.scenario) + 1)
+
+  <dialog.Dialog aria-label="Report" on.close={session.close()}>
+    <div class="verdict" class.tone-new={@is_clean} class.tone-failed={not @is_clean}>
+      <Icon
+        name={if @is_clean { icons.party_popper } else { icons.package_x }}
+        width="40"
+        height="40"
+      />
+      <h2>
+        if @is_clean { "Nobody noticed a thing" } else { "Something was left behind" }
+      </h2>
+      <p>
+        if @is_clean {
+          "That's the best that can be said of a move. Welcome to Lumen."
+        } else {
+          "The journal shows what happened, and can take you back to before it did."
+        }
+      </p>
+    </div>
+    <ul class="goals">
+      for goal in Goal.all { <GoalLine goal={goal}/> }
+    </ul>
+    <footer>
+      <button on.click={session.close()}>"Look back"</button>
+      if @is_clean and @next is some(next) {
+        <button class="primary" on.click={session.start(next)}>"Next: {next.title}"</button>
+      } else if @is_clean {
+        <button class="primary" on.click={session.open(:scenarios)}>"Choose a move"</button>
+      } else {
+        <button class="primary" on.click={session.start(session.game.scenario)}>"Try again"</button>
+      }
+    </footer>
+  </dialog.Dialog>
+}
+
+view GoalLine(goal: Goal) {
+  live is_met = goal.is_met(session.world)
+
+  <li class.tone-new={@is_met} class.tone-failed={not @is_met}>
+    <Icon name={if @is_met { icons.circle_check } else { icons.circle_x }}/>
+    <span class="sr-only">
+      if @is_met { "Met: " } else { "Missed: " }
+    </span>
+    <strong>{goal.label}</strong>
+    <small>{evidence(goal, session.world)}</small>
+  </li>
+}
+
+fn evidence(goal: Goal, world: World) -> Text {
+  (visitors, ledger) = (world.visitors, world.ledger)
+  match goal {
+    :servers_retired =>
+      "{Service.all.count(service => outlook.of(world, service) == :retired)} of 2"
+    :names_moved => "{goals.names_moved(world)} of 6"
+    :no_visitor_lost => "{(visitors.new_site + visitors.old_site).with_commas()} served, {visitors.lost.with_commas()} lost"
+    :mail_delivered => "{ledger.delivered.with_commas()} of {ledger.messages.size.with_commas()}"
+  }
+}
