@@ -30,7 +30,7 @@ body { background: light-dark(#f4f0e8, #12110f); }
 }
 
 .overview { display: grid; grid-template-columns: minmax(0, 1fr) 17rem 17rem; gap: 0.75rem; }
-.stage { display: grid; grid-template-columns: minmax(0, 1fr) 24rem; gap: 0.75rem; }
+.stage { display: grid; grid-template-columns: 23rem minmax(0, 1fr) 25rem; gap: 0.75rem; }
 .cards { display: grid; gap: 0.75rem; }
 
 .panel {

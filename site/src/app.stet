@@ -2,6 +2,7 @@ import widgets/dialog
 import widgets/toasts
 import ./beliefs { Beliefs }
 import ./cast { Service }
+import ./guide { Guide }
 import ./journal { Journal }
 import ./mail_log { MailLog }
 import ./map { TrafficMap }
@@ -22,6 +23,7 @@ view Page() {
     <main class="console">
       <div class="overview"><Timeline/><VisitorTotals/><MailTotals/></div>
       <div class="stage">
+        <Guide/>
         <TrafficMap/>
         <div class="cards">
           for service in Service.all { <ServerCard service={service}/> }

@@ -2,6 +2,7 @@
 import ./cast { Name, Provider, Server }
 import ./game { Game }
 import ./geometry { Stop, stop_of }
+import ./ledger { Fault }
 import ./routing { Course, Route }
 
 // A route from each provider for each name that the public is using.
@@ -35,6 +36,21 @@ pub fn forwards(all_routes: [Route]) -> List<Forward> {
     server = cast.old_server(route.name.service)
     forward = Forward { server, stop: stop_of(onward), course: route.course() }
     if not found.has(forward) { found.push(forward) }
+  }
+
+  found
+}
+
+pub data Outage { name: Name, fault: Fault, providers: Int }
+
+// Each way in which a name is failing, with the number of providers that it fails at.
+pub fn outages(all_routes: [Route]) -> List<Outage> {
+  var found = List<Outage>()
+  for name in Name.all {
+    for fault in Fault.all {
+      providers = all_routes.count(route => route.name == name and route.ending == :failed(fault))
+      if providers > 0 { found.push(Outage { name, fault, providers }) }
+    }
   }
 
   found

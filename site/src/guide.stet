@@ -1,0 +1,79 @@
+// The panel that says what's going on and what to do next.
+import icons { Icon }
+import ./checklist { Step }
+import ./session
+import ./survey
+
+pub view Guide() {
+  live current = checklist.current(session.game)
+  live outages = survey.outages(survey.routes(session.game))
+
+  <section class="panel guide" aria-label="Guide" tabindex="-1">
+    if @outages.is_empty() {
+      <p class="story">{session.game.scenario.story()}</p>
+    } else {
+      <ul class="outages tone-failed" aria-label="Outages">
+        for i, outage in @outages key i {
+          <li>
+            <strong>{outage.name.short}</strong>
+            " fails at {outage.providers.with_noun("provider", "providers")}: {outage.fault.label}"
+          </li>
+        }
+      </ul>
+    }
+    <ol>
+      for step in Step.all { <StepLine step={step} is_current={@current == step}/> }
+    </ol>
+    if session.is_over {
+      <button class="primary" on.click={session.open(:report)}>"See the report"</button>
+    }
+  </section>
+}
+
+view StepLine(step: Step, is_current: Bool) {
+  live is_done = step.is_done(session.game)
+
+  <li class.done={@is_done} class.current={is_current}>
+    <Icon
+      name={
+        if @is_done {
+          icons.circle_check
+        } else if is_current {
+          icons.circle_arrow_right
+        } else {
+          icons.circle
+        }
+      }
+    />
+    <div>
+      if @is_done { <span class="sr-only">"Done: "</span> }
+      <strong>{step.title}</strong>
+      if is_current {
+        <p>{hint(step)}</p>
+        <div class="step-buttons"><StepButtons step={step}/></div>
+      }
+    </div>
+  </li>
+}
+
+view StepButtons(step: Step) {
+  for name in step.names_to_edit(session.world) {
+    <button class="small" on.click={session.open(:record(name))}>
+      <Icon name={icons.pencil}/>"Edit {name.short}"
+    </button>
+  }
+  if step == :forward {
+    <button class="small" on.click={session.open(:forwarding(:mail))}>
+      <Icon name={icons.forward}/>"Set forwarding"
+    </button>
+  }
+}
+
+table hint(step: Step) -> Str {
+  :shorten => "Make them an hour or less. Copies that are already out keep their old lifetime, so do it early."
+  :wait    => "Press Run, and watch the long-lived copies give way to short ones. The clock stops on the day."
+  :repoint => "Point each at its new server. Providers will follow only as their copies run out."
+  :forward => "Nobody reads the old mailboxes now. If the dry run shows bounces, that name still leads back here for somebody."
+  :retire  => "Run the clock until the countdowns end. Forward Old web too, and stragglers see the new site."
+  :finish  => "The old servers are gone. Press Next event to see how the move went."
+}
