@@ -1,10 +1,13 @@
-// A game can be rebuilt from its moves alone, which is how it's rewound.
+// A game can be rebuilt from its moves alone, which is how it's rewound and how it's saved.
+import json { Json }
 import ./game { Entry, Game }
 import ./scenario { Scenario }
 import ./world { Move }
 
 pub data TimedMove { at: Int, move: Move }
 pub data Recording { scenario: Scenario, moves: List<TimedMove> = [], now: Int = scenario.start }
+
+pub Recording is Json
 
 pub fn of(game: Game) -> Recording {
   Recording { scenario: game.scenario, moves: moves_in(game.journal), now: game.now() }

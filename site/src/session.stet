@@ -1,9 +1,10 @@
 // The game that's being played, and the clock that drives it.
+import storage
 import widgets/toasts
 import ./cast { Name, Provider, Service }
 import ./clock { hour }
 import ./game { Event, Game }
-import ./recording
+import ./recording { Recording }
 import ./scenario { Scenario }
 import ./sparks
 import ./words
@@ -25,8 +26,11 @@ pub type Sheet =
   | scenarios
   | report
 
+// There's one saved game, which belongs to whichever tab was played last.
+live saved = storage.slot("game", Recording { scenario: :by_the_book })
+
 pub var sheet: Sheet? = none
-pub var game = Game(:by_the_book)
+pub var game = @saved.value.play()
 pub var is_playing = false
 pub var speed = Speed.steady
 
@@ -52,7 +56,7 @@ task run_clock {
 
 // The clock stops early when something happens, so that nobody sails past moving day.
 fn run_for(minutes: Int, stops_early: Bool = true) {
-  entries = @game.journal.size
+  (entries, began_at) = (@game.journal.size, @game.now())
   for _ in 0..minutes {
     sparks.launch(@game.step())
     if @game.journal.size > entries or @game.is_over() {
@@ -60,6 +64,9 @@ fn run_for(minutes: Int, stops_early: Bool = true) {
       if stops_early { break }
     }
   }
+
+  // While the clock is running, a save for each hour is enough.
+  if not @is_playing or @game.now() / hour > began_at / hour { save() }
 
   if @game.is_over() {
     @sheet = :report
@@ -72,9 +79,16 @@ fn announce(event: Event) {
   toasts.show(words.event(event), kind: if event is :trouble(_, _) { :error } else { :info })
 }
 
-pub fn pause() { @is_playing = false }
+fn save() { @saved.set(recording.of(@game)) }
 
-pub fn toggle_clock() { @is_playing = not @is_playing and not @game.is_over() }
+pub fn pause() {
+  @is_playing = false
+  save()
+}
+
+pub fn toggle_clock() {
+  if @is_playing { pause() } else { @is_playing = not @game.is_over() }
+}
 
 pub fn set_speed(speed: Speed) { @speed = speed }
 
@@ -86,15 +100,17 @@ pub fn open(sheet: Sheet) { @sheet = sheet }
 
 pub fn close() { @sheet = none }
 
-pub fn make(move: Move) { _ = @game.make(move) }
+pub fn make(move: Move) {
+  if @game.make(move) { save() }
+}
 
 pub fn rewind(position: Size) {
   @game = recording.up_to(@game, position).play()
-  @is_playing = false
+  pause()
 }
 
 pub fn start(scenario: Scenario) {
   @game = Game(scenario)
-  @is_playing = false
   @sheet = none
+  pause()
 }
