@@ -1,8 +1,10 @@
 import widgets/dialog
+import widgets/shortcuts
 import widgets/toasts
 import ./beliefs { Beliefs }
 import ./cast { Service }
 import ./guide { Guide }
+import ./help { Help }
 import ./journal { Journal }
 import ./mail_log { MailLog }
 import ./map { TrafficMap }
@@ -18,7 +20,9 @@ import ./top_bar { TopBar }
 import ./trace { TraceDialog }
 
 view Page() {
-  <div>
+  var keys = shortcuts.Listener()
+
+  <div on.keydown={if @keys.press(event, help.commands) is some(command) { help.run(command) }}>
     <TopBar/>
     <main class="console">
       <div class="overview"><Timeline/><VisitorTotals/><MailTotals/></div>
@@ -47,5 +51,6 @@ view OpenSheet(sheet: Sheet) {
     :mail_log => <MailLog/>
     :scenarios => <ScenarioChooser/>
     :report => <Report/>
+    :help => <Help/>
   }
 }

@@ -25,6 +25,7 @@ pub type Sheet =
   | mail_log
   | scenarios
   | report
+  | help
 
 // There's one saved game, which belongs to whichever tab was played last.
 live saved = storage.slot("game", Recording { scenario: :by_the_book })

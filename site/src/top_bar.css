@@ -17,7 +17,7 @@ hgroup p { margin: 0; color: var(--muted-foreground); font-size: 0.85rem; }
 .old-brand { color: var(--old-text); font-weight: 600; }
 .new-brand { color: var(--new-text); font-weight: 600; }
 
-.scenario { margin-right: auto; }
+.menu { display: flex; margin-right: auto; }
 
 .time { display: flex; flex-wrap: wrap; align-items: center; gap: 0.5rem; }
 .clock { display: grid; min-width: 11rem; margin-right: 0.5rem; text-align: right; font-variant-numeric: tabular-nums; }

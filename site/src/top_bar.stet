@@ -13,9 +13,14 @@ pub view TopBar() {
         <span class="new-brand">"Lumen"</span>
       </p>
     </hgroup>
-    <button class="ghost scenario" aria-label="Scenarios" on.click={session.open(:scenarios)}>
-      {session.game.scenario.title}<Icon name={icons.chevron_down}/>
-    </button>
+    <div class="menu">
+      <button class="ghost" aria-label="Scenarios" on.click={session.open(:scenarios)}>
+        {session.game.scenario.title}<Icon name={icons.chevron_down}/>
+      </button>
+      <button class="ghost icon" aria-label="How it works" on.click={session.open(:help)}>
+        <Icon name={icons.circle_help}/>
+      </button>
+    </div>
     <div class="time">
       <div class="clock">
         <strong>{clock.moment(session.now)}</strong>
