@@ -23,6 +23,7 @@ body { background: light-dark(#f4f0e8, #12110f); }
 
 .console {
   display: grid;
+  grid-template-columns: minmax(0, 1fr);
   gap: 0.75rem;
   max-width: 100rem;
   margin-inline: auto;
@@ -30,8 +31,25 @@ body { background: light-dark(#f4f0e8, #12110f); }
 }
 
 .overview { display: grid; grid-template-columns: minmax(0, 1fr) 17rem 17rem; gap: 0.75rem; }
-.stage { display: grid; grid-template-columns: 23rem minmax(0, 1fr) 25rem; gap: 0.75rem; }
+.stage { display: grid; grid-template-columns: minmax(0, 25fr) minmax(0, 38fr) minmax(0, 24fr); gap: 0.75rem; }
 .cards { display: grid; gap: 0.75rem; }
+
+@media (width < 78rem) {
+  .overview, .cards { grid-template-columns: repeat(2, minmax(0, 1fr)); }
+  .overview > :first-child, .cards { grid-column: 1 / -1; }
+  .stage { grid-template-columns: minmax(0, 2fr) minmax(0, 3fr); }
+}
+
+@media (width < 48rem) {
+  :root { --gutter: 0.6rem; }
+  .overview, .stage, .cards { grid-template-columns: minmax(0, 1fr); }
+  .stage { order: -1; }
+}
+
+/* On a wide screen, toasts go over the timeline, where they cover no controls. */
+@media (width >= 78rem) {
+  .toasts { --toasts-inset: 4.75rem auto auto var(--gutter); }
+}
 
 .panel {
   display: flex;

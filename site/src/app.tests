@@ -30,3 +30,11 @@ test "the clock stops itself on moving day, and for good when the lease ends" {
   expect tab.texts(css(".clock > *")) == ["Wed 00:00", "The lease has ended"]
   expect tab.is_disabled("Run")
 }
+
+test "the console fits a phone, a tablet and a laptop" {
+  tab = open_tab("/")
+  for width in [360, 800, 1280] {
+    tab.resize(width, 800)
+    expect not tab.overflows_horizontally(css("html"))
+  }
+}

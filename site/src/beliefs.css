@@ -8,8 +8,11 @@ header { display: flex; flex-wrap: wrap; align-items: baseline; justify-content:
   background: repeating-linear-gradient(135deg, var(--input) 0 2px, transparent 2px 4px);
 }
 
-.belief-table :global(table) { width: 100%; table-layout: fixed; min-width: 68rem; }
-.belief-table :global(td), .belief-table :global(th) { height: auto; padding: 0.15rem 0.2rem; border: 0; }
+.beliefs { gap: 0; padding-block: 0.6rem; }
+.name span { color: var(--muted-foreground); font-weight: 400; }
+
+.belief-table :global(table) { width: 100%; table-layout: fixed; min-width: 72rem; }
+.belief-table :global(td), .belief-table :global(th) { height: auto; padding: 0.12rem 0.15rem; border: 0; background: var(--card); }
 .belief-table :global(th) { padding-inline: 0.75rem; }
 .belief-table :global(th:first-child) { width: 10.5rem; padding-left: 0.2rem; }
 
@@ -19,17 +22,17 @@ header { display: flex; flex-wrap: wrap; align-items: baseline; justify-content:
   gap: 0;
   justify-content: stretch;
   width: 100%;
-  padding: 0.25rem 0.55rem 0.35rem;
+  padding: 0.15rem 0.5rem 0.25rem;
   overflow: hidden;
   border: 1px solid var(--border);
   border-radius: 0.45rem;
-  line-height: 1.25;
+  line-height: 1.2;
   text-align: left;
   white-space: nowrap;
 }
 
 small { color: var(--muted-foreground); font-size: 0.78rem; font-variant-numeric: tabular-nums; }
-span { display: flex; align-items: center; justify-content: space-between; font-weight: 600; }
+button span { display: flex; align-items: center; justify-content: space-between; font-weight: 600; }
 
 .record { border-color: var(--input); background: var(--card); box-shadow: 0 1px 2px #0002; }
 .record:hover { border-color: var(--primary); color: var(--primary-text); }
@@ -45,3 +48,9 @@ span { display: flex; align-items: center; justify-content: space-between; font-
 }
 
 .belief i { position: absolute; bottom: 0; left: 0; height: 3px; background: var(--tone); }
+
+@media (width < 48rem) {
+  .belief-table :global(table) { min-width: 67rem; }
+  .belief-table :global(th:first-child) { width: 5.8rem; }
+  .name span { display: none; }
+}

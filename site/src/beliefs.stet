@@ -15,12 +15,7 @@ Row is fields.Fields
 pub view Beliefs() {
   live columns = [column("name", "Name"), column("record", "Your record")]
     + Provider.all.map(provider => column(provider.name, provider.label))
-  live table = data_table.table(
-    Name.all.map(name => Row { name }),
-    row => row.name.name,
-    @columns,
-    is_paged: true,
-  )
+  live table = data_table.table(Name.all.map(name => Row { name }), row => row.name.name, @columns)
 
   <section class="panel beliefs">
     <header>
@@ -30,14 +25,19 @@ pub view Beliefs() {
         <li class="overstay-key">"Expired, but still in use"</li>
       </ul>
     </header>
-    <data_table.Table table={@table} label="Records and beliefs" class="belief-table">
+    <data_table.Table
+      table={@table}
+      label="Records and beliefs"
+      class="belief-table pin-first"
+      cards={false}
+    >
       view cell(row, field) {
         if Provider.from_name(field) is some(provider) {
           <Belief provider={provider} name={row.name}/>
         } else if field == "record" {
           <OwnRecord name={row.name}/>
         } else {
-          <strong class="name">{row.name.label}</strong>
+          <strong class="name">{row.name.short}<span>".example"</span></strong>
         }
       }
     </data_table.Table>

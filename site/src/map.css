@@ -23,6 +23,12 @@
 .off rect { fill: var(--card); stroke: var(--input); stroke-width: 1; stroke-dasharray: 4 4; }
 .off text { fill: var(--muted-foreground); font-weight: 400; }
 
+@media (width < 30rem) {
+  .node text { font-size: 19px; translate: -3px 8px; }
+  .nowhere text { translate: 0 1px; }
+  .node .note { display: none; }
+}
+
 @media (prefers-reduced-motion: reduce) {
   .spark { display: none; }
 }

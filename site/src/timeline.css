@@ -11,3 +11,7 @@ rect { fill: var(--tone); }
 
 .ticks { position: relative; height: 1.2rem; }
 .ticks span { position: absolute; translate: -50%; white-space: nowrap; }
+
+@media (width < 48rem) {
+  .ticks span:nth-child(even) { display: none; }
+}

@@ -24,3 +24,22 @@ hgroup p { margin: 0; color: var(--muted-foreground); font-size: 0.85rem; }
 .clock strong { font-size: 1.4rem; line-height: 1.15; }
 .clock small { color: var(--muted-foreground); }
 .play { min-width: 6rem; }
+
+@media (width < 78rem) {
+  .time { flex: 1 0 100%; }
+  .clock { min-width: 0; margin-right: auto; text-align: left; }
+}
+
+/* On a phone the title scrolls away, and only the clock and its controls stay. */
+@media (width < 48rem) {
+  .top-bar { top: -3.1rem; column-gap: 0; }
+  hgroup { height: 2.5rem; }
+  h1 { font-size: 1.05rem; }
+  hgroup p { font-size: 0.78rem; }
+  .menu { margin: 0; }
+  .menu button { padding-inline: 0.3rem; font-size: 0.85rem; }
+  .time { gap: 0.35rem; }
+  .clock { flex: 1 0 55%; }
+  .time > button { flex: 1; padding-inline: 0.4rem; }
+  .segmented button { padding-inline: 0.5rem; }
+}
