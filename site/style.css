@@ -46,6 +46,9 @@ body { background: light-dark(#f4f0e8, #12110f); }
   .stage { order: -1; }
 }
 
+.toast { border: 2px solid var(--primary); font-weight: 600; }
+.toast[data-kind="error"] { border-color: var(--failed); }
+
 /* On a wide screen, toasts go over the timeline, where they cover no controls. */
 @media (width >= 78rem) {
   .toasts { --toasts-inset: 4.75rem auto auto var(--gutter); }

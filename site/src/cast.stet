@@ -35,6 +35,6 @@ pub table Provider | label: Str  | overstay: u16 {
   kestrel          | "Kestrel"   | 0
   harbor           | "Harbor"    | 0
   campus           | "Campus"    | 0
-  thrifty          | "Thrifty"   | 2 * hour
+  thrifty          | "Thrifty"   | 3 * hour
   molasses         | "Molasses"  | 6 * hour
 }

@@ -1,6 +1,7 @@
 // The panel that says what's going on and what to do next.
 import icons { Icon }
 import ./checklist { Step }
+import ./scenario
 import ./session
 import ./survey
 
@@ -9,9 +10,11 @@ pub view Guide() {
   live outages = survey.outages(survey.routes(session.game))
 
   <section class="panel guide" aria-label="Guide" tabindex="-1">
-    if @outages.is_empty() {
+    // Once the clock has run, outages take the story's place.
+    if @outages.is_empty() or session.now == scenario.start {
       <p class="story">{session.game.scenario.story()}</p>
-    } else {
+    }
+    if not @outages.is_empty() {
       <ul class="outages tone-failed" aria-label="Outages">
         for i, outage in @outages key i {
           <li>

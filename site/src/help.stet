@@ -30,8 +30,8 @@ pub view Help() {
       <p>
         <strong>"Records. "</strong>
         "Each of your names stands for a server, or is an alias of another name. Internet providers "
-        "look it up for their customers, and keep a copy for the record's lifetime. Two of them "
-        "overstay it. Nothing that you do can reach a copy once it's out."
+        "look it up for their customers, and keep a copy for the record's lifetime, or TTL. Two of "
+        "them overstay it. Nothing that you do can reach a copy once it's out."
       </p>
       <p>
         <strong>"Visitors "</strong>

@@ -38,7 +38,7 @@ pub view Report() {
       if @is_clean and @next is some(next) {
         <button class="primary" on.click={session.start(next)}>"Next: {next.title}"</button>
       } else if @is_clean {
-        <button class="primary" on.click={session.open(:scenarios)}>"Choose a move"</button>
+        <button class="primary" on.click={session.open(:scenarios)}>"Choose a scenario"</button>
       } else {
         <button class="primary" on.click={session.start(session.game.scenario)}>"Try again"</button>
       }

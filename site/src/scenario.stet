@@ -16,9 +16,9 @@ pub table Scenario | title: Str        | announced_at: Int | moving_day: Int | l
 }
 
 pub table Scenario.story(self) -> Str {
-  :by_the_book => "The old addresses are remembered for a day, but the old and new servers will overlap for only twelve hours. There's time to prepare, if you start now."
+  :by_the_book => "Retire both old servers without losing a visitor or a message. The catch: providers remember your address for a day, and the old and new servers overlap for only twelve hours."
   :parked_name => "Marketing announced the new name early, so it was parked as an alias of the old one. Those aliases are remembered for two days, and anything that points back at them makes a circle."
-  :handover    => "Your predecessor did the whole move in one minute and went on holiday. The clock is stopped. Find what's broken before you start it."
+  :handover    => "Your predecessor did the whole move in one minute and went on holiday. Mend it before you start the clock. Not everything that's broken has failed yet."
 }
 
 // The records as they've stood for the past week.

@@ -6,7 +6,7 @@ import ./session
 
 pub view ScenarioChooser() {
   <dialog.Dialog aria-label="Scenarios" on.close={session.close()}>
-    <h2>"Choose a move"</h2>
+    <h2>"Choose a scenario"</h2>
     <p class="muted">"Starting one replaces the game that you're in."</p>
     <ul>
       for choice in Scenario.all {

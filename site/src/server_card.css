@@ -3,7 +3,9 @@
 header { display: flex; align-items: center; justify-content: space-between; gap: 0.5rem; }
 h2 { display: flex; align-items: center; gap: 0.4rem; }
 .headline { color: var(--tone-text); font-size: 1.3rem; font-variant-numeric: tabular-nums; }
-.detail { color: var(--muted-foreground); font-size: 0.88rem; font-variant-numeric: tabular-nums; }
+
+/* There's room for two lines, so that the buttons stay put as the countdown changes length. */
+.detail { min-height: 2lh; color: var(--muted-foreground); font-size: 0.88rem; line-height: 1.3; font-variant-numeric: tabular-nums; }
 
 .blockers { display: flex; gap: 0.3rem; margin: 0; padding: 0; list-style: none; }
 

@@ -4,6 +4,7 @@ import ./cast { Service }
 import ./clock { moment, span }
 import ./drain
 import ./outlook { Outlook }
+import ./post
 import ./session
 
 pub view ServerCard(service: Service) {
@@ -43,11 +44,11 @@ fn headline(state: Outlook) -> Text {
 fn detail(state: Outlook, service: Service) -> Text {
   match state {
     :in_records(soonest) =>
-      "Repointed now, it would drain in {span(soonest - session.now)}{lateness(soonest)}."
-    :draining(until) => "It will have drained at {moment(until)}{lateness(until)}."
+      "If you repoint now, the last copy goes in {span(soonest - session.now)}{lateness(soonest)}."
+    :draining(until) => "The last copy that leads here goes at {moment(until)}{lateness(until)}."
     :holding_mail if session.world.fleet.old_one(service).forwards_to is none =>
-      "It has drained, but its mail has to be forwarded."
-    :holding_mail => "It has drained, and tries to pass on its mail every ten minutes."
+      "Nothing leads here, but its mail has to be forwarded."
+    :holding_mail => "It tries to pass its mail on every {post.retry_interval} minutes."
     :ready => "Nothing leads here any more."
     :retired => "It's switched off, and nobody will miss it."
     :off_too_soon => "People are still led here, and nothing answers."

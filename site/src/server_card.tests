@@ -15,7 +15,7 @@ test "the countdown follows the last answer, and shortening the lifetime doesn't
   // Harbor's answer is the last to go, on Tuesday at 07:20.
   at_first: List<Text> = [
     "Still needed",
-    "Repointed now, it would drain in 22h 20m.",
+    "If you repoint now, the last copy goes in 22h 20m.",
     "1 record",
     "6 unexpired",
     "0 overstaying",
@@ -29,7 +29,7 @@ test "the countdown follows the last answer, and shortening the lifetime doesn't
   for _ in 0..3 { tab.click("+1 hour") }
   expect web_card(tab) == [
     "19h 20m to go",
-    "It will have drained at Tue 07:20.",
+    "The last copy that leads here goes at Tue 07:20.",
     "0 records",
     "4 unexpired",
     "2 overstaying",

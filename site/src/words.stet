@@ -30,7 +30,8 @@ pub fn event(event: Event) -> Text {
     :inherited(move) => "Your predecessor {deed(move)}."
     :moving_day =>
       "It's moving day. The new servers are on, and the staff have left the old mailboxes."
-    :drained(service) => "{old_server(service).label} has drained, but still holds mail."
+    :drained(service) =>
+      "Nothing leads to {old_server(service).label} now, but it still holds mail."
     :ready(service) => "{old_server(service).label} is ready to retire."
     :trouble(trip, fault) =>
       "Someone at {trip.provider.label} couldn't reach {trip.name.label}: {fault.label}."
