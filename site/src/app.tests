@@ -16,7 +16,7 @@ test "the clock waits to be started, runs at its speed, and pauses" {
   expect tab.count(css(".spark")) == 0
 }
 
-test "the clock stops itself on moving day, and for good when the lease ends" {
+test "the clock stops itself on moving day, in the last hour, and for good at the end" {
   tab = open_tab("/")
   tab.set_frame_rate(4)
   tab.click("+1 hour")
@@ -25,6 +25,9 @@ test "the clock stops itself on moving day, and for good when the lease ends" {
   tab.click("Run")
   wait(15s)
   expect tab.texts(css(".clock > *")) == ["Tue 12:00", "Lease ends in 12h"]
+  tab.click("Next event")
+  expect tab.texts(css(".clock strong")) == ["Tue 23:00"]
+  expect tab.is_visible("The lease ends in an hour, and an old server is still on.")
   tab.click("Next event")
   tab.click("Look back")
   expect tab.texts(css(".clock > *")) == ["Wed 00:00", "The lease has ended"]
@@ -37,4 +40,11 @@ test "the console fits a phone, a tablet and a laptop" {
     tab.resize(width, 800)
     expect not tab.overflows_horizontally(css("html"))
   }
+}
+
+test "clicking at random never breaks the page" {
+  set_time_limit(2m)
+  tab = open_tab("/")
+  tab.set_frame_rate(4)
+  tab.run_random_steps(120)
 }

@@ -15,6 +15,7 @@ pub type Event =
   | drained(Service)
   | ready(Service)
   | trouble(Trip, Fault)
+  | last_hour
   | lease_ended
 
 pub data Entry { at: Int, event: Event }
@@ -67,6 +68,8 @@ pub fn Game.step(edit self) -> List<Route> {
     if @progress(service) is some(event) and before[i] != event { @note(event) }
   }
 
+  is_any_on = @world.fleet.web.is_on or @world.fleet.mail.is_on
+  if is_any_on and @now() == @scenario.lease_ends_at - hour { @note(:last_hour) }
   if @is_over() { @note(:lease_ended) }
   routes
 }

@@ -44,8 +44,7 @@ test "undoing a mistake goes back to just before it, and keeps what was done ear
 
 test "a game that's over can be rewound to moving day" {
   tab = open_tab("/")
-  tab.click("Next event")
-  tab.click("Next event")
+  for _ in 0..3 { tab.click("Next event") }
   tab.click("Look back")
   tab.click("Rewind: {moving_day}")
   tab.click("Go back")

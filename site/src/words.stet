@@ -35,6 +35,7 @@ pub fn event(event: Event) -> Text {
     :ready(service) => "{old_server(service).label} is ready to retire."
     :trouble(trip, fault) =>
       "Someone at {trip.provider.label} couldn't reach {trip.name.label}: {fault.label}."
+    :last_hour => "The lease ends in an hour, and an old server is still on."
     :lease_ended => "The lease on the old servers has ended."
   }
 }
