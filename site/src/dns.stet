@@ -80,6 +80,9 @@ pub fn Dns.memories(self) -> List<Memory> {
 
 // What the provider would say if it were asked now.
 pub fn Dns.belief(self, provider: Provider, name: Name) -> Target {
+  // While it holds an answer, the record makes no difference.
+  claim if @held(provider, name) is some(answer) { result == answer.target }
+
   @held(provider, name)?.target else @record(name).target
 }
 

@@ -44,8 +44,16 @@ test "the totals put each visitor and message under the right heading" {
   expect tab.is_visible("See all {(delivered + held).with_commas()} sent")
   expect tab.texts(css(".card-mail li"))[3] == "{held} mail held"
 
-  pull_plug(tab, "Old mail")
+  tab.click("Pull the plug on Old mail")
+  expect tab.has_text(css("dialog"), "The {held} messages that it holds will bounce at once.")
+  tab.click(css("dialog button.danger"))
   expect totals(tab, ".mail") == [delivered, 0, held]
+
+  tab.click(css(".mail .link"))
+  tab.type(css("dialog input[type=search]"), "switched")
+  test_tabs.wait(1s)
+  expect tab.texts(css("dialog tbody td:nth-child(5)"))
+    == List<Text>.filled(min(held, 25), "Bounced")
 }
 
 test "the timeline stacks each half hour's trips, with the failures at the bottom" {
@@ -76,4 +84,29 @@ test "the mail log lists the newest message first" {
   cells = tab.texts(css("dialog tbody td"))
   expect cells[0] == "{sent}"
     and cells[3..6] == ["mail.tallow.example", "Waiting", "the sender is retrying"]
+}
+
+test "the timeline puts trips that go straight to a new server on top" {
+  tab = open_tab("/")
+  noon = day + 12 * hour
+  tab.click("Next event")
+  tab.click("+1 hour")
+  by_old = trips(:web, noon, noon + 30) + trips(:mail, noon, noon + 30)
+  direct =
+    trips(:web, noon, noon + 30, is_old: false) + trips(:mail, noon, noon + 30, is_old: false)
+  block = ".timeline .tone-new[x='{noon + 2}'][height='{direct}'][y='{150 - by_old - direct}']"
+  expect tab.count(css(block)) == 1
+}
+
+test "the dry run for pulling the plug counts everyone who's still to come" {
+  tab = open_tab("/")
+  tab.click("Pull the plug on Old web")
+  lost = trips(:web, 9 * hour, 2 * day).with_commas()
+  expect tab.texts(css(".dry-run strong")) == ["{lost} visitors lost, 0 messages bounced."]
+  tab.click("Cancel")
+
+  // Senders give up after eight hours, so the last eight hours' mail is still waiting at the end.
+  tab.click("Pull the plug on Old mail")
+  bounced = trips(:mail, 9 * hour, 2 * day - 8 * hour).with_commas()
+  expect tab.texts(css(".dry-run strong")) == ["0 visitors lost, {bounced} messages bounced."]
 }

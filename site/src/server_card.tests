@@ -72,6 +72,7 @@ test "the old mail server isn't ready until its mail has been forwarded" {
 
   forward(tab, "Old mail", "mail.lumen.example")
   expect tab.is_visible("Forwards to mail.lumen")
+  expect tab.is_visible("It tries to pass its mail on every 10 minutes.")
   tab.click("Next event")
   tab.click("Retire Old mail")
   expect tab.texts(css(".card-mail :is(.headline, li)"))
