@@ -1,4 +1,6 @@
 import test_tabs { css, open_tab }
+import ./helpers { edit_record, open_saved }
+import ./recording { Recording }
 
 with test_tabs
 
@@ -44,4 +46,18 @@ test "the clock waits while a dialog is open, and goes on afterward" {
   expect tab.texts(css(".clock strong")) == ["Mon 09:00"]
   test_tabs.wait(1s)
   expect tab.texts(css(".clock strong")) != ["Mon 09:00"]
+}
+
+test "an overstay begins in the very minute that the answer expires" {
+  tab = open_saved(Recording { scenario: :by_the_book, now: 11 * 60 + 40 })
+  expect tab.texts(css(".overstaying[aria-label='{molasses}'] small")) == ["overstays 6h"]
+  expect tab.texts(css(".card-web li")) == ["1 record", "4 unexpired", "2 overstaying"]
+}
+
+test "a trace says what the record has been changed to" {
+  tab = open_tab("/")
+  edit_record(tab, "tallow.example", ["New web"])
+  tab.click("Harbor on tallow.example: Old web")
+  expect tab.texts(css(".trace small"))
+    == ["Remembered since Mon 07:20, expires Tue 07:20. Your record now says: New web."]
 }

@@ -14,6 +14,7 @@ fn save(tab: BrowserTab, button: Str, choice: Str) {
 test "doing just what the guide says makes a clean move" {
   tab = open_tab("/")
   expect current(tab) == ["Shorten the lifetimes"]
+  save(tab, "Edit tallow", "4h")
   save(tab, "Edit tallow", "1h")
   save(tab, "Edit mail.tallow", "1h")
   expect current(tab) == ["Wait for moving day"]

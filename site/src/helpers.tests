@@ -1,4 +1,6 @@
-import test_tabs { BrowserTab }
+import json
+import test_tabs { BrowserTab, open_tab }
+import ./recording { Recording }
 import ./clock { day, hour }
 import ./dns { Dns, Record }
 
@@ -36,4 +38,12 @@ pub fn forward(tab: BrowserTab, server: Str, name: Str) {
 pub fn start_scenario(tab: BrowserTab, title: Str) {
   tab.click("Scenarios")
   tab.click("Start {title}")
+}
+
+// Opens the page on a saved game, which is the way to reach an exact minute.
+pub fn open_saved(saved: Recording) -> BrowserTab {
+  tab = open_tab("/")
+  tab.store(:local, "game", json.encode(saved))
+  tab.reload()
+  tab
 }

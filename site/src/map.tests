@@ -1,4 +1,5 @@
 import test_tabs { css, open_tab }
+import ./helpers { edit_record }
 
 with test_tabs
 
@@ -15,4 +16,13 @@ test "the map has a wire from each provider to each server that it's sending peo
   tab.click("Next event")
   expect tab.count(css(".wire.tone-old")) == 12 and tab.count(css(".wire.tone-new")) == 12
   expect tab.count(css(".server.off")) == 0
+}
+
+test "Nowhere lights up once a name leads there" {
+  tab = open_tab("/")
+  edit_record(tab, "lumen.example", ["No such name"])
+  expect tab.count(css(".nowhere.off")) == 1
+  tab.click("Next event")
+  expect tab.count(css(".nowhere.off")) == 0
+  expect tab.count(css(".wire.tone-failed[d*=' 430 1']")) == 6
 }

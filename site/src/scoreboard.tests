@@ -68,7 +68,8 @@ test "the timeline stacks each half hour's trips, with the failures at the botto
     css(`.timeline .tone-old[x="572"]` + "[height='{sent}'][y='{150 - lost - sent}']")
   ) == 1
 
-  // Moving day is 27 hours into 39.
+  // Of the 39 hours, one has passed, and moving day comes after 27.
+  expect tab.attribute(css(".now"), "style")?.contains(" 2.56") == true
   expect tab.attribute(css(".overlap"), "style")?.contains("69.23") == true
 }
 
@@ -82,6 +83,11 @@ test "the mail log lists the newest message first" {
   sent = trips(:mail, 540, 600)
   tab.click("See all {sent} sent")
   cells = tab.texts(css("dialog tbody td"))
+  minute = List.filled_by(60, i => 600 - i).first_where(it => trips(:mail, it - 1, it) > 0)
+    else panic("no mail")
+  newest = traffic.trips_at(:by_the_book, minute).last_where(it => it.name.service == :mail)
+    else panic("no mail")
+  expect cells[1] == clock.moment(minute) and cells[2] == newest.provider.label
   expect cells[0] == "{sent}"
     and cells[3..6] == ["mail.tallow.example", "Waiting", "the sender is retrying"]
 }

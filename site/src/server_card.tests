@@ -104,3 +104,10 @@ test "forwarding a server to its own name is drawn and traced as a circle" {
     "Fails: went in a circle",
   ]
 }
+
+test "a countdown that ends after moving day, but within the lease, isn't called late" {
+  tab = open_tab("/")
+  edit_record(tab, "tallow.example", ["5m"])
+  tab.click("Next event")
+  expect web_card(tab)[1] == "If you repoint now, the last copy goes in 3h 2m."
+}

@@ -1,6 +1,5 @@
-import json
 import test_tabs { css, open_tab, wait }
-import ./helpers { edit_record, forward, start_scenario }
+import ./helpers { edit_record, forward, open_saved, start_scenario }
 
 with test_tabs
 
@@ -36,14 +35,12 @@ test "a save that can't be read gives a fresh game" {
 }
 
 test "a forged save can't retire a server that isn't ready, or run past the lease" {
-  tab = open_tab("/")
   forged = Recording {
     scenario: :by_the_book,
     moves: [recording.TimedMove { at: -5, move: :retire(:web) }],
     now: 999_999_999,
   }
 
-  tab.store(:local, "game", json.encode(forged))
-  tab.reload()
+  tab = open_saved(forged)
   expect tab.texts(css(".clock strong, .card-web .headline")) == ["Wed 00:00", "Still needed"]
 }
