@@ -76,7 +76,7 @@ table hint(step: Step) -> Str {
   :shorten => "Make them an hour or less. Copies that are already out keep their old lifetime, so do it early."
   :wait    => "Press Run, and watch the long-lived copies give way to short ones. The clock stops on the day."
   :repoint => "Point each at its new server. Providers will follow only as their copies run out."
-  :forward => "Nobody reads the old mailboxes now. If the dry run shows bounces, that name still leads back here for somebody."
-  :retire  => "Run the clock until the countdowns end. Forward Old web too, and stragglers see the new site."
+  :forward => "Nobody reads the old mailboxes now. If the dry run shows bounces, the name still leads back here for somebody, so wait."
+  :retire  => "Run the clock until the countdowns end. If its dry run is clean, forward Old web too, so that stragglers see the new site."
   :finish  => "The old servers are gone. Press Next event to see how the move went."
 }
