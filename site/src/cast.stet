@@ -15,6 +15,11 @@ pub table old_server(service: Service) -> Server {
   :mail => :old_mail
 }
 
+// The claims about retiring go through `old_server`, so it's pinned down here.
+claim every service: Service {
+  old_server(service).is_old and old_server(service).service == service
+}
+
 pub table new_server(service: Service) -> Server {
   :web  => :new_web
   :mail => :new_mail
