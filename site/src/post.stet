@@ -53,7 +53,6 @@ fn resend(edit dns: Dns, fleet: Fleet, message: Message) -> Fate {
 // The old server holds on to a message until it forwards to a name where something answers.
 fn pass_on(edit dns: Dns, fleet: Fleet, message: Message) -> Fate {
   name = fleet.mail.forwards_to else return :kept
-  route = routing.travel(edit dns, fleet, message.provider, name)
-  fate = fate_of(route.ending, has_moved: true)
+  fate = fate_of(routing.relay(edit dns, fleet, message.provider, name), has_moved: true)
   if fate == :retrying { :kept } else { fate }
 }

@@ -53,15 +53,8 @@ pub fn plan(dns: Dns, fleet: Fleet, provider: Provider, name: Name) -> Route {
   old_server = cast.old_server(name.service)
   if ending == :reached(old_server) and fleet.old_one(name.service).forwards_to is some(next) {
     onward = lookup.follow(dns, provider, next)
-    second = knock(fleet, dns.now, onward, name.service)
-    is_back = second == :reached(old_server)
-    return Route {
-      provider,
-      name,
-      first,
-      onward,
-      ending: if is_back { :failed(:circle) } else { second },
-    }
+    second = knock_onward(fleet, dns.now, onward, name.service)
+    return Route { provider, name, first, onward, ending: second }
   }
 
   Route { provider, name, first, onward: none, ending }
@@ -76,10 +69,24 @@ fn knock(fleet: Fleet, now: Int, chain: Chain, service: Service) -> Ending {
   }
 }
 
+// What the old server has forwarded mustn't come back to it.
+fn knock_onward(fleet: Fleet, now: Int, chain: Chain, service: Service) -> Ending {
+  ending = knock(fleet, now, chain, service)
+  if ending == :reached(cast.old_server(service)) { :failed(:circle) } else { ending }
+}
+
 // A real trip, after which the provider remembers every link that it used.
 pub fn travel(edit dns: Dns, fleet: Fleet, provider: Provider, name: Name) -> Route {
   route = plan(dns, fleet, provider, name)
   lookup.remember(edit dns, provider, route.first)
   if route.onward is some(onward) { lookup.remember(edit dns, provider, onward) }
   route
+}
+
+// The trip of a message that the old mail server forwards to this name. It needs a mail server,
+// whatever the name is for.
+pub fn relay(edit dns: Dns, fleet: Fleet, provider: Provider, name: Name) -> Ending {
+  chain = lookup.follow(dns, provider, name)
+  lookup.remember(edit dns, provider, chain)
+  knock_onward(fleet, dns.now, chain, :mail)
 }

@@ -86,3 +86,11 @@ test "a sender that's retrying finds the new address, but a visitor is gone" {
   expect world.fates() == [:delivered]
   expect world.visitors == Visitors { new_site: 1, lost: 1 }
 }
+
+// The forwarding dialog offers only mail names, but a saved game can hold any move.
+test "kept mail that's forwarded to a website isn't delivered" {
+  var world = with_kept_message()
+  expect world.apply(:forward(:mail, each(Name.tallow, Name.lumen)))
+  world.idle(post.retry_interval)
+  expect world.fates() == [:kept]
+}
