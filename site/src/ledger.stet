@@ -79,8 +79,16 @@ pub fn Ledger.update(edit self, id: Size, fate: Fate) {
 // How many messages are on the old server.
 pub fn Ledger.kept(self) -> Int { @messages.count(message => message.fate == :kept) }
 
+// What was on the old server has bounced, and the rest is as it was.
+pub spec fn bounces_kept(before: Ledger, after: Ledger) -> Bool {
+  after.messages.size == before.messages.size and every id in 0..before.messages.size {
+    was = before.messages[id].fate
+    after.messages[id].fate == if was == :kept { :bounced(:switched_off) } else { was }
+  }
+}
+
 pub fn Ledger.bounce_kept(edit self) {
-  claim @messages.size == old @messages.size
+  claim bounces_kept(old self, self)
 
   for id in 0..@messages.size {
     if @messages[id].fate == :kept { @update(id, :bounced(:switched_off)) }

@@ -14,6 +14,11 @@ pub fn Fleet.old_one(self, service: Service) -> edit OldServer {
   if service == :web { @web } else { @mail }
 }
 
+// The claims about moves and routes go through `old_one`, so it's pinned down here.
+claim every fleet: Fleet {
+  fleet.old_one(:web) == fleet.web and fleet.old_one(:mail) == fleet.mail
+}
+
 pub fn Fleet.is_on(self, server: Server, now: Int) -> Bool {
   if server.is_old { @old_one(server.service).is_on } else { now >= @moving_day }
 }

@@ -4,7 +4,7 @@ import ./dns { Dns, Record }
 import ./drain
 import ./ledger { Ledger }
 import ./post
-import ./routing { Fleet, Route }
+import ./routing { Fleet, OldServer, Route }
 
 // The last four are about a service's old server.
 pub type Move =
@@ -62,8 +62,34 @@ pub fn World.apply(edit self, move: Move) -> Bool {
     every name: Name { @dns.held(provider, name) == old @dns.held(provider, name) }
   }
 
-  // Only pulling the plug touches the mail.
-  claim move == :pull_plug(:mail) or @ledger == old @ledger
+  // A move does what it says, and nothing else.
+  claim @dns.now == old @dns.now and @visitors == old @visitors
+  claim @fleet.moving_day == old @fleet.moving_day
+  claim every name: Name {
+    @dns.record(name) == match move {
+      :set_record(edited, record) if edited == name => record
+      else => old @dns.record(name)
+    }
+  }
+
+  claim every service: Service {
+    (was, now) = (old @fleet.old_one(service), @fleet.old_one(service))
+    now == match move {
+      :forward(chosen, name) if chosen == service => OldServer { ..was, forwards_to: name }
+      :switch_on(chosen) if chosen == service => OldServer { ..was, is_on: true }
+      :pull_plug(chosen) if chosen == service => OldServer { ..was, is_on: false }
+      :retire(chosen) if chosen == service and result => OldServer { ..was, is_on: false }
+      else => was
+    }
+  }
+
+  // Only pulling the plug touches the mail, and that bounces just what the old server held.
+  claim if move == :pull_plug(:mail) {
+    ledger.bounces_kept(old @ledger, @ledger)
+  } else {
+    @ledger == old @ledger
+  }
+
   claim ledger.keeps_history(old @ledger, @ledger)
     and @ledger.messages.size == old @ledger.messages.size
 

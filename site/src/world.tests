@@ -94,3 +94,22 @@ test "kept mail that's forwarded to a website isn't delivered" {
   world.idle(post.retry_interval)
   expect world.fates() == [:kept]
 }
+
+test "a server that's switched on again forwards as it did" {
+  var world = World(sample_dns(), 0)
+  expect world.apply(:forward(:web, :lumen)) and world.apply(:forward(:mail, :mail_lumen))
+  for service in Service.all {
+    expect world.apply(:pull_plug(service)) and world.apply(:switch_on(service))
+  }
+
+  _ = world.advance([letter, Trip { provider: :harbor, name: :tallow }])
+  expect world.fates() == [:delivered] and world.visitors == Visitors { new_site: 1 }
+}
+
+test "pulling the plug again doesn't bounce mail that's still with its sender" {
+  var world = World(sample_dns(), 0)
+  expect world.apply(:pull_plug(:mail))
+  _ = world.advance([letter])
+  expect world.apply(:switch_on(:mail)) and world.apply(:pull_plug(:mail))
+  expect world.fates() == [:retrying]
+}
