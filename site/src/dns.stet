@@ -33,16 +33,25 @@ pub spec fn keeps_answers(before: Dns, after: Dns) -> Bool {
   }
 }
 
-// What traffic can do: the records and the held answers stay as they were, and any new answer
-// agrees with the records.
+// What traffic can do: the records and the held answers stay as they were, and any other answer
+// has only just been given.
 pub spec fn only_refreshes(before: Dns, after: Dns) -> Bool {
   keeps_answers(before, after) and after.zone == before.zone and every provider: Provider {
     every name: Name {
       if after.held(provider, name) is some(answer) {
-        before.held(provider, name) == answer or answer.target == before.record(name).target
+        before.held(provider, name) == answer or is_new(after, provider, name, answer)
       }
     }
   }
+}
+
+// A new answer is the record as it stands. It lasts for the lifetime that the record states, and
+// then for the provider's overstay.
+spec fn is_new(dns: Dns, provider: Provider, name: Name, answer: Answer) -> Bool {
+  answer.target == dns.record(name).target
+    and answer.given_at == dns.now
+    and answer.expires_at == dns.now + dns.record(name).lifetime
+    and answer.forgotten_at == answer.expires_at + provider.overstay
 }
 
 pub fn Dns.new(zone: Zone, now: Int) -> Dns { Dns { now, zone, answers: Map() } }
@@ -51,6 +60,8 @@ pub fn Dns.record(self, name: Name) -> Record { @zone[Int(name)] }
 
 // The answer that the provider is still using for this name, if it has one.
 pub fn Dns.held(self, provider: Provider, name: Name) -> Answer? {
+  claim if result is some(answer) { @now < answer.forgotten_at }
+
   answer = try @answers.get((provider, name))
   if @now < answer.forgotten_at { answer } else { none }
 }
@@ -82,6 +93,7 @@ pub fn Dns.memories(self) -> List<Memory> {
 pub fn Dns.belief(self, provider: Provider, name: Name) -> Target {
   // While it holds an answer, the record makes no difference.
   claim if @held(provider, name) is some(answer) { result == answer.target }
+  claim if @held(provider, name) is none { result == @record(name).target }
 
   @held(provider, name)?.target else @record(name).target
 }
@@ -106,13 +118,8 @@ pub fn Dns.tick(edit self) {
 
 // Has the provider fetch the record, unless it holds an answer already.
 pub fn Dns.ask(edit self, provider: Provider, name: Name) {
-  // A new answer is the record as it stands. It lasts for the lifetime that the record states, and
-  // then for the provider's overstay.
   claim if old @held(provider, name) is none {
-    @held(provider, name) is some(answer)
-      and answer.target == @record(name).target
-      and answer.expires_at == @now + @record(name).lifetime
-      and answer.forgotten_at == answer.expires_at + provider.overstay
+    @held(provider, name) is some(answer) and is_new(self, provider, name, answer)
   }
 
   if @held(provider, name) is not none { return }

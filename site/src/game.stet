@@ -1,6 +1,7 @@
 // One attempt at a scenario: the world, and the story of what has happened in it.
 import ./cast { Service }
 import ./clock { hour }
+import ./dns
 import ./drain
 import ./ledger { Fault }
 import ./routing { Route }
@@ -35,6 +36,9 @@ pub type Game {
   pub readonly tallies: List<Tally> = [],
   last_failure_at: Int? = none,
 }
+  // However a game is played, it never cuts a copy short or rewrites the ledger.
+  claim every method { dns.keeps_answers((old self).world.dns, @world.dns) }
+  claim every method { ledger.keeps_history((old self).world.ledger, @world.ledger) }
 
 pub fn Game.new(chosen: Scenario) -> Game {
   var game = Game { scenario: chosen, world: chosen.opening() }

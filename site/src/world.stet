@@ -25,6 +25,9 @@ pub type World {
   pub readonly ledger: Ledger,
   pub readonly visitors: Visitors = Visitors {},
 }
+  // These cover any method that's added later, too.
+  claim every method { dns.keeps_answers((old self).dns, @dns) }
+  claim every method { ledger.keeps_history((old self).ledger, @ledger) }
 
 pub fn World.new(take dns: Dns, moving_day: Int) -> World {
   World { dns, fleet: Fleet { moving_day }, ledger: Ledger() }
@@ -90,9 +93,6 @@ pub fn World.apply(edit self, move: Move) -> Bool {
     @ledger == old @ledger
   }
 
-  claim ledger.keeps_history(old @ledger, @ledger)
-    and @ledger.messages.size == old @ledger.messages.size
-
   match move {
     :set_record(name, record) => @dns.set_record(name, record)
     :forward(service, name) => @fleet.old_one(service).forwards_to = name
@@ -113,7 +113,7 @@ pub fn World.apply(edit self, move: Move) -> Bool {
 // Lets a minute pass, in which these trips are made. Returns the routes that they took.
 pub fn World.advance(edit self, trips: [Trip]) -> List<Route> {
   claim @dns.now == old @dns.now + 1
-  claim dns.keeps_answers(old @dns, @dns)
+  claim dns.only_refreshes(old @dns, @dns)
 
   // A countdown is never put back by traffic, and a drained server stays drained.
   claim drain.keeps_countdowns(old @dns, @dns)
@@ -121,7 +121,6 @@ pub fn World.advance(edit self, trips: [Trip]) -> List<Route> {
   // Each message that's sent gets one new entry in the ledger.
   claim @ledger.messages.size
     == old @ledger.messages.size + trips.count(trip => trip.name.service == :mail)
-  claim ledger.keeps_history(old @ledger, @ledger)
 
   @dns.tick()
   if @dns.now % post.retry_interval == 0 { post.retry_waiting(edit @ledger, edit @dns, @fleet) }
