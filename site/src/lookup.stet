@@ -8,8 +8,25 @@ pub type Destination = server(Server) | no_such_name | circle
 // The names that were passed through, in order, and where they led.
 pub data Chain { names: List<Name>, destination: Destination }
 
+// Whether this is the chain that the provider believes in. It begins at the name that was asked
+// for, takes each alias in turn, and stops at a server, a missing name or a name that it has
+// passed.
+pub spec fn is_chain(dns: Dns, provider: Provider, start: Name, chain: Chain) -> Bool {
+  names = chain.names
+  names.size > 0
+    and names[0] == start
+    and names.all_distinct(name => name)
+    and every i in 1..names.size { dns.belief(provider, names[i - 1]) == :alias(names[i]) }
+    and match dns.belief(provider, names[names.size - 1]) {
+      :server(server) => chain.destination == :server(server)
+      :nothing => chain.destination == :no_such_name
+      :alias(next) => chain.destination == :circle and names.has(next)
+    }
+}
+
 // Where the provider would send someone now. Nothing is remembered.
 pub fn follow(dns: Dns, provider: Provider, start: Name) -> Chain {
+  claim is_chain(dns, provider, start, result)
   claim if result.destination is :server(server) {
     any name: Name { dns.belief(provider, name) == :server(server) }
   }
@@ -28,9 +45,28 @@ pub fn follow(dns: Dns, provider: Provider, start: Name) -> Chain {
   Chain { names, destination: :circle }
 }
 
+// `is_chain` leaves no choice, so it says all that there is to say about a lookup.
+pub proof fn only_one_chain(dns: Dns, provider: Provider, start: Name, chain: Chain) {
+  require is_chain(dns, provider, start, chain)
+  claim chain == follow(dns, provider, start)
+}
+
+pub spec fn is_remembered(dns: Dns, provider: Provider, chain: Chain) -> Bool {
+  every name in chain.names { dns.held(provider, name) is not none }
+}
+
 // Has the provider remember every link of a chain that it has just followed.
 pub fn remember(edit dns: Dns, provider: Provider, chain: Chain) {
-  claim only_refreshes(old dns, dns)
+  claim only_refreshes(old dns, dns) and dns.now == old dns.now
+  claim is_remembered(dns, provider, chain)
+
+  // No other copy is made.
+  claim every other: Provider {
+    every name: Name {
+      (other == provider and chain.names.has(name))
+        or dns.held(other, name) == old dns.held(other, name)
+    }
+  }
 
   for name in chain.names {
     invariant only_refreshes(old dns, dns)
