@@ -51,6 +51,16 @@ pub proof fn only_one_chain(dns: Dns, provider: Provider, start: Name, chain: Ch
   claim chain == follow(dns, provider, start)
 }
 
+// A new copy says what the record says, so one trip never changes another's chain in that minute.
+pub proof fn chain_stands(before: Dns, after: Dns, provider: Provider, start: Name, chain: Chain) {
+  require only_refreshes(before, after) and after.now == before.now
+  claim is_chain(after, provider, start, chain) == is_chain(before, provider, start, chain)
+
+  prove every name: Name {
+    after.belief(provider, name) == before.belief(provider, name)
+  }
+}
+
 pub spec fn is_remembered(dns: Dns, provider: Provider, chain: Chain) -> Bool {
   every name in chain.names { dns.held(provider, name) is not none }
 }

@@ -1,8 +1,8 @@
 // Where a visitor or a message ends up, once lookups and forwarding have had their say.
 import ./cast { Name, Provider, Server, Service }
-import ./dns { Dns }
+import ./dns { Dns, only_refreshes }
 import ./ledger { Fault }
-import ./lookup { Chain }
+import ./lookup { Chain, Destination }
 
 // A server forwards to a name and not to an address, so whoever it forwards has to look that up.
 pub data OldServer { is_on: Bool = true, forwards_to: Name? = none }
@@ -40,9 +40,70 @@ pub fn Route.course(self) -> Course {
   if @touches(cast.old_server(@name.service)) { :by_old } else { :direct }
 }
 
+// Whether a route is the one that the rules give. Its own provider looks up its name, and also the
+// forwarding name if it comes to a running old server that has one.
+pub spec fn is_route(dns: Dns, fleet: Fleet, route: Route) -> Bool {
+  (service, machine) = (route.name.service, fleet.old_one(route.name.service))
+  is_at_old = route.first.destination == :server(cast.old_server(service)) and machine.is_on
+  lookup.is_chain(dns, route.provider, route.name, route.first)
+    and if is_at_old and machine.forwards_to is some(next) {
+      route.onward is some(onward)
+        and lookup.is_chain(dns, route.provider, next, onward)
+        and route.ending == ending_at(onward.destination, service, fleet, dns.now, true)
+    } else {
+      route.onward is none
+        and route.ending == ending_at(route.first.destination, service, fleet, dns.now, false)
+    }
+}
+
+// A server answers only for its own service: an old one while it's on, and a new one from moving
+// day. To be forwarded back to the old server is to go in a circle.
+pub spec fn ending_at(
+  place: Destination,
+  service: Service,
+  fleet: Fleet,
+  now: Int,
+  was_forwarded: Bool,
+) -> Ending {
+  match (place, service) {
+    (:server(:old_web), :web) if fleet.web.is_on => if was_forwarded {
+      :failed(:circle)
+    } else {
+      :reached(:old_web)
+    }
+    (:server(:old_mail), :mail) if fleet.mail.is_on => if was_forwarded {
+      :failed(:circle)
+    } else {
+      :reached(:old_mail)
+    }
+    (:server(:new_web), :web) if now >= fleet.moving_day => :reached(:new_web)
+    (:server(:new_mail), :mail) if now >= fleet.moving_day => :reached(:new_mail)
+    (:server(_), _) => :failed(:no_answer)
+    (:no_such_name, _) => :failed(:no_such_name)
+    (:circle, _) => :failed(:circle)
+  }
+}
+
+// Whether someone has taken the route in this minute, and left a copy of each link that it used.
+pub spec fn was_taken(dns: Dns, fleet: Fleet, route: Route) -> Bool {
+  is_route(dns, fleet, route)
+    and lookup.is_remembered(dns, route.provider, route.first)
+    and if route.onward is some(onward) { lookup.is_remembered(dns, route.provider, onward) }
+}
+
+pub proof fn route_stands(before: Dns, after: Dns, fleet: Fleet, route: Route) {
+  require only_refreshes(before, after) and after.now == before.now
+  claim is_route(after, fleet, route) == is_route(before, fleet, route)
+
+  lookup.chain_stands(before, after, route.provider, route.name, route.first)
+  if route.onward is some(onward) and fleet.old_one(route.name.service).forwards_to is some(next) {
+    lookup.chain_stands(before, after, route.provider, next, onward)
+  }
+}
+
 // The route that someone at this provider would take now. Nothing is remembered.
 pub fn plan(dns: Dns, fleet: Fleet, provider: Provider, name: Name) -> Route {
-  claim result.provider == provider and result.name == name
+  claim result.provider == provider and result.name == name and is_route(dns, fleet, result)
   claim every server: Server {
     if result.touches(server) {
       any last: Name { dns.belief(provider, last) == :server(server) }
@@ -82,16 +143,37 @@ fn knock_onward(fleet: Fleet, now: Int, chain: Chain, service: Service) -> Endin
 
 // A real trip, after which the provider remembers every link that it used.
 pub fn travel(edit dns: Dns, fleet: Fleet, provider: Provider, name: Name) -> Route {
+  claim result == plan(old dns, fleet, provider, name) and was_taken(dns, fleet, result)
+  claim only_refreshes(old dns, dns) and dns.now == old dns.now
+
   route = plan(dns, fleet, provider, name)
   lookup.remember(edit dns, provider, route.first)
   if route.onward is some(onward) { lookup.remember(edit dns, provider, onward) }
+  proof route_stands(old dns, dns, fleet, route)
   route
 }
 
 // The trip of a message that the old mail server forwards to this name. It needs a mail server,
 // whatever the name is for.
 pub fn relay(edit dns: Dns, fleet: Fleet, provider: Provider, name: Name) -> Ending {
+  claim was_relayed(dns, fleet, provider, name, result)
+  claim only_refreshes(old dns, dns) and dns.now == old dns.now
+
   chain = lookup.follow(dns, provider, name)
   lookup.remember(edit dns, provider, chain)
   knock_onward(fleet, dns.now, chain, :mail)
+}
+
+pub spec fn was_relayed(
+  dns: Dns,
+  fleet: Fleet,
+  provider: Provider,
+  name: Name,
+  ending: Ending,
+) -> Bool {
+  any chain: Chain {
+    lookup.is_chain(dns, provider, name, chain)
+      and lookup.is_remembered(dns, provider, chain)
+      and ending == ending_at(chain.destination, :mail, fleet, dns.now, true)
+  }
 }

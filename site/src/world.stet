@@ -115,6 +115,14 @@ pub fn World.advance(edit self, trips: [Trip]) -> List<Route> {
   claim @dns.now == old @dns.now + 1
   claim dns.only_refreshes(old @dns, @dns)
 
+  // Each trip takes the route that the rules give, and leaves a copy of each link that it used.
+  claim @fleet == old @fleet and result.size == trips.size
+  claim every i, route in result {
+    route.provider == trips[i].provider
+      and route.name == trips[i].name
+      and routing.was_taken(@dns, @fleet, route)
+  }
+
   // A countdown is never put back by traffic, and a drained server stays drained.
   claim drain.keeps_countdowns(old @dns, @dns)
 
