@@ -2,7 +2,7 @@
 import ./cast { Name, Provider, Server, Service }
 import ./dns { Dns, Record }
 import ./drain
-import ./ledger { Ledger }
+import ./ledger { Ledger, Message }
 import ./post
 import ./routing { Fleet, OldServer, Route }
 
@@ -126,16 +126,38 @@ pub fn World.advance(edit self, trips: [Trip]) -> List<Route> {
   // A countdown is never put back by traffic, and a drained server stays drained.
   claim drain.keeps_countdowns(old @dns, @dns)
 
-  // Each message that's sent gets one new entry in the ledger.
+  // Each message that's sent gets one new entry in the ledger, in the state that its route
+  // deserves.
   claim @ledger.messages.size
     == old @ledger.messages.size + trips.count(trip => trip.name.service == :mail)
+  claim @ledger.messages[old @ledger.messages.size..]
+    == result.filter(route => route.name.service == :mail).map(route => Message {
+      provider: route.provider,
+      to: route.name,
+      sent_at: @dns.now,
+      fate: post.first_fate(route.ending, @fleet, @dns.now),
+    })
+
+  // Waiting mail is tried again every ten minutes, and left alone in between.
+  claim every id, message in old @ledger.messages {
+    fate = @ledger.messages[id].fate
+    if @dns.now % 10 == 0 {
+      post.is_next_fate(@dns, @fleet, message, fate)
+    } else {
+      fate == message.fate
+    }
+  }
 
   @dns.tick()
   if @dns.now % post.retry_interval == 0 { post.retry_waiting(edit @ledger, edit @dns, @fleet) }
 
+  spec after_retries = self
   var routes = List<Route>()
   for trip in trips {
     invariant dns.only_refreshes(old @dns, @dns)
+    invariant dns.only_refreshes(after_retries.dns, @dns) and @dns.now == after_retries.dns.now
+    invariant @ledger.messages.size >= after_retries.ledger.messages.size
+    invariant every id, message in after_retries.ledger.messages { @ledger.messages[id] == message }
 
     route = routing.travel(edit @dns, @fleet, trip.provider, trip.name)
     match (trip.name.service, route.ending) {
@@ -146,6 +168,14 @@ pub fn World.advance(edit self, trips: [Trip]) -> List<Route> {
     }
 
     routes.push(route)
+  }
+
+  prove every id, message in old @ledger.messages {
+    if @dns.now % 10 == 0 {
+      post.is_next_fate(@dns, @fleet, message, @ledger.messages[id].fate)
+    }
+  } by {
+    post.fate_stands(after_retries.dns, @dns, @fleet, message, @ledger.messages[id].fate)
   }
 
   routes

@@ -113,3 +113,38 @@ test "pulling the plug again doesn't bounce mail that's still with its sender" {
   expect world.apply(:switch_on(:mail)) and world.apply(:pull_plug(:mail))
   expect world.fates() == [:retrying]
 }
+
+test "a message that's retried into the old mailboxes is delivered only while they're read" {
+  // The retry comes at minute 10.
+  (moving_day, fate) = each((11, Fate.delivered), (10, Fate.kept))
+  var world = World(sample_dns(), moving_day)
+  expect world.apply(:pull_plug(:mail))
+  _ = world.advance([letter])
+  expect world.apply(:switch_on(:mail))
+  world.idle(8)
+  expect world.fates() == [:retrying]
+  world.idle(1)
+  expect world.fates() == [fate]
+}
+
+test "each kept message is passed on by what its own provider believes" {
+  var world = World(sample_dns(), 0)
+  expect world.apply(:set_record(:mail_lumen, Record { target: :nothing, lifetime: hour }))
+  _ = world.advance([
+    letter,
+    Trip { provider: :campus, name: :mail_tallow },
+    Trip { provider: :campus, name: :mail_lumen },
+  ])
+
+  // Campus still remembers that there's no such name, and Harbor has yet to ask.
+  expect world.apply(:set_record(:mail_lumen, Record {
+    target: :server(:new_mail),
+    lifetime: hour,
+  }))
+
+  expect world.apply(:forward(:mail, :mail_lumen))
+  world.idle(post.retry_interval)
+  expect world.fates() == [:delivered, :bounced(:no_such_name), :bounced(:no_such_name)]
+  expect Provider.all.filter(it => world.dns.held(it, :mail_lumen) is not none)
+    == [:harbor, :campus]
+}
