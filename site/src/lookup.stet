@@ -24,6 +24,12 @@ pub spec fn is_chain(dns: Dns, provider: Provider, start: Name, chain: Chain) ->
     }
 }
 
+pub spec fn leads_to(dns: Dns, provider: Provider, name: Name, server: Server) -> Bool {
+  any chain: Chain {
+    is_chain(dns, provider, name, chain) and chain.destination == :server(server)
+  }
+}
+
 // Where the provider would send someone now. Nothing is remembered.
 pub fn follow(dns: Dns, provider: Provider, start: Name) -> Chain {
   claim is_chain(dns, provider, start, result)

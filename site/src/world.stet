@@ -3,6 +3,7 @@ import ./cast { Name, Provider, Server, Service }
 import ./dns { Dns, Record }
 import ./drain
 import ./ledger { Ledger, Message }
+import ./lookup
 import ./post
 import ./routing { Fleet, OldServer, Route }
 
@@ -25,6 +26,11 @@ pub type World {
   pub readonly ledger: Ledger,
   pub readonly visitors: Visitors = Visitors {},
 }
+  // Mail waits on the old server only while that's on, and only once the staff have left it.
+  claim every message in @ledger.messages {
+    if message.fate == :kept { @fleet.mail.is_on and @dns.now >= @fleet.moving_day }
+  }
+  claim every message in @ledger.messages { message.to.service == :mail }
   // These cover any method that's added later, too.
   claim every method { dns.keeps_answers((old self).dns, @dns) }
   claim every method { ledger.keeps_history((old self).ledger, @ledger) }
@@ -53,6 +59,27 @@ pub proof fn nobody_reaches_a_ready_server(world: World, service: Service, trip:
     not routing.plan(world.dns, world.fleet, trip.provider, trip.name)
       .touches(cast.old_server(service))
   }
+}
+
+// Whether the message's provider sends it to the mailboxes that the staff are reading now, either
+// straight or by the old server's forwarding. This is worded without the rules in post.stet.
+spec fn reaches_staff(world: World, message: Message) -> Bool {
+  old_mail = world.fleet.mail
+  if world.dns.now < world.fleet.moving_day {
+    return old_mail.is_on and lookup.leads_to(world.dns, message.provider, message.to, :old_mail)
+  }
+
+  lookup.leads_to(world.dns, message.provider, message.to, :new_mail)
+    or (old_mail.is_on
+      and old_mail.forwards_to is some(name)
+      and lookup.leads_to(world.dns, message.provider, name, :new_mail))
+}
+
+proof fn retried_mail_is_read(world: World, message: Message) {
+  require post.is_next_fate(world.dns, world.fleet, message, :delivered)
+    and message.to.service == :mail
+  require message.fate == :retrying or (message.fate == :kept and world.fleet.mail.is_on)
+  claim reaches_staff(world, message)
 }
 
 // Returns false, and changes nothing, for an attempt to retire a server that isn't ready.
@@ -148,6 +175,12 @@ pub fn World.advance(edit self, trips: [Trip]) -> List<Route> {
     }
   }
 
+  // The harm that must never happen: a message is counted as delivered, and nobody will read it.
+  claim every id, message in @ledger.messages {
+    was_delivered = id < old @ledger.messages.size and old @ledger.messages[id].fate == :delivered
+    if message.fate == :delivered and not was_delivered { reaches_staff(self, message) }
+  }
+
   @dns.tick()
   if @dns.now % post.retry_interval == 0 { post.retry_waiting(edit @ledger, edit @dns, @fleet) }
 
@@ -176,6 +209,18 @@ pub fn World.advance(edit self, trips: [Trip]) -> List<Route> {
     }
   } by {
     post.fate_stands(after_retries.dns, @dns, @fleet, message, @ledger.messages[id].fate)
+  }
+
+  prove every id in old @ledger.messages.size..@ledger.messages.size {
+    if @ledger.messages[id].fate == :delivered { reaches_staff(self, @ledger.messages[id]) }
+  }
+
+  prove every id, message in old @ledger.messages {
+    if message.fate != :delivered and @ledger.messages[id].fate == :delivered {
+      reaches_staff(self, message)
+    }
+  } by {
+    retried_mail_is_read(self, message)
   }
 
   routes
