@@ -181,6 +181,15 @@ pub fn World.advance(edit self, trips: [Trip]) -> List<Route> {
     if message.fate == :delivered and not was_delivered { reaches_staff(self, message) }
   }
 
+  // Each visitor is counted once, by where the trip ended.
+  claim @visitors.old_site
+    == old @visitors.old_site + result.count(route => route.ending == :reached(:old_web))
+  claim @visitors.new_site
+    == old @visitors.new_site + result.count(route => route.ending == :reached(:new_web))
+  claim @visitors.lost
+    == old @visitors.lost
+      + result.count(route => route.name.service == :web and route.ending is :failed(_))
+
   @dns.tick()
   if @dns.now % post.retry_interval == 0 { post.retry_waiting(edit @ledger, edit @dns, @fleet) }
 
