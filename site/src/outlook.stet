@@ -1,5 +1,6 @@
 // What an old server's card says.
-import ./cast { Name, Provider, Service }
+import ./cast { Name, Provider, Server, Service }
+import ./dns { Dns }
 import ./drain
 import ./routing
 import ./world { Trip, World }
@@ -40,6 +41,22 @@ pub fn of(world: World, service: Service) -> Outlook {
       and not drain.is_drained_by(world.dns, server, until - 1)
   }
 
+  // "If you repoint now" gives the very minute too, wherever the records are then pointed.
+  claim every repointed: Dns {
+    if result is :in_records(soonest) and is_repointed(world.dns, repointed, server) {
+      soonest >= world.dns.now
+        and drain.is_drained_by(repointed, server, soonest)
+        and (soonest == world.dns.now or not drain.is_drained_by(repointed, server, soonest - 1))
+    }
+  }
+
+  // A running server's card names the first thing that holds it back: a record, a copy or mail.
+  spec is_running = world.fleet.old_one(service).is_on
+  spec is_in_records = any name: Name { world.dns.record(name).target == :server(server) }
+  spec is_drained = drain.is_drained_by(world.dns, server, world.dns.now)
+  claim (result is :in_records(_)) == (is_running and is_in_records)
+  claim (result is :draining(_)) == (is_running and not is_in_records and not is_drained)
+
   is_on = world.fleet.old_one(service).is_on
   if world.is_ready(service) {
     return if is_on { :ready } else { :retired }
@@ -53,4 +70,12 @@ pub fn of(world: World, service: Service) -> Outlook {
   }
 
   if until > world.now() { :draining(until) } else { :holding_mail }
+}
+
+// It's the same minute and the same copies are out, but no record names the server any more.
+spec fn is_repointed(before: Dns, after: Dns, server: Server) -> Bool {
+  after.now == before.now and every name: Name {
+    after.record(name).target != :server(server)
+      and every provider: Provider { after.held(provider, name) == before.held(provider, name) }
+  }
 }
