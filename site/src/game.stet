@@ -39,6 +39,18 @@ pub type Game {
   // However a game is played, it never cuts a copy short or rewrites the ledger.
   claim every method { dns.keeps_answers((old self).world.dns, @world.dns) }
   claim every method { ledger.keeps_history((old self).world.ledger, @world.ledger) }
+  claim every method { keeps_journal_true(old self, self) }
+
+// The journal only grows, and a new entry calls a server ready only if it is.
+spec fn keeps_journal_true(before: Game, after: Game) -> Bool {
+  after.journal.starts_with(before.journal) and every service: Service {
+    if is_noted(before, after, :ready(service)) { after.world.can_spare(service) }
+  }
+}
+
+spec fn is_noted(before: Game, after: Game, event: Event) -> Bool {
+  any position in before.journal.size..after.journal.size { after.journal[position].event == event }
+}
 
 pub fn Game.new(chosen: Scenario) -> Game {
   var game = Game { scenario: chosen, world: chosen.opening() }
@@ -62,24 +74,63 @@ pub fn Game.make(edit self, move: Move) -> Bool {
 
 // Lets a minute pass, unless the lease has ended. Returns the routes that were taken in it.
 pub fn Game.step(edit self) -> List<Route> {
+  // The journal says that a running server is ready in the very minute that it becomes so.
+  claim every service: Service {
+    is_noted(old self, self, :ready(service))
+      == (@world.fleet.old_one(service).is_on
+        and @world.can_spare(service)
+        and not (old self).world.can_spare(service))
+  }
+
+  // If the last copy goes while it still holds mail, the journal says that instead.
+  claim every service: Service {
+    server = cast.old_server(service)
+    is_noted(old self, self, :drained(service))
+      == (@world.fleet.old_one(service).is_on
+        and not @world.can_spare(service)
+        and drain.is_drained_by(@world.dns, server, @world.dns.now)
+        and not drain.is_drained_by(old @world.dns, server, old @world.dns.now))
+  }
+
+  claim every service: Service {
+    if (old self).world.can_spare(service) { @world.can_spare(service) }
+  }
+
   if @is_over() { return [] }
-  before = Service.all.map(service => @progress(service))
+  (web_before, mail_before) = (@progress(:web), @progress(:mail))
   routes = @world.advance(traffic.trips_at(@scenario, @now() + 1))
 
   if @now() == @scenario.moving_day { @note(:moving_day) }
   @count(routes)
-  for i, service in Service.all {
-    if @progress(service) is some(event) and before[i] != event { @note(event) }
-  }
+  spec counted = self
+  @note_progress(:web, web_before)
+  @note_progress(:mail, mail_before)
+  spec noted = self
 
   is_any_on = @world.fleet.web.is_on or @world.fleet.mail.is_on
   if is_any_on and @now() == @scenario.lease_ends_at - hour { @note(:last_hour) }
   if @is_over() { @note(:lease_ended) }
+  prove every event: Event {
+    if event is :ready(_) | :drained(_) {
+      is_noted(old self, self, event) == is_noted(counted, noted, event)
+    }
+  }
+
+  prove every event: Event {
+    is_noted(counted, noted, event)
+      == ((counted.progress(:web) == event and web_before != event)
+        or (counted.progress(:mail) == event and mail_before != event))
+  }
+
   routes
 }
 
 pub fn Game.run_until(edit self, minute: Int) {
-  while @now() < minute and not @is_over() { _ = @step() }
+  while @now() < minute and not @is_over() {
+    invariant keeps_journal_true(old self, self)
+
+    _ = @step()
+  }
 }
 
 // How close a running old server has come to being ready.
@@ -89,7 +140,21 @@ fn Game.progress(self, service: Service) -> Event? {
   if @world.is_ready(service) { :ready(service) } else { :drained(service) }
 }
 
+fn Game.note_progress(edit self, service: Service, before: Event?) {
+  claim identical(@world, old @world) and @scenario == old @scenario
+  claim every event: Event {
+    is_noted(old self, self, event) == (@progress(service) == event and before != event)
+  }
+
+  if @progress(service) is some(event) and before != event { @note(event) }
+}
+
 fn Game.count(edit self, routes: [Route]) {
+  claim identical(@world, old @world) and @scenario == old @scenario
+  claim every position in old @journal.size..@journal.size {
+    @journal[position].event is :trouble(_, _)
+  }
+
   if (@now() - scenario.start - 1) % slot_minutes == 0 { @tallies.push(Tally {}) }
   slot = @tallies.size - 1
   for route in routes {
@@ -111,4 +176,8 @@ fn Game.note_failure(edit self, trip: Trip, fault: Fault) {
   @last_failure_at = @now()
 }
 
-fn Game.note(edit self, take event: Event) { @journal.push(Entry { at: @now(), event }) }
+fn Game.note(edit self, take event: Event) {
+  proved require if event is :ready(service) { @world.can_spare(service) }
+
+  @journal.push(Entry { at: @now(), event })
+}

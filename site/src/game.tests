@@ -21,6 +21,10 @@ fn Game.forward_both(edit self) {
   expect @make(:forward(:web, :lumen)) and @make(:forward(:mail, :mail_lumen))
 }
 
+fn Game.milestones(self) -> List<Event> {
+  @journal.map(entry => entry.event).filter(event => event is :drained(_) | :ready(_))
+}
+
 // Retires each server at the last minute if it's ready, and returns the goals that were missed.
 fn Game.finish(edit self) -> List<Goal> {
   @run_until(@scenario.lease_ends_at - 1)
@@ -90,4 +94,20 @@ test "the tallies hold every trip, in half hours" {
   expect game.tallies.size == 3
   expect game.tallies.sum(it => it.direct + it.by_old + it.failed)
     == visitors.new_site + visitors.old_site + visitors.lost + game.world.ledger.messages.size
+}
+
+test "the journal calls a mail server ready only once its mail has gone, forwarding or not" {
+  var game = Game(:by_the_book)
+  game.shorten()
+  game.run_until(game.scenario.moving_day + hour)
+
+  // No mail server answers at the forwarding name, so the mail that's held stays where it is.
+  game.point(:mail_tallow, :server(:new_mail), hour)
+  expect game.make(:forward(:mail, :www_lumen))
+  game.run_until(game.now() + 7 * hour)
+  expect game.world.ledger.kept() > 0 and game.milestones() == [:drained(:mail)]
+
+  expect game.make(:forward(:mail, :mail_lumen))
+  game.run_until(game.now() + 10)
+  expect game.world.ledger.kept() == 0 and game.milestones() == [:drained(:mail), :ready(:mail)]
 }

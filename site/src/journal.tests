@@ -51,3 +51,21 @@ test "a game that's over can be rewound to moving day" {
   expect tab.texts(css(".journal time, .clock strong")) == ["Tue 12:00", "Tue 12:00"]
   expect not tab.is_disabled("Run")
 }
+
+test "neither the journal nor a notice calls a server ready while it holds mail" {
+  tab = open_tab("/")
+  edit_record(tab, "mail.tallow.example", ["5m"])
+  tab.click("Next event")
+  edit_record(tab, "mail.tallow.example", ["New mail"])
+  tab.click("Next event")
+  holding = "Nothing leads to Old mail now, but it still holds mail."
+  expect tab.texts(css(".journal li > span"))[0] == holding
+  expect tab.texts(css(".toast")).count(text => text.contains(holding)) == 1
+  expect not tab.screen().lower_ascii().contains("ready to retire")
+
+  forward(tab, "Old mail", "mail.lumen.example")
+  tab.click("Next event")
+  ready = "Old mail is ready to retire."
+  expect tab.texts(css(".journal li > span"))[0] == ready
+  expect tab.texts(css(".toast")).count(text => text.contains(ready)) == 1
+}

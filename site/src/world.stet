@@ -41,13 +41,15 @@ pub fn World.new(take dns: Dns, moving_day: Int) -> World {
 
 pub fn World.now(self) -> Int { @dns.now }
 
+// No record and no remembered answer names the service's old server, and it holds no mail.
+pub spec fn World.can_spare(self, service: Service) -> Bool {
+  holds_mail = service == :mail and @ledger.messages.any(message => message.fate == :kept)
+  drain.is_drained_by(@dns, cast.old_server(service), @dns.now) and not holds_mail
+}
+
 // Whether the service's old server can go. It's the only test behind the words "Ready to retire".
 pub fn World.is_ready(self, service: Service) -> Bool {
-  spec server = cast.old_server(service)
-  spec holds_mail = service == :mail and @ledger.messages.any(message => message.fate == :kept)
-
-  // It's ready exactly when no record and no remembered answer names it, and it holds no mail.
-  claim result == (drain.is_drained_by(@dns, server, @dns.now) and not holds_mail)
+  claim result == @can_spare(service)
 
   drain.is_drained(@dns, cast.old_server(service)) and (service == :web or @ledger.kept() == 0)
 }
@@ -80,6 +82,11 @@ proof fn retried_mail_is_read(world: World, message: Message) {
     and message.to.service == :mail
   require message.fate == :retrying or (message.fate == :kept and world.fleet.mail.is_on)
   claim reaches_staff(world, message)
+}
+
+proof fn no_retry_is_kept_once_drained(world: World, message: Message) {
+  require drain.is_drained_by(world.dns, :old_mail, world.dns.now) and message.fate != :kept
+  claim not post.is_next_fate(world.dns, world.fleet, message, :kept)
 }
 
 // Returns false, and changes nothing, for an attempt to retire a server that isn't ready.
@@ -153,6 +160,11 @@ pub fn World.advance(edit self, trips: [Trip]) -> List<Route> {
   // A countdown is never put back by traffic, and a drained server stays drained.
   claim drain.keeps_countdowns(old @dns, @dns)
 
+  // No mail reaches a ready server either, so it stays ready.
+  claim every service: Service {
+    if (old self).can_spare(service) { @can_spare(service) }
+  }
+
   // Each message that's sent gets one new entry in the ledger, in the state that its route
   // deserves.
   claim @ledger.messages.size
@@ -200,6 +212,9 @@ pub fn World.advance(edit self, trips: [Trip]) -> List<Route> {
     invariant dns.only_refreshes(after_retries.dns, @dns) and @dns.now == after_retries.dns.now
     invariant @ledger.messages.size >= after_retries.ledger.messages.size
     invariant every id, message in after_retries.ledger.messages { @ledger.messages[id] == message }
+    invariant every id in after_retries.ledger.messages.size..@ledger.messages.size {
+      if (old self).can_spare(:mail) { @ledger.messages[id].fate != :kept }
+    }
 
     route = routing.travel(edit @dns, @fleet, trip.provider, trip.name)
     match (trip.name.service, route.ending) {
@@ -230,6 +245,15 @@ pub fn World.advance(edit self, trips: [Trip]) -> List<Route> {
     }
   } by {
     retried_mail_is_read(self, message)
+  }
+
+  prove if (old self).can_spare(:mail) {
+    every message in @ledger.messages { message.fate != :kept }
+  } by {
+    prove drain.is_drained_by(@dns, :old_mail, @dns.now)
+    prove every id, message in old @ledger.messages { @ledger.messages[id].fate != :kept } by {
+      no_retry_is_kept_once_drained(self, message)
+    }
   }
 
   routes
