@@ -92,6 +92,7 @@ pub fn Game.step(edit self) -> List<Route> {
         and not drain.is_drained_by(old @world.dns, server, old @world.dns.now))
   }
 
+  // So what the journal has said stays true while time passes.
   claim every service: Service {
     if (old self).world.can_spare(service) { @world.can_spare(service) }
   }
@@ -126,11 +127,7 @@ pub fn Game.step(edit self) -> List<Route> {
 }
 
 pub fn Game.run_until(edit self, minute: Int) {
-  while @now() < minute and not @is_over() {
-    invariant keeps_journal_true(old self, self)
-
-    _ = @step()
-  }
+  while @now() < minute and not @is_over() { _ = @step() }
 }
 
 // How close a running old server has come to being ready.

@@ -73,8 +73,6 @@ pub proof fn fate_stands(before: Dns, after: Dns, fleet: Fleet, message: Message
     prove every chain: Chain {
       lookup.is_chain(after, message.provider, name, chain)
         == lookup.is_chain(before, message.provider, name, chain)
-    } by {
-      lookup.chain_stands(before, after, message.provider, name, chain)
     }
   }
 }
@@ -101,8 +99,6 @@ pub fn retry_waiting(edit ledger: Ledger, edit dns: Dns, fleet: Fleet) {
 
   if ledger.waiting == 0 { return }
   for id in 0..ledger.messages.size {
-    invariant only_refreshes(old dns, dns) and dns.now == old dns.now
-    invariant ledger.messages.size == old ledger.messages.size
     invariant every later in id..ledger.messages.size {
       ledger.messages[later] == old ledger.messages[later]
     }

@@ -91,11 +91,14 @@ pub spec fn was_taken(dns: Dns, fleet: Fleet, route: Route) -> Bool {
     and if route.onward is some(onward) { lookup.is_remembered(dns, route.provider, onward) }
 }
 
+// A route that was right earlier in the minute is still right after other trips.
 pub proof fn route_stands(before: Dns, after: Dns, fleet: Fleet, route: Route) {
   require only_refreshes(before, after) and after.now == before.now
   claim is_route(after, fleet, route) == is_route(before, fleet, route)
 
   lookup.chain_stands(before, after, route.provider, route.name, route.first)
+
+  // So does the forwarding name's chain, if there is one.
   if route.onward is some(onward) and fleet.old_one(route.name.service).forwards_to is some(next) {
     lookup.chain_stands(before, after, route.provider, next, onward)
   }
@@ -164,6 +167,8 @@ pub fn relay(edit dns: Dns, fleet: Fleet, provider: Provider, name: Name) -> End
   knock_onward(fleet, dns.now, chain, :mail)
 }
 
+// Whether this provider has looked the name up in this minute, remembered each link, and found
+// this.
 pub spec fn was_relayed(
   dns: Dns,
   fleet: Fleet,

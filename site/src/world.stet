@@ -227,6 +227,7 @@ pub fn World.advance(edit self, trips: [Trip]) -> List<Route> {
     routes.push(route)
   }
 
+  // The retries came first, and the trips since then haven't changed what they deserved.
   prove every id, message in old @ledger.messages {
     if @dns.now % 10 == 0 {
       post.is_next_fate(@dns, @fleet, message, @ledger.messages[id].fate)
@@ -235,6 +236,7 @@ pub fn World.advance(edit self, trips: [Trip]) -> List<Route> {
     post.fate_stands(after_retries.dns, @dns, @fleet, message, @ledger.messages[id].fate)
   }
 
+  // What was delivered is read, whether it's new or was waiting.
   prove every id in old @ledger.messages.size..@ledger.messages.size {
     if @ledger.messages[id].fate == :delivered { reaches_staff(self, @ledger.messages[id]) }
   }
