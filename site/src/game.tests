@@ -111,3 +111,9 @@ test "the journal calls a mail server ready only once its mail has gone, forward
   game.run_until(game.now() + 10)
   expect game.world.ledger.kept() == 0 and game.milestones() == [:drained(:mail), :ready(:mail)]
 }
+
+test "a server whose plug was pulled too soon doesn't count as retired" {
+  var game = Game(:by_the_book)
+  for service in Service.all { expect game.make(:pull_plug(service)) }
+  expect not Goal.servers_retired.is_met(game.world)
+}
