@@ -92,6 +92,22 @@ test "the mail log lists the newest message first" {
     and cells[3..6] == ["mail.tallow.example", "Waiting", "the sender is retrying"]
 }
 
+test "the mail log shows held mail as waiting, and mail for the new name as delivered" {
+  tab = open_tab("/")
+  tab.click("Next event")
+  tab.click("+1 hour")
+  tab.click(css(".mail .link"))
+  cells = tab.texts(css("dialog tbody td"))
+  var rows = Set<Text>()
+  for row in cells.chunks(6) {
+    if row[1].starts_with("Tue 12:") { rows.add(row[3..].join(" | ")) }
+  }
+
+  expect rows.size == 2
+  expect rows.has("mail.tallow.example | Waiting | held on the old server")
+  expect rows.has("mail.lumen.example | Delivered | ")
+}
+
 test "the timeline puts trips that go straight to a new server on top" {
   tab = open_tab("/")
   noon = day + 12 * hour

@@ -1,5 +1,9 @@
 import test_tabs { BrowserTab, css, open_tab }
-import ./helpers { edit_record, forward }
+import ./clock { day, hour }
+import ./dns { Record }
+import ./helpers { edit_record, forward, open_saved }
+import ./recording { Recording, TimedMove }
+import ./world { Move }
 
 with test_tabs
 
@@ -73,6 +77,8 @@ test "the old mail server isn't ready until its mail has been forwarded" {
   forward(tab, "Old mail", "mail.lumen.example")
   expect tab.is_visible("Forwards to mail.lumen")
   expect tab.is_visible("It tries to pass its mail on every 10 minutes.")
+  expect tab.texts(css(".card-mail .headline")) == ["Holding mail"]
+  expect not tab.is_visible("Retire Old mail")
   tab.click("Next event")
   tab.click("Retire Old mail")
   expect tab.texts(css(".card-mail :is(.headline, li)"))
@@ -110,4 +116,19 @@ test "a countdown that ends after moving day, but within the lease, isn't called
   edit_record(tab, "tallow.example", ["5m"])
   tab.click("Next event")
   expect web_card(tab)[1] == "If you repoint now, the last copy goes in 3h 2m."
+}
+
+test "a server isn't offered for retirement until its countdown's last minute has passed" {
+  repoint = Move.set_record(:tallow, Record { target: :server(:new_web), lifetime: 5 })
+  (now, headline) =
+    each((day + 7 * hour + 19, "1m to go"), (day + 7 * hour + 20, "Ready to retire"))
+  tab = open_saved(Recording {
+    scenario: :by_the_book,
+    moves: [TimedMove { at: 9 * hour, move: repoint }],
+    now,
+  })
+
+  is_ready = headline == "Ready to retire"
+  expect web_card(tab)[0] == headline and tab.is_visible("Retire Old web") == is_ready
+  expect tab.is_visible("Old web is ready to retire.") == is_ready
 }
