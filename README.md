@@ -29,8 +29,13 @@ Follow the checklist, and press **Run**. The clock stops itself when something n
 **Shortening a lifetime never shortens a copy that's been handed out.** It's proved that no move
 changes any copy, and that as time and traffic pass, a copy stays as it is until its time is up. A
 new copy lasts for the lifetime that the record states at that moment, plus the provider's overstay.
-While a provider holds a copy, that's its answer for the name. Following a chain of aliases from
-one answer to the next is only tested.
+While a provider holds a copy, that's its answer for the name, and otherwise the record is. It's
+also proved that:
+
+- a lookup takes each alias that its provider believes in, and ends at a server, a missing name or
+  a name that it has already passed;
+- each visit, message, retry and forward leaves its provider with a copy of each link that it used;
+- a move changes just what it names, so a server that's switched on again keeps its forwarding.
 
 **A server is never marked ready to retire while an unexpired answer leads to it.** It's proved
 that a server is ready exactly when no record names it, no copy in use names it (expired or not),
@@ -38,28 +43,56 @@ and it holds no mail. It's also proved that:
 
 - nobody, asking for any name at any provider, would be sent or forwarded to a ready server;
 - retiring is refused exactly when the server isn't ready;
-- a countdown ends in the very minute that the last copy goes, and traffic never puts it back.
+- a countdown ends in the very minute that the last copy goes, and traffic never puts it back;
+- the time in "If you repoint now" is that minute too, wherever you then point the records;
+- the journal gets an entry that a server is ready only when it is, and always gets one in the
+  minute that waiting makes a running server ready;
+- a ready server stays ready as time and traffic pass.
 
-You can still pull the plug, and the card then says "Off too soon" while anything leads there.
+A journal entry, and its five-second notice, tell of the minute when it was made. If you then point
+a record back at the server, or rewind, it's the card that says how things stand. A server that's
+made ready by a move gets no entry. You can still pull the plug, and the card then says "Off too
+soon" while anything leads there.
 
 **Every message is counted once, as delivered, waiting or bounced.** It's proved that each message
 sent adds one entry to the ledger, that each total is the number of entries in that state, and that
 the three add up to all that were sent. No entry is dropped, and one that's delivered or bounced
-never changes. Which of the three a message deserves is only tested.
+never changes. It's also proved that:
 
-No proof says what the page draws. Page tests read back the cards, beliefs, traces, totals, map,
-timeline, dry runs and report. The count of visitors, the checklist, the goals, saving and rewinding
-are only tested too.
+- a message gets the state that the rules in the next section give it, when it's sent, at each
+  retry and when the old server passes it on, always by what its own provider believes;
+- a message is counted as delivered only if it's led to the mailboxes that the staff are reading in
+  that minute;
+- pulling the plug bounces just the mail that the old server holds, and no other move touches mail;
+- each visitor is counted once too, as at the new site, at the old site or lost;
+- the report's goals of retiring both servers and delivering every message are met exactly when
+  that's so.
+
+### Where the proofs stop
+
+They're about one game as it goes forward, for any moves and any traffic. These are only tested:
+
+- **What the page draws,** including the words and times on a card, in the journal and in a notice.
+  Page tests read those back, with the beliefs, traces, totals, mail log, map, timeline, dry runs
+  and report.
+- **What's fed to the rules:** each scenario's opening records and copies, each provider's overstay,
+  the traffic, and that the controls make the moves that they name.
+- **Saving, rewinding and dry runs,** which play a second game by the same rules.
+- **The checklist, the other two goals** and the journal's other entries.
+
+None of the three rules depends on a check at run time.
 
 ## What the brief left open
 
 - A copy that's being overstayed holds a server back, just as an unexpired one does. The console
   can see every provider's memory, which a real administrator can't.
-- The new servers come on at moving day. From then on, mail that reaches the old server waits there
-  until it's forwarded, and bounces if the plug is pulled.
+- The new servers come on at moving day, and the staff leave the old mailboxes. From then on, mail
+  that reaches the old server waits there until it's forwarded, and bounces if the plug is pulled.
 - Forwarding is to a name, which the visitor's or sender's provider looks up. If that leads back to
-  the same server, the visitor is lost and the message bounces.
-- A sender that gets no answer retries every 10 minutes for 8 hours. A visitor tries once.
+  the same server, the visitor is lost and the message bounces. The old server tries to pass on the
+  mail that it holds every 10 minutes, and keeps it for as long as no mail server answers.
+- A sender that gets no answer retries every 10 minutes for 8 hours, and then the message bounces.
+  A missing name or a circle bounces it at once. A visitor tries once.
 - A `mail.` name stands in for a domain's MX record. "No such name" is remembered like any answer.
 - A game ends with the old servers' lease, and nothing after that is counted.
 
