@@ -44,7 +44,7 @@ and it holds no mail. It's also proved that:
 - nobody, asking for any name at any provider, would be sent or forwarded to a ready server;
 - retiring is refused exactly when the server isn't ready;
 - a countdown ends in the very minute that the last copy goes, and traffic never puts it back;
-- the time in "If you repoint now" is that minute too, wherever you then point the records;
+- the time in "If you repoint now" is that minute too, wherever else you then point the records;
 - the journal gets an entry that a server is ready only when it is, and always gets one in the
   minute that waiting makes a running server ready;
 - a ready server stays ready as time and traffic pass.

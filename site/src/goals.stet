@@ -14,8 +14,11 @@ pub table Goal    | label: Str {
 pub fn Goal.is_met(self, world: World) -> Bool {
   // A server that's off too soon isn't retired, and a message that's waiting isn't delivered.
   claim if self == :servers_retired {
-    result == every service: Service { world.can_spare(service) and not world.fleet.old_one(service).is_on }
+    result == every service: Service {
+      world.can_spare(service) and not world.fleet.old_one(service).is_on
+    }
   }
+
   claim if self == :mail_delivered {
     result == every message in world.ledger.messages { message.fate == :delivered }
   }
