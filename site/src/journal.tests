@@ -69,3 +69,26 @@ test "neither the journal nor a notice calls a server ready while it holds mail"
   expect tab.texts(css(".journal li > span"))[0] == ready
   expect tab.texts(css(".toast")).count(text => text.contains(ready)) == 1
 }
+
+test "a notice that a server is ready goes as soon as it isn't" {
+  tab = open_tab("/")
+  edit_record(tab, "tallow.example", ["New web"])
+  while not tab.is_visible("Retire Old web") { tab.click("Next event") }
+  expect tab.has_text(css(".toasts"), "Old web is ready to retire.")
+
+  tab.click("Undo: You set tallow.example to “New web”, with a lifetime of 1d.")
+  tab.click("Go back")
+  expect tab.texts(css(".card-web li"))[1] == "6 unexpired"
+  expect not tab.screen().contains("is ready to retire")
+}
+
+test "the journal stops calling a server ready once a record names it again" {
+  tab = open_tab("/")
+  edit_record(tab, "tallow.example", ["New web"])
+  while not tab.is_visible("Retire Old web") { tab.click("Next event") }
+  expect tab.texts(css(".journal li > span"))[0] == "Old web is ready to retire."
+
+  edit_record(tab, "tallow.example", ["Old web"])
+  tab.click("+1 hour")
+  expect tab.texts(css(".journal li > span"))[1] == "Old web was ready then, but is needed again."
+}
