@@ -1,6 +1,13 @@
-import test_tabs { css, open_tab, wait }
+import test_tabs { BrowserTab, css, open_tab, wait }
+import ./cast { Name }
+import ./clock { day, hour }
+import ./dns { Record }
+import ./helpers { open_saved }
+import ./recording { Recording, TimedMove }
 
 with test_tabs
+
+const noon = day + 12 * hour
 
 test "the clock waits to be started, runs at its speed, and pauses" {
   tab = open_tab("/")
@@ -47,4 +54,70 @@ test "clicking at random never breaks the page" {
   tab = open_tab("/")
   tab.set_frame_rate(4)
   tab.run_random_steps(120)
+}
+
+type Deed = next_event | skip_an_hour | repoint(Service) | forward_mail | retire | undo | restart
+
+fn perform(tab: BrowserTab, deed: Deed) {
+  match deed {
+    :next_event => tab.click("Next event")
+    :skip_an_hour => tab.click("+1 hour")
+    :repoint(service) => {
+      tab.click(if service == :web { "Edit tallow.example" } else { "Edit mail.tallow.example" })
+      (old_one, new_one) = (cast.old_server(service).label, cast.new_server(service).label)
+      tab.click(if tab.is_checked(old_one) { new_one } else { old_one })
+      tab.click("Save")
+    }
+    :forward_mail => if tab.has_text(css(".card-mail"), "Forwarding is off") {
+      helpers.forward(tab, "Old mail", "mail.lumen.example")
+    }
+    :retire => for button in ["Retire Old web", "Retire Old mail"] {
+      if tab.is_visible(button) { tab.click(button) }
+    }
+    :undo => {
+      newest = css(".journal li:nth-child(1 of :has([aria-label^=Undo])) button")
+      if tab.count(newest) == 0 { return }
+      tab.click(newest)
+      tab.click("Go back")
+    }
+    :restart => {
+      tab.click("Scenarios")
+      tab.click("Restart By the book")
+    }
+  }
+}
+
+// The table of beliefs is the judge here, since it doesn't go through `is_ready`.
+fn expect_honest_about(tab: BrowserTab, service: Service) {
+  (server, screen) = (cast.old_server(service).label, tab.screen())
+  is_led_to = tab.texts(css(".record span, .belief span")).any(text => text.starts_with(server))
+  holds_mail = service == :mail and tab.texts(css(".card-mail li"))[3] != "0 mail held"
+  can_go = not is_led_to and not holds_mail
+
+  headline = tab.texts(css(".card-{service.name} .headline"))[0]
+  expect (headline is "Ready to retire" | "Retired") == can_go
+  expect can_go or not (screen.contains("{server} is ready") or tab.is_visible("Retire {server}"))
+  expect not (is_led_to and screen.contains("Nothing leads to {server}"))
+}
+
+test "whatever is done, no part of the page says that a needed server can go" (deeds: [Deed; 5]) {
+  set_time_limit(2m)
+  var moves = List<TimedMove>()
+  for (name, service) in [(Name.tallow, Service.web), (Name.mail_tallow, Service.mail)] {
+    for (at, server) in [(9 * hour, cast.old_server(service)), (noon, cast.new_server(service))] {
+      record = Record { target: :server(server), lifetime: 5 }
+      moves.push(TimedMove { at, move: :set_record(name, record) })
+    }
+  }
+
+  moves.sort_by(timed => timed.at)
+  tab = open_saved(Recording { scenario: :by_the_book, moves, now: noon })
+
+  // The last copies go now, and the page announces it of each server.
+  for _ in 0..2 { tab.click("Next event") }
+  for deed in deeds {
+    perform(tab, deed)
+    for service in Service.all { expect_honest_about(tab, service) }
+    if tab.is_visible("Look back") { return }
+  }
 }
