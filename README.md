@@ -49,10 +49,10 @@ and it holds no mail. It's also proved that:
   minute that waiting makes a running server ready;
 - a ready server stays ready as time and traffic pass.
 
-A journal entry, and its five-second notice, tell of the minute when it was made. If you then point
-a record back at the server, or rewind, it's the card that says how things stand. A server that's
-made ready by a move gets no entry. You can still pull the plug, and the card then says "Off too
-soon" while anything leads there.
+The notice that a server is ready follows its card, and goes as soon as the card changes. If you
+point a record back at the server, the journal's entry says that it's needed again. Those two are
+only tested. A server that's made ready by a move gets the notice, but no entry. You can still pull
+the plug, and the card then says "Off too soon" while anything leads there.
 
 **Every message is counted once, as delivered, waiting or bounced.** It's proved that each message
 sent adds one entry to the ledger, that each total is the number of entries in that state, and that

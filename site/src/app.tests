@@ -1,3 +1,4 @@
+import random
 import test_tabs { BrowserTab, css, open_tab, wait }
 import ./cast { Name }
 import ./clock { day, hour }
@@ -58,6 +59,17 @@ test "clicking at random never breaks the page" {
 
 type Deed = next_event | skip_an_hour | repoint(Service) | forward_mail | retire | undo | restart
 
+const every_deed: List<Deed> = [
+  :next_event,
+  :skip_an_hour,
+  :repoint(:web),
+  :repoint(:mail),
+  :forward_mail,
+  :retire,
+  :undo,
+  :restart,
+]
+
 fn perform(tab: BrowserTab, deed: Deed) {
   match deed {
     :next_event => tab.click("Next event")
@@ -100,8 +112,15 @@ fn expect_honest_about(tab: BrowserTab, service: Service) {
   expect not (is_led_to and screen.contains("Nothing leads to {server}"))
 }
 
-test "whatever is done, no part of the page says that a needed server can go" (deeds: [Deed; 5]) {
+test "whatever is done, no part of the page says that a needed server can go" {
   set_time_limit(2m)
+
+  // Each kind of deed goes first once, and then they all follow in a shuffled order.
+  first = each(0..every_deed.size)
+  var rng = random.new(first), deeds = copy every_deed
+  rng.shuffle(edit deeds)
+  deeds.insert(0, every_deed[first])
+
   var moves = List<TimedMove>()
   for (name, service) in [(Name.tallow, Service.web), (Name.mail_tallow, Service.mail)] {
     for (at, server) in [(9 * hour, cast.old_server(service)), (noon, cast.new_server(service))] {

@@ -23,13 +23,16 @@ pub view Journal() {
 }
 
 view Line(position: Size, entry: Entry) {
-  <li class={tone(entry.event)}>
+  live correction = words.correction(entry.event, session.world)
+  live text = @correction else words.event(entry.event)
+
+  <li class={if @correction is none { tone(entry.event) } else { "tone-old" }}>
     <time>{clock.moment(entry.at)}</time>
-    <span>{words.event(entry.event)}</span>
+    <span>{@text}</span>
     if rewind_label(entry.event) is some(label) {
       <button
         class="ghost small"
-        aria-label="{label}: {words.event(entry.event)}"
+        aria-label="{label}: {@text}"
         on.click={await ask_to_rewind(position, entry.at)}
       >
         <Icon name={icons.rotate_ccw}/>{label}

@@ -1,17 +1,41 @@
 // An old server: how long until it can go, what's holding it up, and its controls.
 import icons { Icon }
+import widgets/toasts
 import ./cast { Service }
 import ./clock { moment, span }
 import ./drain
+import ./game { Event }
 import ./outlook { Outlook }
 import ./post
 import ./session
+import ./words
 
 pub view ServerCard(service: Service) {
   live server = cast.old_server(service)
   live state = outlook.of(session.world, service)
+  live news: Event? = match @state {
+    :ready => :ready(service)
+    :holding_mail => :drained(service)
+    else => none
+  }
 
-  <section class="panel server-card card-{service.name} {tone(@state)}" aria-label={@server.label}>
+  // A toast that has a button goes when its task is stopped, so this one is never out of date.
+  task announce {
+    run while not session.is_over
+    restart on @news
+
+    event = @news else return
+    if await toasts.show_with_button(words.event(event), "Show") {
+      Window.focus("card-{service.name}")
+    }
+  }
+
+  <section
+    id="card-{service.name}"
+    class="panel server-card card-{service.name} {tone(@state)}"
+    aria-label={@server.label}
+    tabindex="-1"
+  >
     <header>
       <h2>
         <Icon name={if service == :web { icons.globe } else { icons.mail }}/>{@server.label}

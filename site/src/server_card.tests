@@ -132,3 +132,16 @@ test "a server isn't offered for retirement until its countdown's last minute ha
   expect web_card(tab)[0] == headline and tab.is_visible("Retire Old web") == is_ready
   expect tab.is_visible("Old web is ready to retire.") == is_ready
 }
+
+test "a server that's made ready by a move is announced too, and the notice leads to its card" {
+  tab = open_tab("/")
+  edit_record(tab, "tallow.example", ["New web"])
+  while not tab.is_visible("Retire Old web") { tab.click("Next event") }
+  edit_record(tab, "tallow.example", ["Old web"])
+  expect not tab.has_text(css(".toasts"), "Old web is ready to retire.")
+
+  edit_record(tab, "tallow.example", ["New web"])
+  expect tab.has_text(css(".toasts"), "Old web is ready to retire.")
+  tab.click("Show")
+  expect tab.is_focused(css(".card-web"))
+}

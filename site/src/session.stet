@@ -77,6 +77,8 @@ fn run_for(minutes: Int, stops_early: Bool = true) {
 }
 
 fn announce(event: Event) {
+  // A server's card announces these, so that it can take them back.
+  if event is :ready(_) | :drained(_) { return }
   toasts.show(words.event(event), kind: if event is :trouble(_, _) { :error } else { :info })
 }
 

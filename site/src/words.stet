@@ -2,9 +2,10 @@
 import ./cast { old_server }
 import ./clock
 import ./dns { Target }
+import ./drain
 import ./game { Event }
 import ./routing { Course }
-import ./world { Move }
+import ./world { Move, World }
 
 pub table tone(course: Course) -> Literal {
   :by_old => "tone-old"
@@ -37,6 +38,17 @@ pub fn event(event: Event) -> Text {
       "Someone at {trip.provider.label} couldn't reach {trip.name.label}: {fault.label}."
     :last_hour => "The lease ends in an hour, and an old server is still on."
     :lease_ended => "The lease on the old servers has ended."
+  }
+}
+
+// What the journal says in place of an event that's no longer true of the server.
+pub fn correction(event: Event, world: World) -> Text? {
+  match event {
+    :ready(service) if not world.is_ready(service) =>
+      "{old_server(service).label} was ready then, but is needed again."
+    :drained(service) if not drain.is_drained(world.dns, old_server(service)) =>
+      "Nothing led to {old_server(service).label} then, but something does now."
+    else => none
   }
 }
 
