@@ -132,3 +132,17 @@ test "the dry run for pulling the plug counts everyone who's still to come" {
   bounced = trips(:mail, 9 * hour, 2 * day - 8 * hour).with_commas()
   expect tab.texts(css(".dry-run strong")) == ["0 visitors lost, {bounced} messages bounced."]
 }
+
+test "a dry run doesn't pass mail that would never be delivered" {
+  tab = open_tab("/")
+  noon = day + 12 * hour
+  for _ in 0..2 { tab.click("Next event") }
+  tab.click("Forwarding for Old mail")
+  held = trips(:mail, noon - 1, 2 * day)
+  stranded = "0 visitors lost, 0 messages bounced, {held} left waiting."
+  expect tab.texts(css(".dry-run.tone-old strong")) == [stranded]
+
+  tab.click("mail.lumen.example")
+  expect tab.count(css(".dry-run.tone-new")) == 1
+  expect tab.is_visible("Without this change: {stranded}")
+}
