@@ -1,8 +1,11 @@
 // Dry runs, which play a copy of the game to the end of the lease with nobody at the console.
 import ./game { Game }
-import ./world { Move }
+import ./goals { Goal }
+import ./world { Move, World }
 
 pub data Losses { visitors: Int, messages: Int }
+
+pub fn Losses.is_clean(self) -> Bool { @visitors == 0 and @messages == 0 }
 
 // What's still to be lost if nothing more is done.
 pub fn left_alone(game: Game) -> Losses { losses(game, copy game) }
@@ -16,9 +19,26 @@ pub fn after(game: Game, move: Move) -> Losses {
 
 fn losses(game: Game, take trial: Game) -> Losses {
   trial.run_until(trial.scenario.lease_ends_at)
+  between(game.world, trial.world)
+}
+
+fn between(today: World, end: World) -> Losses {
+  // A dry run is clean just when no more visitors are lost, and the only mail that isn't delivered
+  // in the end is what had bounced already.
+  spec undelivered = end.ledger.messages.count(message => message.fate != :delivered)
+  claim if end.ledger.bounced >= today.ledger.bounced {
+    result.is_clean()
+      == (end.visitors.lost == today.visitors.lost and undelivered == today.ledger.bounced)
+  }
+
+  // So if nothing has been lost yet, it says what the report will say.
+  claim if today.visitors.lost == 0 and today.ledger.bounced == 0 {
+    result.is_clean() == (Goal.no_visitor_lost.is_met(end) and Goal.mail_delivered.is_met(end))
+  }
+
   Losses {
-    visitors: trial.world.visitors.lost - game.world.visitors.lost,
-    messages: trial.world.ledger.bounced - game.world.ledger.bounced,
+    visitors: end.visitors.lost - today.visitors.lost,
+    messages: end.ledger.bounced - today.ledger.bounced,
   }
 }
 

@@ -37,7 +37,7 @@ pub view MoveDialog(
 view DryRun(move: Move?) {
   live as_it_is = forecast.left_alone(session.game)
   live changed = if move is some(chosen) { forecast.after(session.game, chosen) } else { @as_it_is }
-  live is_harmless = @changed == Losses { visitors: 0, messages: 0 }
+  live is_harmless = @changed.is_clean()
 
   <div
     class="dry-run"
@@ -63,9 +63,7 @@ view DryRun(move: Move?) {
 }
 
 fn describe(losses: Losses) -> Text {
-  if losses == (Losses { visitors: 0, messages: 0 }) {
-    return "No visitor is lost and no message bounces."
-  }
+  if losses.is_clean() { return "No visitor is lost and no message bounces." }
 
   "{losses.visitors.with_noun("visitor", "visitors")} lost, {losses.messages.with_noun("message", "messages")} bounced."
 }
