@@ -19,7 +19,8 @@ Follow the checklist, and press **Run**. The clock stops itself when something n
   it, or a belief to trace it link by link.
 - **Each old server's card** counts down to when its last copy goes, and has its forwarding and its
   off switch.
-- **A dry run** in each editing dialog shows what the change would cost before you make it.
+- **A dry run** in each editing dialog shows what the change would cost before you make it. That
+  includes the mail that would still be waiting when the lease ends.
 - **The journal** can undo any of your moves, by going back to just before it.
 - There are three scenarios, and each can be finished with no loss. The game is saved in the
   browser. Tabs share that one save, and the last one played wins.

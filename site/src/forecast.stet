@@ -3,9 +3,10 @@ import ./game { Game }
 import ./goals { Goal }
 import ./world { Move, World }
 
-pub data Losses { visitors: Int, messages: Int }
+// Mail that's still waiting when the lease ends is never delivered, so it counts too.
+pub data Losses { visitors: Int, bounced: Int, waiting: Int }
 
-pub fn Losses.is_clean(self) -> Bool { @visitors == 0 and @messages == 0 }
+pub fn Losses.is_clean(self) -> Bool { @visitors == 0 and @bounced == 0 and @waiting == 0 }
 
 // What's still to be lost if nothing more is done.
 pub fn left_alone(game: Game) -> Losses { losses(game, copy game) }
@@ -38,7 +39,8 @@ fn between(today: World, end: World) -> Losses {
 
   Losses {
     visitors: end.visitors.lost - today.visitors.lost,
-    messages: end.ledger.bounced - today.ledger.bounced,
+    bounced: end.ledger.bounced - today.ledger.bounced,
+    waiting: end.ledger.waiting,
   }
 }
 
@@ -53,5 +55,6 @@ test "a dry run gives what then happens, and leaves out what was lost already" {
   expect game.make(:switch_on(:web))
   game.run_until(game.scenario.lease_ends_at)
   expect game.world.visitors.lost == before.visitors.lost + predicted.visitors
-  expect game.world.ledger.bounced == before.ledger.bounced + predicted.messages
+  expect game.world.ledger.bounced == before.ledger.bounced + predicted.bounced
+  expect game.world.ledger.waiting == predicted.waiting
 }

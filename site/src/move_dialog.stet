@@ -37,14 +37,8 @@ pub view MoveDialog(
 view DryRun(move: Move?) {
   live as_it_is = forecast.left_alone(session.game)
   live changed = if move is some(chosen) { forecast.after(session.game, chosen) } else { @as_it_is }
-  live is_harmless = @changed.is_clean()
 
-  <div
-    class="dry-run"
-    class.tone-new={@is_harmless}
-    class.tone-failed={not @is_harmless}
-    role="status"
-  >
+  <div class="dry-run {tone(@changed)}" role="status">
     <Icon name={icons.flask_conical}/>
     <div>
       <small>"Dry run to the end of the lease, if you did nothing more"</small>
@@ -62,10 +56,18 @@ view DryRun(move: Move?) {
   </div>
 }
 
+// The colors are those of the totals, where waiting mail is amber.
+fn tone(losses: Losses) -> Literal {
+  if losses.is_clean() { return "tone-new" }
+  if losses.visitors > 0 or losses.bounced > 0 { "tone-failed" } else { "tone-old" }
+}
+
 fn describe(losses: Losses) -> Text {
   if losses.is_clean() { return "No visitor is lost and no message bounces." }
-
-  "{losses.visitors.with_noun("visitor", "visitors")} lost, {losses.messages.with_noun("message", "messages")} bounced."
+  lost = "{losses.visitors.with_noun("visitor", "visitors")} lost"
+  bounced = "{losses.bounced.with_noun("message", "messages")} bounced"
+  waiting = if losses.waiting > 0 { ", {losses.waiting.with_commas()} left waiting" } else { "" }
+  "{lost}, {bounced}{waiting}."
 }
 
 // One radio button in a `.choices` fieldset.

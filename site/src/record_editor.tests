@@ -30,12 +30,13 @@ test "the editor says who holds copies, and dry-runs the draft" {
   expect tab.texts(css(".copies")) == [
     "6 providers hold a copy that no edit can reach. The last to let go is Harbor, at Tue 07:20.",
   ]
-  expect tab.texts(css(".dry-run strong")) == ["No visitor is lost and no message bounces."]
+  as_it_is = "0 visitors lost, 0 messages bounced, 261 left waiting."
+  expect tab.texts(css(".dry-run strong")) == [as_it_is]
 
   tab.click("New web")
-  forecast = tab.texts(css(".dry-run strong"))[0]
-  expect forecast.ends_with(" visitors lost, 0 messages bounced.") and not forecast.starts_with("0")
-  expect tab.is_visible("Without this change: no visitor is lost and no message bounces.")
+  forecast = tab.texts(css(".dry-run.tone-failed strong"))[0]
+  expect forecast.ends_with(" visitors lost, 0 messages bounced, 261 left waiting.")
+  expect not forecast.starts_with("0") and tab.is_visible("Without this change: {as_it_is}")
 }
 
 test "a draft that's abandoned changes nothing, and doesn't come back" {

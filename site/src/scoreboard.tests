@@ -124,13 +124,17 @@ test "the dry run for pulling the plug counts everyone who's still to come" {
   tab = open_tab("/")
   tab.click("Pull the plug on Old web")
   lost = trips(:web, 9 * hour, 2 * day).with_commas()
-  expect tab.texts(css(".dry-run strong")) == ["{lost} visitors lost, 0 messages bounced."]
+  held = trips(:mail, day + 12 * hour - 1, 2 * day)
+  expect tab.texts(css(".dry-run strong"))
+    == ["{lost} visitors lost, 0 messages bounced, {held} left waiting."]
   tab.click("Cancel")
 
   // Senders give up after eight hours, so the last eight hours' mail is still waiting at the end.
   tab.click("Pull the plug on Old mail")
   bounced = trips(:mail, 9 * hour, 2 * day - 8 * hour).with_commas()
-  expect tab.texts(css(".dry-run strong")) == ["0 visitors lost, {bounced} messages bounced."]
+  waiting = trips(:mail, 2 * day - 8 * hour, 2 * day)
+  expect tab.texts(css(".dry-run strong"))
+    == ["0 visitors lost, {bounced} messages bounced, {waiting} left waiting."]
 }
 
 test "a dry run doesn't pass mail that would never be delivered" {
@@ -143,6 +147,7 @@ test "a dry run doesn't pass mail that would never be delivered" {
   expect tab.texts(css(".dry-run.tone-old strong")) == [stranded]
 
   tab.click("mail.lumen.example")
-  expect tab.count(css(".dry-run.tone-new")) == 1
+  expect tab.texts(css(".dry-run.tone-new strong"))
+    == ["No visitor is lost and no message bounces."]
   expect tab.is_visible("Without this change: {stranded}")
 }
