@@ -117,3 +117,15 @@ test "a server whose plug was pulled too soon doesn't count as retired" {
   for service in Service.all { expect game.make(:pull_plug(service)) }
   expect not Goal.servers_retired.is_met(game.world)
 }
+
+test "the journal tells of held mail that bounces, in a minute when no new trip fails" {
+  var game = Game(:by_the_book)
+  game.shorten()
+  game.run_until(game.scenario.moving_day)
+  game.repoint()
+  game.run_until(game.now() + 2 * hour + 9)
+  expect game.make(:forward(:mail, :mail_tallow))
+  expect game.step().all(route => route.ending is :reached(_))
+  expect game.world.ledger.bounced == 21
+  expect game.journal.last()?.event is some(:trouble(Trip { name: :mail_tallow, .. }, :circle))
+}

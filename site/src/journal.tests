@@ -92,3 +92,20 @@ test "the journal stops calling a server ready once a record names it again" {
   tab.click("+1 hour")
   expect tab.texts(css(".journal li > span"))[1] == "Old web was ready then, but is needed again."
 }
+
+test "a second mistake stops the clock, though the first is still losing visitors" {
+  tab = open_tab("/")
+  edit_record(tab, "tallow.example", ["New web"])
+  tab.click("Next event")
+  expect tab.texts(css(".journal li > span"))[0].ends_with("no server answered.")
+
+  forward(tab, "Old mail", "mail.tallow.example")
+
+  // The clock may stop for the visitors once more, before the first message comes.
+  for _ in 0..2 {
+    if not tab.has_text(css(".journal"), "went in a circle.") { tab.click("Next event") }
+  }
+
+  expect tab.has_text(css(".journal"), "mail.tallow.example: went in a circle.")
+  expect tab.texts(css(".mail dd"))[2] == "1"
+}
