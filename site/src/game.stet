@@ -52,6 +52,15 @@ spec fn is_noted(before: Game, after: Game, event: Event) -> Bool {
   any position in before.journal.size..after.journal.size { after.journal[position].event == event }
 }
 
+// Since the administrator's last move, the journal has said that this service fails in this way.
+spec fn tells_of(journal: [Entry], service: Service, fault: Fault) -> Bool {
+  any position in 0..journal.size {
+    journal[position].event is :trouble(trip, told)
+      and (trip.name.service, told) == (service, fault)
+      and every later in position..journal.size { journal[later].event is not :made(_) }
+  }
+}
+
 pub fn Game.new(chosen: Scenario) -> Game {
   var game = Game { scenario: chosen, world: chosen.opening() }
   for move in chosen.inherited_moves() {
@@ -95,6 +104,17 @@ pub fn Game.step(edit self) -> List<Route> {
   // So what the journal has said stays true while time passes.
   claim every service: Service {
     if (old self).world.can_spare(service) { @world.can_spare(service) }
+  }
+
+  // The harm that must never happen: a trip fails or a message bounces, and nobody is told.
+  claim every route in result {
+    if route.ending is :failed(fault) { tells_of(@journal, route.name.service, fault) }
+  }
+
+  claim every id, message in old @world.ledger.messages {
+    if message.fate is :retrying | :kept and @world.ledger.messages[id].fate is :bounced(fault) {
+      tells_of(@journal, :mail, fault)
+    }
   }
 
   if @is_over() { return [] }
