@@ -94,6 +94,8 @@ None of the three rules depends on a check at run time.
   mail that it holds every 10 minutes, and keeps it for as long as no mail server answers.
 - A sender that gets no answer retries every 10 minutes for 8 hours, and then the message bounces.
   A missing name or a circle bounces it at once. A visitor tries once.
+- The journal notes a failed trip or a bounce, and the clock stops, unless the same service has
+  failed in the same way within two hours and since your last move. **+1 hour** runs its whole hour.
 - A `mail.` name stands in for a domain's MX record. "No such name" is remembered like any answer.
 - A game ends with the old servers' lease, and nothing after that is counted.
 

@@ -26,7 +26,7 @@ pub data Tally { direct: Int = 0, by_old: Int = 0, failed: Int = 0 }
 
 pub const slot_minutes = 30
 
-// Failures that follow each other more closely than this are one spell of trouble.
+// While a service keeps failing in the same way more often than this, it's one spell of trouble.
 const quiet_minutes = 2 * hour
 
 pub type Game {
@@ -34,8 +34,9 @@ pub type Game {
   pub readonly world: World,
   pub readonly journal: List<Entry> = [],
   pub readonly tallies: List<Tally> = [],
-  last_failure_at: Int? = none,
+  last_failures: Map<(Service, Fault), Int> = Map(),
 }
+  claim every spell, _ in @last_failures { tells_of(@journal, spell.0, spell.1) }
   // However a game is played, it never cuts a copy short or rewrites the ledger.
   claim every method { dns.keeps_answers((old self).world.dns, @world.dns) }
   claim every method { ledger.keeps_history((old self).world.ledger, @world.ledger) }
@@ -119,9 +120,11 @@ pub fn Game.step(edit self) -> List<Route> {
 
   if @is_over() { return [] }
   (web_before, mail_before) = (@progress(:web), @progress(:mail))
+  waiting = @world.ledger.waiting_ids()
   routes = @world.advance(traffic.trips_at(@scenario, @now() + 1))
 
   if @now() == @scenario.moving_day { @note(:moving_day) }
+  @note_bounces(waiting)
   @count(routes)
   spec counted = self
   @note_progress(:web, web_before)
@@ -143,6 +146,23 @@ pub fn Game.step(edit self) -> List<Route> {
         or (counted.progress(:mail) == event and mail_before != event))
   }
 
+  // Each failure began a spell or kept one going, and every spell has its entry.
+  prove every route in routes {
+    if route.ending is :failed(fault) { @last_failures.has((route.name.service, fault)) }
+  }
+
+  prove every id, message in old @world.ledger.messages {
+    if message.fate is :retrying | :kept and @world.ledger.messages[id].fate is :bounced(fault) {
+      waiting.has(id) and @last_failures.has((:mail, fault))
+    }
+  }
+
+  prove every service: Service {
+    every fault: Fault {
+      if @last_failures.has((service, fault)) { tells_of(@journal, service, fault) }
+    }
+  }
+
   routes
 }
 
@@ -159,6 +179,7 @@ fn Game.progress(self, service: Service) -> Event? {
 
 fn Game.note_progress(edit self, service: Service, before: Event?) {
   claim identical(@world, old @world) and @scenario == old @scenario
+  claim identical(@last_failures, old @last_failures)
   claim every event: Event {
     is_noted(old self, self, event) == (@progress(service) == event and before != event)
   }
@@ -166,10 +187,19 @@ fn Game.note_progress(edit self, service: Service, before: Event?) {
   if @progress(service) is some(event) and before != event { @note(event) }
 }
 
+spec fn only_notes_trouble(before: Game, after: Game) -> Bool {
+  identical(after.world, before.world)
+    and after.scenario == before.scenario
+    and every spell, _ in before.last_failures { after.last_failures.has(spell) }
+    and every position in before.journal.size..after.journal.size {
+      after.journal[position].event is :trouble(_, _)
+    }
+}
+
 fn Game.count(edit self, routes: [Route]) {
-  claim identical(@world, old @world) and @scenario == old @scenario
-  claim every position in old @journal.size..@journal.size {
-    @journal[position].event is :trouble(_, _)
+  claim only_notes_trouble(old self, self)
+  claim every route in routes {
+    if route.ending is :failed(fault) { @last_failures.has((route.name.service, fault)) }
   }
 
   if (@now() - scenario.start - 1) % slot_minutes == 0 { @tallies.push(Tally {}) }
@@ -187,14 +217,31 @@ fn Game.count(edit self, routes: [Route]) {
   }
 }
 
+fn Game.note_bounces(edit self, were_waiting: [Size]) {
+  claim only_notes_trouble(old self, self)
+  claim every id in were_waiting {
+    if @world.ledger.messages[id].fate is :bounced(fault) { @last_failures.has((:mail, fault)) }
+  }
+
+  for id in were_waiting {
+    message = @world.ledger.messages[id]
+    if message.fate is :bounced(fault) {
+      @note_failure(Trip { provider: message.provider, name: message.to }, fault)
+    }
+  }
+}
+
 fn Game.note_failure(edit self, trip: Trip, fault: Fault) {
-  is_same_spell = @last_failure_at is some(last) and @now() - last < quiet_minutes
+  spell = (trip.name.service, fault)
+  is_same_spell = @last_failures.get(spell) is some(last) and @now() - last < quiet_minutes
   if not is_same_spell { @note(:trouble(trip, fault)) }
-  @last_failure_at = @now()
+  @last_failures[spell] = @now()
 }
 
 fn Game.note(edit self, take event: Event) {
   proved require if event is :ready(service) { @world.can_spare(service) }
 
+  // What still fails after a move is news, since the move may have caused it or failed to mend it.
+  if event is :made(_) { @last_failures.clear() }
   @journal.push(Entry { at: @now(), event })
 }

@@ -25,6 +25,14 @@ fn Game.milestones(self) -> List<Event> {
   @journal.map(entry => entry.event).filter(event => event is :drained(_) | :ready(_))
 }
 
+fn Game.troubles(self) -> List<(Service, Fault)> {
+  @journal.filter_map(entry => if entry.event is :trouble(trip, fault) {
+    (trip.name.service, fault)
+  } else {
+    none
+  })
+}
+
 // Retires each server at the last minute if it's ready, and returns the goals that were missed.
 fn Game.finish(edit self) -> List<Goal> {
   @run_until(@scenario.lease_ends_at - 1)
@@ -83,7 +91,7 @@ test "the handover misses every goal if it's left alone" {
   var game = Game(:handover)
   game.run_until(3 * day)
   expect Goal.all.all(goal => not goal.is_met(game.world))
-  expect game.journal.count(entry => entry.event is :trouble(_, _)) == 1
+  expect game.troubles() == [(:web, :no_answer), (:mail, :circle), (:web, :no_such_name)]
   expect not game.make(:switch_on(:web))
 }
 
@@ -128,4 +136,14 @@ test "the journal tells of held mail that bounces, in a minute when no new trip 
   expect game.step().all(route => route.ending is :reached(_))
   expect game.world.ledger.bounced == 21
   expect game.journal.last()?.event is some(:trouble(Trip { name: :mail_tallow, .. }, :circle))
+}
+
+test "a mistake that's mended and then made again is noted again" {
+  var game = Game(:by_the_book)
+  for move in [Move.pull_plug(:web), :switch_on(:web), :pull_plug(:web)] {
+    expect game.make(move)
+    game.run_until(game.now() + 30)
+  }
+
+  expect game.troubles() == [(:web, :no_answer), (:web, :no_answer)]
 }

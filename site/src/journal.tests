@@ -90,7 +90,7 @@ test "the journal stops calling a server ready once a record names it again" {
 
   edit_record(tab, "tallow.example", ["Old web"])
   tab.click("+1 hour")
-  expect tab.texts(css(".journal li > span"))[1] == "Old web was ready then, but is needed again."
+  expect tab.texts(css(".journal li > span"))[2] == "Old web was ready then, but is needed again."
 }
 
 test "a second mistake stops the clock, though the first is still losing visitors" {

@@ -76,6 +76,22 @@ pub fn Ledger.update(edit self, id: Size, fate: Fate) {
   }
 }
 
+pub fn Ledger.waiting_ids(self) -> List<Size> {
+  claim every id in 0..@messages.size {
+    result.has(id) == (@messages[id].fate is :retrying | :kept)
+  }
+
+  claim every id in result { id < @messages.size }
+
+  var ids = List<Size>()
+  if @waiting == 0 { return ids }
+  for id, message in @messages {
+    if status_of(message.fate) == :waiting { ids.push(id) }
+  }
+
+  ids
+}
+
 // How many messages are on the old server.
 pub fn Ledger.kept(self) -> Int { @messages.count(message => message.fate == :kept) }
 

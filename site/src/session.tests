@@ -8,6 +8,7 @@ test "a reload brings back the same screen, with the clock stopped" {
   start_scenario(tab, "The handover")
   tab.click("+1 hour")
   forward(tab, "Old mail", "mail.lumen.example")
+  tab.click("Switch on Old web")
   tab.click("Run")
   wait(500ms)
   tab.click("Pause")
