@@ -45,3 +45,16 @@ test "a forged save can't retire a server that isn't ready, or run past the leas
   tab = open_saved(forged)
   expect tab.texts(css(".clock strong, .card-web .headline")) == ["Wed 00:00", "Still needed"]
 }
+
+test "a tab that was left open doesn't erase what was played in another" {
+  left_open = open_tab("/")
+  played = open_tab("/")
+  edit_record(played, "tallow.example", ["5m"])
+  played.click("Next event")
+  played.close()
+
+  left_open.click("+1 hour")
+  left_open.reload()
+  expect left_open.texts(css(".record small"))[0] == "lifetime 5m"
+  expect left_open.texts(css(".clock strong")) == ["Tue 13:00"]
+}
