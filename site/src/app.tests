@@ -140,3 +140,17 @@ test "whatever is done, no part of the page says that a needed server can go" {
     if tab.is_visible("Look back") { return }
   }
 }
+
+test "deeds that are shared between two tabs make the same game as they do in one" {
+  set_time_limit(2m)
+  var rng = random.new(each(0..4)), deeds = copy every_deed
+  rng.shuffle(edit deeds)
+
+  (alone, shared) = (open_tab("/", browser: "other"), [open_tab("/"), open_tab("/")])
+  story = css(".clock, .journal li, dd")
+  for deed in deeds {
+    perform(alone, deed)
+    perform(shared[rng.below(2)], deed)
+    for tab in shared { expect tab.texts(story) == alone.texts(story) }
+  }
+}
