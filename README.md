@@ -23,7 +23,7 @@ Follow the checklist, and press **Run**. The clock stops itself when something n
   includes the mail that would still be waiting when the lease ends.
 - **The journal** can undo any of your moves, by going back to just before it.
 - There are three scenarios, and each can be finished with no loss. The game is saved in the
-  browser. Tabs share that one save, and the last one played wins.
+  browser. Tabs share that one game: when one plays, the others stop and catch up.
 
 ## The rules that it keeps
 

@@ -1,6 +1,5 @@
 // What has been done and what has happened, newest first, with the points to rewind to.
 import icons { Icon }
-import widgets/dialog
 import ./clock
 import ./game { Entry, Event }
 import ./session
@@ -33,7 +32,7 @@ view Line(position: Size, entry: Entry) {
       <button
         class="ghost small"
         aria-label="{label}: {@text}"
-        on.click={await ask_to_rewind(position, entry.at)}
+        on.click={session.ask_to_rewind(position)}
       >
         <Icon name={icons.rotate_ccw}/>{label}
       </button>
@@ -51,11 +50,4 @@ table rewind_label(event: Event) -> Str? {
   :made(_)                                => "Undo"
   :moving_day or :drained(_) or :ready(_) => "Rewind"
   else                                    => none
-}
-
-fn ask_to_rewind(position: Size, minute: Int) {
-  session.pause()
-  question = "Go back to {clock.moment(minute)}?"
-  detail = "Everything that was done from there on is undone, and the same traffic will come again."
-  if await dialog.confirm(question, detail: detail, accept: "Go back") { session.rewind(position) }
 }

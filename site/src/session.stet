@@ -1,5 +1,6 @@
 // The game that's being played, and the clock that drives it.
 import storage
+import widgets/dialog
 import widgets/toasts
 import ./cast { Name, Provider, Service }
 import ./clock { hour }
@@ -27,8 +28,9 @@ pub type Sheet =
   | report
   | help
 
-// There's one saved game, which belongs to whichever tab was played last.
-live saved = storage.slot("game", Recording { scenario: :by_the_book })
+// There's one saved game, and every tab shows it.
+live saved =
+  storage.slot("game", Recording { scenario: :by_the_book }, on.outside_change: catch_up())
 
 pub var sheet: Sheet? = none
 pub var game = @saved.value.play()
@@ -84,7 +86,16 @@ fn announce(event: Event) {
 
 fn save() { @saved.set(recording.of(@game)) }
 
-pub fn pause() {
+// Another tab has played. Whatever this one was doing or asking was about a game that has gone.
+fn catch_up() {
+  newest = @saved.found else return
+  @game = newest.play()
+  @is_playing = false
+  @sheet = none
+  ask_to_rewind.stop()
+}
+
+fn pause() {
   @is_playing = false
   save()
 }
@@ -107,7 +118,13 @@ pub fn make(move: Move) {
   if @game.make(move) { save() }
 }
 
-pub fn rewind(position: Size) {
+pub action ask_to_rewind(position: Size) {
+  skip if running
+
+  pause()
+  question = "Go back to {clock.moment(@game.journal[position].at)}?"
+  detail = "Everything that was done from there on is undone, and the same traffic will come again."
+  if not await dialog.confirm(question, detail: detail, accept: "Go back") { return }
   @game = recording.up_to(@game, position).play()
   pause()
 }

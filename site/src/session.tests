@@ -58,3 +58,44 @@ test "a tab that was left open doesn't erase what was played in another" {
   expect left_open.texts(css(".record small"))[0] == "lifetime 5m"
   expect left_open.texts(css(".clock strong")) == ["Tue 13:00"]
 }
+
+test "a move is kept while the clock is running in another tab" {
+  (running, editing) = (open_tab("/"), open_tab("/"))
+  running.click("Run")
+  wait(500ms)
+  edit_record(editing, "tallow.example", ["5m"])
+  wait(3s)
+  for tab in [running, editing] {
+    expect tab.texts(css(".record small"))[0] == "lifetime 5m" and tab.is_visible("Run")
+  }
+}
+
+test "if the clock is started in two tabs, it goes on in just one" {
+  tabs = [open_tab("/"), open_tab("/")]
+  for tab in tabs {
+    tab.click("Run")
+    wait(200ms)
+  }
+
+  wait(3s)
+  expect tabs.count(tab => tab.is_visible("Pause")) == 1
+}
+
+test "a dialog or a question goes when another tab replaces its game" {
+  (asking, other) = (open_tab("/"), open_tab("/"))
+  edit_record(asking, "tallow.example", ["5m"])
+  asking.click(each(css(".journal button"), css(".card-web .forwarding")))
+  expect asking.count(css("dialog")) == 1
+  start_scenario(other, "The parked name")
+  expect asking.count(css("dialog")) == 0
+  expect asking.texts(css(".clock > *")) == ["Mon 09:00", "Moving day in 1d"]
+}
+
+test "a game in progress outlasts a save that's spoiled from outside" {
+  tab = open_tab("/")
+  tab.click("+1 hour")
+  tab.store(:local, "game", "?")
+  tab.click("+1 hour")
+  tab.reload()
+  expect tab.texts(css(".clock strong")) == ["Mon 11:00"]
+}
