@@ -64,15 +64,16 @@ pub proof fn nobody_reaches_a_ready_server(world: World, service: Service, trip:
 }
 
 // Whether the message's provider sends it to the mailboxes that the staff are reading now, either
-// straight or by the old server's forwarding. This is worded without the rules in post.stet.
-spec fn reaches_staff(world: World, message: Message) -> Bool {
+// straight or by the old server's forwarding. That's the only way for a message that's kept there,
+// and no way for one that never gets there. This is worded without the rules in post.stet.
+spec fn reaches_staff(world: World, message: Message, was_kept: Bool) -> Bool {
   old_mail = world.fleet.mail
-  if world.dns.now < world.fleet.moving_day {
-    return old_mail.is_on and lookup.leads_to(world.dns, message.provider, message.to, :old_mail)
-  }
+  goes_to_old = lookup.leads_to(world.dns, message.provider, message.to, :old_mail)
+  if world.dns.now < world.fleet.moving_day { return old_mail.is_on and goes_to_old }
 
-  lookup.leads_to(world.dns, message.provider, message.to, :new_mail)
-    or (old_mail.is_on
+  (not was_kept and lookup.leads_to(world.dns, message.provider, message.to, :new_mail))
+    or ((was_kept or goes_to_old)
+      and old_mail.is_on
       and old_mail.forwards_to is some(name)
       and lookup.leads_to(world.dns, message.provider, name, :new_mail))
 }
@@ -81,7 +82,7 @@ proof fn retried_mail_is_read(world: World, message: Message) {
   require post.is_next_fate(world.dns, world.fleet, message, :delivered)
     and message.to.service == :mail
   require message.fate == :retrying or (message.fate == :kept and world.fleet.mail.is_on)
-  claim reaches_staff(world, message)
+  claim reaches_staff(world, message, message.fate == :kept)
 }
 
 proof fn no_retry_is_kept_once_drained(world: World, message: Message) {
@@ -190,7 +191,8 @@ pub fn World.advance(edit self, trips: [Trip]) -> List<Route> {
   // The harm that must never happen: a message is counted as delivered, and nobody will read it.
   claim every id, message in @ledger.messages {
     was_delivered = id < old @ledger.messages.size and old @ledger.messages[id].fate == :delivered
-    if message.fate == :delivered and not was_delivered { reaches_staff(self, message) }
+    was_kept = id < old @ledger.messages.size and old @ledger.messages[id].fate == :kept
+    if message.fate == :delivered and not was_delivered { reaches_staff(self, message, was_kept) }
   }
 
   // Each visitor is counted once, by where the trip ended.
@@ -238,12 +240,12 @@ pub fn World.advance(edit self, trips: [Trip]) -> List<Route> {
 
   // What was delivered is read, whether it's new or was waiting.
   prove every id in old @ledger.messages.size..@ledger.messages.size {
-    if @ledger.messages[id].fate == :delivered { reaches_staff(self, @ledger.messages[id]) }
+    if @ledger.messages[id].fate == :delivered { reaches_staff(self, @ledger.messages[id], false) }
   }
 
   prove every id, message in old @ledger.messages {
     if message.fate != :delivered and @ledger.messages[id].fate == :delivered {
-      reaches_staff(self, message)
+      reaches_staff(self, message, message.fate == :kept)
     }
   } by {
     retried_mail_is_read(self, message)
