@@ -77,6 +77,13 @@ pub fn Game.is_over(self) -> Bool { @now() >= @scenario.lease_ends_at }
 
 // Returns false if the move was refused.
 pub fn Game.make(edit self, move: Move) -> Bool {
+  spec is_too_soon = move is :retire(service) and not (old self).world.can_spare(service)
+  claim result == (old @world.dns.now < old @scenario.lease_ends_at and not is_too_soon)
+  claim result or identical(self, old self)
+
+  // A move takes no time, so it can't run a copy out.
+  claim @world.dns.now == old @world.dns.now
+
   if @is_over() or not @world.apply(move) { return false }
   @note(:made(move))
   true
@@ -84,6 +91,13 @@ pub fn Game.make(edit self, move: Move) -> Bool {
 
 // Lets a minute pass, unless the lease has ended. Returns the routes that were taken in it.
 pub fn Game.step(edit self) -> List<Route> {
+  // Just one minute passes. No record or server changes, and each message is entered once.
+  spec is_running = old @world.dns.now < old @scenario.lease_ends_at
+  claim @world.dns.now == old @world.dns.now + if is_running { 1 } else { 0 }
+  claim dns.only_refreshes(old @world.dns, @world.dns) and @world.fleet == old @world.fleet
+  claim @world.ledger.messages.size
+    == old @world.ledger.messages.size + result.count(route => route.name.service == :mail)
+
   // The journal says that a running server is ready in the very minute that it becomes so.
   claim every service: Service {
     is_noted(old self, self, :ready(service))
