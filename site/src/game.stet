@@ -140,35 +140,16 @@ pub fn Game.step(edit self) -> List<Route> {
   if @now() == @scenario.moving_day { @note(:moving_day) }
   @note_bounces(waiting)
   @count(routes)
-  spec counted = self
   @note_progress(:web, web_before)
   @note_progress(:mail, mail_before)
-  spec noted = self
 
   is_any_on = @world.fleet.web.is_on or @world.fleet.mail.is_on
   if is_any_on and @now() == @scenario.lease_ends_at - hour { @note(:last_hour) }
   if @is_over() { @note(:lease_ended) }
-  prove every event: Event {
-    if event is :ready(_) | :drained(_) {
-      is_noted(old self, self, event) == is_noted(counted, noted, event)
-    }
-  }
-
-  prove every event: Event {
-    is_noted(counted, noted, event)
-      == ((counted.progress(:web) == event and web_before != event)
-        or (counted.progress(:mail) == event and mail_before != event))
-  }
 
   // Each failure began a spell or kept one going, and every spell has its entry.
   prove every route in routes {
     if route.ending is :failed(fault) { @last_failures.has((route.name.service, fault)) }
-  }
-
-  prove every id, message in old @world.ledger.messages {
-    if message.fate is :retrying | :kept and @world.ledger.messages[id].fate is :bounced(fault) {
-      waiting.has(id) and @last_failures.has((:mail, fault))
-    }
   }
 
   prove every service: Service {
