@@ -11,6 +11,24 @@ long as you told them to, and two of them overstay it.
 The page runs in the browser with no server. It's written in Stet, whose pages are experimental and
 have been tried mostly in Chromium.
 
+## Questions for the owner
+
+The brief doesn't settle these. Each says what the page does today, and the alternative.
+
+1. **Is a server whose plug was pulled "retired"?** It is as soon as nothing leads there, even if
+   pulling the plug bounced all its mail. The card then says "nobody will miss it", and the loss
+   fails only the report's goals for mail or visitors. It could count only after **Retire**.
+2. **Should "Every name leads to a new server" look at the records too?** It asks only where each
+   provider would send people in the last minute. So a name can be deleted while long copies of it
+   are out, and the report is still clean.
+3. **Should Old mail's countdown allow for its mail?** It counts down to the last copy, so it can
+   reach zero and then say "Holding mail". It could show no time until forwarding works.
+4. **Should Old mail hold new mail that it can't forward?** If it forwards to the new server before
+   moving day, the sender gets no answer and gives up after 8 hours. The dry run warns of that.
+5. **Should +1 hour stop at an event?** It runs its whole hour, so in the last one it can pass your
+   only chance to retire a server. The journal can rewind to that minute.
+6. **Should a server that's made ready by a move get a journal entry?** It gets only the notice.
+
 ## How to use it
 
 Follow the checklist, and press **Run**. The clock stops itself when something needs you.
@@ -52,8 +70,8 @@ and it holds no mail. It's also proved that:
 
 The notice that a server is ready follows its card, and goes as soon as the card changes. If you
 point a record back at the server, the journal's entry says that it's needed again. Those two are
-only tested. A server that's made ready by a move gets the notice, but no entry. You can still pull
-the plug, and the card then says "Off too soon" while anything leads there.
+only tested. You can still pull the plug, and the card then says "Off too soon" while anything leads
+there.
 
 **Every message is counted once, as delivered, waiting or bounced.** It's proved that each message
 sent adds one entry to the ledger, that each total is the number of entries in that state, and that
@@ -67,7 +85,11 @@ never changes. It's also proved that:
 - pulling the plug bounces just the mail that the old server holds, and no other move touches mail;
 - each visitor is counted once too, as at the new site, at the old site or lost;
 - the report's goals of retiring both servers and delivering every message are met exactly when
-  that's so.
+  that's so;
+- when a trip fails or waiting mail bounces, the journal has an entry for that service and that
+  fault, made since your last move;
+- a dry run is clean exactly when the game that it played lost no more visitors, bounced no more
+  mail and left none waiting.
 
 ### Where the proofs stop
 
@@ -78,8 +100,10 @@ They're about one game as it goes forward, for any moves and any traffic. These 
   and report.
 - **What's fed to the rules:** each scenario's opening records and copies, each provider's overstay,
   the traffic, and that the controls make the moves that they name.
-- **Saving, rewinding and dry runs,** which play a second game by the same rules.
-- **The checklist, the other two goals** and the journal's other entries.
+- **Saving, rewinding, keeping tabs in step and playing a dry run,** which each play a second game
+  by the same rules.
+- **The checklist, the other two goals,** the journal's other entries, and that the clock stops at
+  an entry.
 
 None of the three rules depends on a check at run time.
 
@@ -95,7 +119,7 @@ None of the three rules depends on a check at run time.
 - A sender that gets no answer retries every 10 minutes for 8 hours, and then the message bounces.
   A missing name or a circle bounces it at once. A visitor tries once.
 - The journal notes a failed trip or a bounce, and the clock stops, unless the same service has
-  failed in the same way within two hours and since your last move. **+1 hour** runs its whole hour.
+  failed in the same way within two hours and since your last move.
 - A `mail.` name stands in for a domain's MX record. "No such name" is remembered like any answer.
 - A game ends with the old servers' lease, and nothing after that is counted.
 
