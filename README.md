@@ -86,8 +86,8 @@ never changes. It's also proved that:
 - each visitor is counted once too, as at the new site, at the old site or lost;
 - the report's goals of retiring both servers and delivering every message are met exactly when
   that's so;
-- when a trip fails or waiting mail bounces, the journal has an entry for that service and that
-  fault, made since your last move;
+- when a trip fails, or waiting mail bounces as it's tried again, the journal has an entry for that
+  service and that fault, made since your last move;
 - a dry run is clean exactly when the game that it played lost no more visitors, bounced no more
   mail and left none waiting.
 
