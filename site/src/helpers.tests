@@ -1,6 +1,7 @@
 import json
 import test_tabs { BrowserTab, open_tab }
-import ./recording { Recording }
+import ./recording { Recording, TimedMove }
+import ./cast { Name, Server }
 import ./clock { day, hour }
 import ./dns { Dns, Record }
 
@@ -47,3 +48,27 @@ pub fn open_saved(saved: Recording) -> BrowserTab {
   tab.reload()
   tab
 }
+
+pub fn tuesday(hours: Int, minutes: Int = 0) -> Int { day + hours * hour + minutes }
+
+// By the book, with both old lifetimes cut to 5m, and both names repointed on moving day.
+pub fn usual_start(
+  now: Int,
+  later_moves: [TimedMove] = [],
+  shortened_at: Int = 9 * hour,
+) -> Recording {
+  var moves: List<TimedMove> = [
+    point(shortened_at, :tallow, :old_web),
+    point(shortened_at, :mail_tallow, :old_mail),
+    point(tuesday(12), :tallow, :new_web),
+    point(tuesday(12), :mail_tallow, :new_mail),
+  ]
+  moves.extend(later_moves)
+  Recording { scenario: :by_the_book, moves, now }
+}
+
+fn point(at: Int, name: Name, server: Server) -> TimedMove {
+  TimedMove { at, move: :set_record(name, Record { target: :server(server), lifetime: 5 }) }
+}
+
+pub const forward_at_noon = TimedMove { at: tuesday(12), move: :forward(:mail, :mail_lumen) }

@@ -1,5 +1,7 @@
 import test_tabs { BrowserTab, css, open_tab }
-import ./helpers { edit_record, forward, start_scenario }
+import ./helpers {
+  edit_record, forward, forward_at_noon, open_saved, start_scenario, tuesday, usual_start,
+}
 
 with test_tabs
 
@@ -58,4 +60,27 @@ test "starting a scenario stops the clock, and a predecessor's moves can't be un
   test_tabs.wait(1s)
   expect tab.texts(css(".clock > *")) == ["Mon 09:00", "Lease ends in 2d 9h"]
   expect tab.count(css(".journal li")) == 5 and tab.count(css(".journal button")) == 0
+}
+
+fn retire_both_and_wait_for_the_last_hour() -> BrowserTab {
+  tab = open_saved(usual_start(tuesday(19), [forward_at_noon]))
+  tab.click("Retire Old web")
+  tab.click("Retire Old mail")
+  for _ in 0..4 { tab.click("+1 hour") }
+  expect tab.texts(css(".clock strong")) == ["Tue 23:00"]
+  tab
+}
+
+test "a deleted name spoils the report, though every provider still remembers it" {
+  (is_deleted, verdict, names) =
+    each((true, "Something was left behind", "4 of 6"), (false, "Nobody noticed a thing", "6 of 6"))
+  tab = retire_both_and_wait_for_the_last_hour()
+  if is_deleted { edit_record(tab, "lumen.example", ["No such name"]) }
+  tab.click("Next event")
+  expect tab.texts(css(".verdict h2")) == [verdict]
+  expect tab.texts(css(".goals small"))
+    == ["2 of 2", names, "4,786 served, 0 lost", "1,637 of 1,637"]
+
+  missed: List<Text> = if is_deleted { ["Every name leads to a new server"] } else { [] }
+  expect tab.texts(css(".goals .tone-failed strong")) == missed
 }
