@@ -1,5 +1,7 @@
 // What the administrator is judged on when the lease ends.
 import ./cast { Name, Provider, Service }
+import ./dns { Dns }
+import ./lookup
 import ./outlook
 import ./routing
 import ./world { World }
@@ -23,11 +25,37 @@ pub fn Goal.is_met(self, world: World) -> Bool {
     result == every message in world.ledger.messages { message.fate == :delivered }
   }
 
+  // The names have moved when they lead to the new servers both today and by the records alone.
+  claim every later: Dns {
+    if self == :names_moved and has_run_out(world.dns, later) {
+      result
+        == (world.dns.now >= world.fleet.moving_day
+          and leads_to_new_servers(world.dns)
+          and leads_to_new_servers(later))
+    }
+  }
+
   match self {
     :servers_retired => Service.all.all(service => outlook.of(world, service) == :retired)
     :names_moved => names_moved(world) == Name.all.size
     :no_visitor_lost => world.visitors.lost == 0
     :mail_delivered => world.ledger.delivered == world.ledger.messages.size
+  }
+}
+
+// The records are the same, and no provider holds a copy any more.
+spec fn has_run_out(today: Dns, later: Dns) -> Bool {
+  every name: Name {
+    later.record(name) == today.record(name)
+      and every provider: Provider { later.held(provider, name) is none }
+  }
+}
+
+spec fn leads_to_new_servers(dns: Dns) -> Bool {
+  every name: Name {
+    every provider: Provider {
+      lookup.leads_to(dns, provider, name, if name.service == :web { :new_web } else { :new_mail })
+    }
   }
 }
 
