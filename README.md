@@ -18,9 +18,6 @@ The brief doesn't settle these. Each says what the page does today, and the alte
 1. **Is a server whose plug was pulled "retired"?** It is as soon as nothing leads there, even if
    pulling the plug bounced all its mail. The card then says "nobody will miss it", and the loss
    fails only the report's goals for mail or visitors. It could count only after **Retire**.
-2. **Should "Every name leads to a new server" look at the records too?** It asks only where each
-   provider would send people in the last minute. So a name can be deleted while long copies of it
-   are out, and the report is still clean.
 3. **Should Old mail's countdown allow for its mail?** It counts down to the last copy, so it can
    reach zero and then say "Holding mail". It could show no time until forwarding works.
 4. **Should Old mail hold new mail that it can't forward?** If it forwards to the new server before
@@ -91,6 +88,12 @@ never changes. It's also proved that:
 - a dry run is clean exactly when the game that it played lost no more visitors, bounced no more
   mail and left none waiting.
 
+**The report is clean only if every name would still lead to its new server once all copies have run
+out.** A name counts only if it leads there at every provider, and also by the records alone,
+following their aliases. It's proved that the goal is met exactly when all six names do, and the new
+servers are on. The count beside a missed goal, and that a missed goal spoils the verdict, are only
+tested.
+
 ### Where the proofs stop
 
 They're about one game as it goes forward, for any moves and any traffic. These are only tested:
@@ -102,10 +105,10 @@ They're about one game as it goes forward, for any moves and any traffic. These 
   the traffic, and that the controls make the moves that they name.
 - **Saving, rewinding, keeping tabs in step and playing a dry run,** which each play a second game
   by the same rules.
-- **The checklist, the other two goals,** the journal's other entries, and that the clock stops at
+- **The checklist, the goal for visitors,** the journal's other entries, and that the clock stops at
   an entry.
 
-None of the three rules depends on a check at run time.
+None of these rules depends on a check at run time.
 
 ## What the brief left open
 

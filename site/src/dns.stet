@@ -56,6 +56,9 @@ spec fn is_new(dns: Dns, provider: Provider, name: Name, answer: Answer) -> Bool
 
 pub fn Dns.new(zone: Zone, now: Int) -> Dns { Dns { now, zone, answers: Map() } }
 
+// The same records, as they look to someone who remembers nothing.
+pub fn Dns.without_copies(self) -> Dns { Dns(@zone, @now) }
+
 pub fn Dns.record(self, name: Name) -> Record { @zone[Int(name)] }
 
 // The answer that the provider is still using for this name, if it has one.

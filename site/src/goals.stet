@@ -3,7 +3,7 @@ import ./cast { Name, Provider, Service }
 import ./dns { Dns }
 import ./lookup
 import ./outlook
-import ./routing
+import ./routing { Fleet }
 import ./world { World }
 
 pub table Goal    | label: Str {
@@ -35,6 +35,16 @@ pub fn Goal.is_met(self, world: World) -> Bool {
     }
   }
 
+  proof all_have_moved(world.dns, world.dns, world.fleet)
+  prove every later: Dns {
+    if has_run_out(world.dns, later) {
+      (every name: Name { has_moved(world.dns.without_copies(), world.fleet, name) })
+        == (world.dns.now >= world.fleet.moving_day and leads_to_new_servers(later))
+    }
+  } by {
+    all_have_moved(world.dns.without_copies(), later, world.fleet)
+  }
+
   match self {
     :servers_retired => Service.all.all(service => outlook.of(world, service) == :retired)
     :names_moved => names_moved(world) == Name.all.size
@@ -59,12 +69,46 @@ spec fn leads_to_new_servers(dns: Dns) -> Bool {
   }
 }
 
-// How many names lead straight to a new server, at every provider.
+// How many names lead straight to a new server at every provider, and will when the copies are
+// gone.
 pub fn names_moved(world: World) -> Int {
-  Name.all.count(name => Provider.all.all(provider => has_moved(world, provider, name)))
+  records_alone = world.dns.without_copies()
+  Name.all.count(
+    name => has_moved(world.dns, world.fleet, name) and has_moved(records_alone, world.fleet, name)
+  )
 }
 
-fn has_moved(world: World, provider: Provider, name: Name) -> Bool {
-  route = routing.plan(world.dns, world.fleet, provider, name)
-  route.ending == :reached(cast.new_server(name.service)) and route.onward is none
+fn has_moved(dns: Dns, fleet: Fleet, name: Name) -> Bool {
+  Provider.all.all(provider => {
+    route = routing.plan(dns, fleet, provider, name)
+    route.ending == :reached(cast.new_server(name.service)) and route.onward is none
+  })
+}
+
+// What `has_moved` finds holds wherever the providers believe the same things.
+proof fn all_have_moved(dns: Dns, alike: Dns, fleet: Fleet) {
+  require every provider: Provider {
+    every name: Name { dns.belief(provider, name) == alike.belief(provider, name) }
+  }
+
+  claim (every name: Name { has_moved(dns, fleet, name) })
+    == (dns.now >= fleet.moving_day and leads_to_new_servers(alike))
+
+  prove every name: Name {
+    every provider: Provider {
+      server = cast.new_server(name.service)
+      route = routing.plan(dns, fleet, provider, name)
+      (route.ending == :reached(server) and route.onward is none)
+        == (dns.now >= fleet.moving_day and lookup.leads_to(alike, provider, name, server))
+    }
+  } by {
+    lookup.same_beliefs_lead_alike(dns, alike, provider, name)
+  }
+
+  prove every name: Name {
+    has_moved(dns, fleet, name)
+      == (dns.now >= fleet.moving_day and every provider: Provider {
+        lookup.leads_to(alike, provider, name, cast.new_server(name.service))
+      })
+  }
 }

@@ -57,6 +57,22 @@ pub proof fn only_one_chain(dns: Dns, provider: Provider, start: Name, chain: Ch
   claim chain == follow(dns, provider, start)
 }
 
+// Where a name leads depends on nothing but what the provider believes.
+pub proof fn same_beliefs_lead_alike(one: Dns, other: Dns, provider: Provider, start: Name) {
+  require every name: Name { one.belief(provider, name) == other.belief(provider, name) }
+  claim every server: Server {
+    leads_to(other, provider, start, server)
+      == (follow(one, provider, start).destination == :server(server))
+  }
+
+  prove is_chain(other, provider, start, follow(one, provider, start))
+  prove every chain: Chain {
+    if is_chain(other, provider, start, chain) { chain == follow(one, provider, start) }
+  } by {
+    only_one_chain(one, provider, start, chain)
+  }
+}
+
 // A new copy says what the record says, so one trip never changes another's chain in that minute.
 pub proof fn chain_stands(before: Dns, after: Dns, provider: Provider, start: Name, chain: Chain) {
   require only_refreshes(before, after) and after.now == before.now
