@@ -1,7 +1,7 @@
 import test_tabs { BrowserTab, css, open_tab }
 import ./clock { day, hour }
 import ./dns { Record }
-import ./helpers { edit_record, forward, open_saved }
+import ./helpers { edit_record, forward, open_saved, tuesday, usual_start }
 import ./recording { Recording, TimedMove }
 import ./world { Move }
 
@@ -10,6 +10,8 @@ with test_tabs
 fn web_card(tab: BrowserTab) -> List<Text> {
   tab.texts(css(".card-web :is(.headline, .detail, li)"))
 }
+
+fn mail_card(tab: BrowserTab) -> List<Text> { tab.texts(css(".card-mail :is(.headline, .detail)")) }
 
 fn time(tab: BrowserTab) -> Text { tab.texts(css(".clock strong"))[0] }
 
@@ -144,4 +146,44 @@ test "a server that's made ready by a move is announced too, and the notice lead
   expect tab.has_text(css(".toasts"), "Old web is ready to retire.")
   tab.click("Show")
   expect tab.is_focused(css(".card-web"))
+}
+
+test "Old mail shows no countdown while it holds mail, though copies still lead there" {
+  tab = open_saved(usual_start(tuesday(12)))
+  tab.click("+1 hour")
+  expect time(tab) == "Tue 13:00" and tab.texts(css(".card-mail li"))[3] == "10 mail held"
+  expect mail_card(tab) == [
+    "Holding mail",
+    "Its mail has to be forwarded. The last copy that leads here goes at Tue 16:42.",
+  ]
+  expect not tab.screen().lower_ascii().contains("nothing leads")
+
+  for _ in 0..2 { tab.click("Next event") }
+  expect time(tab) == "Tue 16:42"
+  expect mail_card(tab) == ["Holding mail", "Nothing leads here, but its mail has to be forwarded."]
+  for place in [css(".toasts"), css(".journal")] {
+    expect tab.has_text(place, "Nothing leads to Old mail now, but it still holds mail.")
+  }
+}
+
+test "Old mail's countdown returns once its mail has been passed on" {
+  last_copy = "The last copy that leads here goes at Tue 16:42."
+  (now, headline, beneath) = each(
+    (
+      tuesday(13, minutes: 9),
+      "Holding mail",
+      "It tries to pass its mail on every 10 minutes. {last_copy}",
+    ),
+    (tuesday(13, minutes: 10), "3h 32m to go", "{last_copy}"),
+    (tuesday(16, minutes: 41), "1m to go", "{last_copy}"),
+    (tuesday(16, minutes: 42), "Ready to retire", "Nothing leads here any more."),
+  )
+  forwarding = TimedMove { at: tuesday(13), move: :forward(:mail, :mail_lumen) }
+  expect mail_card(open_saved(usual_start(now, [forwarding]))) == [headline, beneath]
+}
+
+test "a card that's holding mail says if its last copy goes too late" {
+  tab = open_saved(usual_start(tuesday(13), shortened_at: tuesday(12)))
+  last_copy = "The last copy that leads here goes at Wed 10:29, too late for the lease."
+  expect mail_card(tab) == ["Holding mail", "Its mail has to be forwarded. {last_copy}"]
 }
