@@ -4,6 +4,7 @@ import ./clock { hour }
 import ./dns
 import ./drain
 import ./ledger { Fault }
+import ./outlook
 import ./routing { Route }
 import ./scenario { Scenario }
 import ./traffic
@@ -119,6 +120,13 @@ pub fn Game.step(edit self) -> List<Route> {
   // So what the journal has said stays true while time passes.
   claim every service: Service {
     if (old self).world.can_spare(service) { @world.can_spare(service) }
+  }
+
+  // Nobody waits out a countdown only to find that the server still can't go.
+  claim every service: Service {
+    if outlook.of((old self).world, service) == :draining(@world.dns.now) {
+      outlook.of(@world, service) == :ready
+    }
   }
 
   // The harm that must never happen: a trip fails or a message bounces, and nobody is told.
