@@ -18,8 +18,6 @@ The brief doesn't settle these. Each says what the page does today, and the alte
 1. **Is a server whose plug was pulled "retired"?** It is as soon as nothing leads there, even if
    pulling the plug bounced all its mail. The card then says "nobody will miss it", and the loss
    fails only the report's goals for mail or visitors. It could count only after **Retire**.
-3. **Should Old mail's countdown allow for its mail?** It counts down to the last copy, so it can
-   reach zero and then say "Holding mail". It could show no time until forwarding works.
 4. **Should Old mail hold new mail that it can't forward?** If it forwards to the new server before
    moving day, the sender gets no answer and gives up after 8 hours. The dry run warns of that.
 5. **Should +1 hour stop at an event?** It runs its whole hour, so in the last one it can pass your
@@ -33,7 +31,7 @@ Follow the checklist, and press **Run**. The clock stops itself when something n
 - **Who believes what** puts each record beside every provider's copy of it. Click a record to edit
   it, or a belief to trace it link by link.
 - **Each old server's card** counts down to when its last copy goes, and has its forwarding and its
-  off switch.
+  off switch. While it says "Holding mail", it also says what has to happen to that mail.
 - **A dry run** in each editing dialog shows what the change would cost before you make it. That
   includes the mail that would still be waiting when the lease ends.
 - **The journal** can undo any of your moves, by going back to just before it.
@@ -60,6 +58,10 @@ and it holds no mail. It's also proved that:
 - nobody, asking for any name at any provider, would be sent or forwarded to a ready server;
 - retiring is refused exactly when the server isn't ready;
 - a countdown ends in the very minute that the last copy goes, and traffic never puts it back;
+- with no move made, a countdown's last minute is followed by "Ready to retire", unless the lease
+  has ended;
+- Old mail's card says "Holding mail", and has no countdown, exactly while it's on, no record names
+  it and it holds mail. It then gives the minute that the last copy goes, if any still leads there;
 - the time in "If you repoint now" is that minute too, wherever else you then point the records;
 - the journal gets an entry that a server is ready only when it is, and always gets one in the
   minute that waiting makes a running server ready;

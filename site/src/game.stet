@@ -160,6 +160,12 @@ pub fn Game.step(edit self) -> List<Route> {
     if route.ending is :failed(fault) { @last_failures.has((route.name.service, fault)) }
   }
 
+  prove every id, message in old @world.ledger.messages {
+    if message.fate is :retrying | :kept and @world.ledger.messages[id].fate is :bounced(fault) {
+      @last_failures.has((:mail, fault))
+    }
+  }
+
   prove every service: Service {
     every fault: Fault {
       if @last_failures.has((service, fault)) { tells_of(@journal, service, fault) }

@@ -9,7 +9,8 @@ pub type Outlook =
   // A record still names it. `soonest` is when it would be drained if that were changed now.
   | in_records(soonest: Int)
   | draining(until: Int)
-  | holding_mail
+  // `until` is when the last copy goes, if any still leads there.
+  | holding_mail(until: Int?)
   | ready
   | retired
   | off_too_soon
@@ -35,8 +36,8 @@ pub fn of(world: World, service: Service) -> Outlook {
     }
   }
 
-  // The countdown ends in the very minute that the server is drained.
-  claim if result is :draining(until) {
+  // The time that's given for the last copy is the very minute that the server is drained.
+  claim if result is :draining(until) | :holding_mail(some(until)) {
     drain.is_drained_by(world.dns, server, until)
       and not drain.is_drained_by(world.dns, server, until - 1)
   }
@@ -50,12 +51,16 @@ pub fn of(world: World, service: Service) -> Outlook {
     }
   }
 
-  // A running server's card names the first thing that holds it back: a record, a copy or mail.
+  // A running server's card names the first thing that holds it back: a record, mail or a copy.
   spec is_running = world.fleet.old_one(service).is_on
   spec is_in_records = any name: Name { world.dns.record(name).target == :server(server) }
   spec is_drained = drain.is_drained_by(world.dns, server, world.dns.now)
+  spec holds_mail = service == :mail and world.ledger.messages.any(message => message.fate == :kept)
   claim (result is :in_records(_)) == (is_running and is_in_records)
-  claim (result is :draining(_)) == (is_running and not is_in_records and not is_drained)
+  claim (result is :holding_mail(_)) == (is_running and not is_in_records and holds_mail)
+  claim (result is :draining(_))
+    == (is_running and not is_in_records and not holds_mail and not is_drained)
+  claim if result is :holding_mail(until) { (until is none) == is_drained }
 
   is_on = world.fleet.old_one(service).is_on
   if world.is_ready(service) {
@@ -69,7 +74,8 @@ pub fn of(world: World, service: Service) -> Outlook {
     return :in_records(until)
   }
 
-  if until > world.now() { :draining(until) } else { :holding_mail }
+  if not world.holds_mail(service) { return :draining(until) }
+  :holding_mail(if until > world.now() { until } else { none })
 }
 
 // It's the same minute and the same copies are out, but no record names the server any more.

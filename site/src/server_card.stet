@@ -15,7 +15,7 @@ pub view ServerCard(service: Service) {
   live state = outlook.of(session.world, service)
   live news: Event? = match @state {
     :ready => :ready(service)
-    :holding_mail => :drained(service)
+    :holding_mail(none) => :drained(service)
     else => none
   }
 
@@ -58,7 +58,7 @@ fn headline(state: Outlook) -> Text {
   match state {
     :in_records(_) => "Still needed"
     :draining(until) => "{span(until - session.now)} to go"
-    :holding_mail => "Holding mail"
+    :holding_mail(_) => "Holding mail"
     :ready => "Ready to retire"
     :retired => "Retired"
     :off_too_soon => "Off too soon"
@@ -66,17 +66,24 @@ fn headline(state: Outlook) -> Text {
 }
 
 fn detail(state: Outlook, service: Service) -> Text {
+  is_forwarding = session.world.fleet.old_one(service).forwards_to is not none
+  passing_on = "It tries to pass its mail on every {post.retry_interval} minutes."
   match state {
     :in_records(soonest) =>
       "If you repoint now, the last copy goes in {span(soonest - session.now)}{lateness(soonest)}."
-    :draining(until) => "The last copy that leads here goes at {moment(until)}{lateness(until)}."
-    :holding_mail if session.world.fleet.old_one(service).forwards_to is none =>
-      "Nothing leads here, but its mail has to be forwarded."
-    :holding_mail => "It tries to pass its mail on every {post.retry_interval} minutes."
+    :draining(until) => last_copy(until)
+    :holding_mail(some(until)) if is_forwarding => "{passing_on} {last_copy(until)}"
+    :holding_mail(some(until)) => "Its mail has to be forwarded. {last_copy(until)}"
+    :holding_mail(none) if is_forwarding => passing_on
+    :holding_mail(none) => "Nothing leads here, but its mail has to be forwarded."
     :ready => "Nothing leads here any more."
     :retired => "It's switched off, and nobody will miss it."
     :off_too_soon => "People are still led here, and nothing answers."
   }
+}
+
+fn last_copy(until: Int) -> Text {
+  "The last copy that leads here goes at {moment(until)}{lateness(until)}."
 }
 
 // A server can't be retired in the minute that the lease ends, so that's too late as well.

@@ -42,17 +42,22 @@ pub fn World.new(take dns: Dns, moving_day: Int) -> World {
 pub fn World.now(self) -> Int { @dns.now }
 
 // No record and no remembered answer names the service's old server, and it holds no mail.
-pub spec fn World.can_spare(self, service: Service) -> Bool {
+pub spec fn World.can_spare(self, service: Service) -> Bool { @can_spare_by(service, @dns.now) }
+
+// The same, but for any answers that will be forgotten by this minute.
+spec fn World.can_spare_by(self, service: Service, minute: Int) -> Bool {
   holds_mail = service == :mail and @ledger.messages.any(message => message.fate == :kept)
-  drain.is_drained_by(@dns, cast.old_server(service), @dns.now) and not holds_mail
+  drain.is_drained_by(@dns, cast.old_server(service), minute) and not holds_mail
 }
 
 // Whether the service's old server can go. It's the only test behind the words "Ready to retire".
 pub fn World.is_ready(self, service: Service) -> Bool {
   claim result == @can_spare(service)
 
-  drain.is_drained(@dns, cast.old_server(service)) and (service == :web or @ledger.kept() == 0)
+  drain.is_drained(@dns, cast.old_server(service)) and not @holds_mail(service)
 }
+
+pub fn World.holds_mail(self, service: Service) -> Bool { service == :mail and @ledger.kept() > 0 }
 
 // The harm that must never happen: a ready server is where somebody, asking for any name at any
 // provider, would be sent or forwarded.
@@ -161,9 +166,9 @@ pub fn World.advance(edit self, trips: [Trip]) -> List<Route> {
   // A countdown is never put back by traffic, and a drained server stays drained.
   claim drain.keeps_countdowns(old @dns, @dns)
 
-  // No mail reaches a ready server either, so it stays ready.
+  // No mail reaches a server from the minute that its last copy goes, so a ready one stays ready.
   claim every service: Service {
-    if (old self).can_spare(service) { @can_spare(service) }
+    if (old self).can_spare_by(service, @dns.now) { @can_spare(service) }
   }
 
   // Each message that's sent gets one new entry in the ledger, in the state that its route
@@ -215,7 +220,7 @@ pub fn World.advance(edit self, trips: [Trip]) -> List<Route> {
     invariant @ledger.messages.size >= after_retries.ledger.messages.size
     invariant every id, message in after_retries.ledger.messages { @ledger.messages[id] == message }
     invariant every id in after_retries.ledger.messages.size..@ledger.messages.size {
-      if (old self).can_spare(:mail) { @ledger.messages[id].fate != :kept }
+      if (old self).can_spare_by(:mail, @dns.now) { @ledger.messages[id].fate != :kept }
     }
 
     route = routing.travel(edit @dns, @fleet, trip.provider, trip.name)
@@ -251,7 +256,7 @@ pub fn World.advance(edit self, trips: [Trip]) -> List<Route> {
     retried_mail_is_read(self, message)
   }
 
-  prove if (old self).can_spare(:mail) {
+  prove if (old self).can_spare_by(:mail, @dns.now) {
     every message in @ledger.messages { message.fate != :kept }
   } by {
     prove drain.is_drained_by(@dns, :old_mail, @dns.now)
