@@ -1,5 +1,7 @@
 import test_tabs { css, open_tab, wait }
-import ./helpers { edit_record, forward, open_saved, start_scenario }
+import ./helpers {
+  edit_record, forward, forward_at_noon, open_saved, start_scenario, tuesday, usual_start,
+}
 
 with test_tabs
 
@@ -98,4 +100,20 @@ test "a game in progress outlasts a save that's spoiled from outside" {
   tab.click("+1 hour")
   tab.reload()
   expect tab.texts(css(".clock strong")) == ["Mon 11:00"]
+}
+
+test "+1 hour and its key stop for the last chance to retire a server" (uses_key: Bool) {
+  tab = open_saved(usual_start(tuesday(23), [forward_at_noon], shortened_at: 21 * hour))
+  expect tab.texts(css(".card-web .headline")) == ["40m to go"]
+  if uses_key { tab.press("h") } else { tab.click("+1 hour") }
+  expect tab.texts(css(".clock strong")) == ["Tue 23:40"]
+  tab.click("Retire Old web")
+  expect tab.texts(css(".card-web .headline")) == ["Retired"]
+}
+
+test "+1 hour goes the whole hour, unless something happens in it" {
+  (minute, stop) = each((9 * hour, "Mon 10:00"), (tuesday(11, minutes: 30), "Tue 12:00"))
+  tab = open_saved(Recording { scenario: :by_the_book, now: minute })
+  tab.click("+1 hour")
+  expect tab.texts(css(".clock strong")) == [stop]
 }
