@@ -54,6 +54,13 @@ spec fn is_noted(before: Game, after: Game, event: Event) -> Bool {
   any position in before.journal.size..after.journal.size { after.journal[position].event == event }
 }
 
+// The clock is still in the minute of each new entry.
+spec fn are_new_entries_current(before: Game, after: Game) -> Bool {
+  every position in before.journal.size..after.journal.size {
+    after.journal[position].at == after.world.dns.now
+  }
+}
+
 // Since the administrator's last move, the journal has said that this service fails in this way.
 spec fn tells_of(journal: [Entry], service: Service, fault: Fault) -> Bool {
   any position in 0..journal.size {
@@ -170,6 +177,27 @@ pub fn Game.step(edit self) -> List<Route> {
     every fault: Fault {
       if @last_failures.has((service, fault)) { tells_of(@journal, service, fault) }
     }
+  }
+
+  routes
+}
+
+// Lets some minutes pass, but stops at the first that gets an entry. Returns the routes that were
+// taken.
+pub fn Game.run_for(edit self, minutes: Int, stops_early: Bool) -> List<Route> {
+  // The harm that must never happen: the clock runs past something that the journal tells of.
+  claim are_new_entries_current(old self, self)
+
+  // Nothing else stops it, but for the end of the lease.
+  spec began_at = old @world.dns.now
+  spec goal = max(began_at, min(began_at + minutes, old @scenario.lease_ends_at))
+  claim if @journal.size == old @journal.size { @world.dns.now == goal } else { @world.dns.now <= goal }
+
+  entries = @journal.size
+  var routes = List<Route>()
+  for _ in 0..minutes {
+    routes.append(@step())
+    if (stops_early and @journal.size > entries) or @is_over() { break }
   }
 
   routes

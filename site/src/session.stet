@@ -60,13 +60,8 @@ task run_clock {
 // The clock stops early when something happens, so that nobody sails past moving day.
 fn run_for(minutes: Int, stops_early: Bool = true) {
   (entries, began_at) = (@game.journal.size, @game.now())
-  for _ in 0..minutes {
-    sparks.launch(@game.step())
-    if @game.journal.size > entries or @game.is_over() {
-      @is_playing = false
-      if stops_early { break }
-    }
-  }
+  sparks.launch(@game.run_for(minutes, stops_early))
+  if @game.journal.size > entries or @game.is_over() { @is_playing = false }
 
   // While the clock is running, a save for each hour is enough.
   if not @is_playing or @game.now() / hour > began_at / hour { save() }
