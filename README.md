@@ -20,8 +20,6 @@ The brief doesn't settle these. Each says what the page does today, and the alte
    fails only the report's goals for mail or visitors. It could count only after **Retire**.
 4. **Should Old mail hold new mail that it can't forward?** If it forwards to the new server before
    moving day, the sender gets no answer and gives up after 8 hours. The dry run warns of that.
-5. **Should +1 hour stop at an event?** It runs its whole hour, so in the last one it can pass your
-   only chance to retire a server. The journal can rewind to that minute.
 6. **Should a server that's made ready by a move get a journal entry?** It gets only the notice.
 
 ## How to use it
@@ -96,6 +94,10 @@ following their aliases. It's proved that the goal is met exactly when all six n
 servers are on. The count beside a missed goal, and that a missed goal spoils the verdict, are only
 tested.
 
+**Run, +1 hour and Next event never pass a journal entry.** They share one rule, and it's proved that
+it stops at the first minute that gets an entry, and otherwise goes the whole time, or to the end of
+the lease.
+
 ### Where the proofs stop
 
 They're about one game as it goes forward, for any moves and any traffic. These are only tested:
@@ -107,8 +109,8 @@ They're about one game as it goes forward, for any moves and any traffic. These 
   the traffic, and that the controls make the moves that they name.
 - **Saving, rewinding, keeping tabs in step and playing a dry run,** which each play a second game
   by the same rules.
-- **The checklist, the goal for visitors,** the journal's other entries, and that the clock stops at
-  an entry.
+- **The checklist, the goal for visitors,** the journal's other entries, how long each of the clock's
+  controls asks it to run, and that Run stays stopped after an entry.
 
 None of these rules depends on a check at run time.
 

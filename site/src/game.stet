@@ -106,6 +106,9 @@ pub fn Game.step(edit self) -> List<Route> {
   claim @world.ledger.messages.size
     == old @world.ledger.messages.size + result.count(route => route.name.service == :mail)
 
+  // What happens is entered under the minute that it happens in.
+  claim are_new_entries_current(old self, self)
+
   // The journal says that a running server is ready in the very minute that it becomes so.
   claim every service: Service {
     is_noted(old self, self, :ready(service))
@@ -184,20 +187,26 @@ pub fn Game.step(edit self) -> List<Route> {
 
 // Lets some minutes pass, but stops at the first that gets an entry. Returns the routes that were
 // taken.
-pub fn Game.run_for(edit self, minutes: Int, stops_early: Bool) -> List<Route> {
+pub fn Game.run_for(edit self, minutes: Int) -> List<Route> {
   // The harm that must never happen: the clock runs past something that the journal tells of.
   claim are_new_entries_current(old self, self)
 
   // Nothing else stops it, but for the end of the lease.
   spec began_at = old @world.dns.now
   spec goal = max(began_at, min(began_at + minutes, old @scenario.lease_ends_at))
-  claim if @journal.size == old @journal.size { @world.dns.now == goal } else { @world.dns.now <= goal }
+  claim if @journal.size == old @journal.size {
+    @world.dns.now == goal
+  } else {
+    @world.dns.now <= goal
+  }
 
   entries = @journal.size
   var routes = List<Route>()
   for _ in 0..minutes {
+    invariant @journal.size == entries
+
     routes.append(@step())
-    if (stops_early and @journal.size > entries) or @is_over() { break }
+    if @journal.size > entries or @is_over() { break }
   }
 
   routes
@@ -216,7 +225,7 @@ fn Game.progress(self, service: Service) -> Event? {
 
 fn Game.note_progress(edit self, service: Service, before: Event?) {
   claim identical(@world, old @world) and @scenario == old @scenario
-  claim identical(@last_failures, old @last_failures)
+  claim identical(@last_failures, old @last_failures) and are_new_entries_current(old self, self)
   claim every event: Event {
     is_noted(old self, self, event) == (@progress(service) == event and before != event)
   }
@@ -227,6 +236,7 @@ fn Game.note_progress(edit self, service: Service, before: Event?) {
 spec fn only_notes_trouble(before: Game, after: Game) -> Bool {
   identical(after.world, before.world)
     and after.scenario == before.scenario
+    and are_new_entries_current(before, after)
     and every spell, _ in before.last_failures { after.last_failures.has(spell) }
     and every position in before.journal.size..after.journal.size {
       after.journal[position].event is :trouble(_, _)

@@ -49,6 +49,13 @@ pub fn open_saved(saved: Recording) -> BrowserTab {
   tab
 }
 
+// Takes the tab's game on to an exact minute, past any entries that would stop the clock.
+pub fn jump_to(tab: BrowserTab, minute: Int) {
+  text = tab.stored(:local, "game") else panic("no game has been saved")
+  tab.store(:local, "game", json.encode(Recording { ..json.decode<Recording>(text), now: minute }))
+  tab.reload()
+}
+
 pub fn tuesday(hours: Int, minutes: Int = 0) -> Int { day + hours * hour + minutes }
 
 // By the book, with both old lifetimes cut to 5m, and both names repointed on moving day.

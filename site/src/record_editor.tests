@@ -1,5 +1,5 @@
 import test_tabs { css, open_tab }
-import ./helpers { edit_record }
+import ./helpers { edit_record, jump_to }
 
 with test_tabs
 
@@ -18,7 +18,7 @@ test "repointing a name leaves everyone outdated, until each asks again" {
   expect tab.count(css(".outdated")) == 6
 
   // Only Northline's answer, which had 7h 10m left, and Thrifty's, with 4h 40m, are gone by 17:00.
-  for _ in 0..8 { tab.click("+1 hour") }
+  jump_to(tab, 17 * hour)
   expect tab.count(css(".outdated")) == 4
   expect tab.count(css(`.belief.tone-failed[aria-label^="Northline"]`)) == 2
 }

@@ -1,6 +1,7 @@
 import test_tabs { BrowserTab, css, open_tab }
 import ./cast { Service }
 import ./clock { day, hour }
+import ./helpers { jump_to }
 import ./traffic
 
 with test_tabs
@@ -30,7 +31,7 @@ test "the totals put each visitor and message under the right heading" {
   (start, noon) = (9 * hour, day + 12 * hour)
   tab.click("Next event")
   pull_plug(tab, "Old web")
-  tab.click("+1 hour")
+  jump_to(tab, noon + hour)
   expect totals(tab, ".visitors") == [
     trips(:web, start, noon + hour, is_old: false),
     trips(:web, start, noon),
@@ -59,7 +60,7 @@ test "the totals put each visitor and message under the right heading" {
 test "the timeline stacks each half hour's trips, with the failures at the bottom" {
   tab = open_tab("/")
   pull_plug(tab, "Old web")
-  tab.click("+1 hour")
+  jump_to(tab, 600)
   (lost, sent) = (trips(:web, 570, 600), trips(:mail, 570, 600))
   expect tab.count(css(".timeline rect")) == 4
   expect tab.count(css(`.timeline .tone-failed[x="572"]` + "[height='{lost}'][y='{150 - lost}']"))
@@ -79,7 +80,7 @@ test "the mail log lists the newest message first" {
   expect tab.is_visible("No mail has been sent yet. Run the clock, and some will come.")
   tab.click("Close")
   pull_plug(tab, "Old mail")
-  tab.click("+1 hour")
+  jump_to(tab, 600)
   sent = trips(:mail, 540, 600)
   tab.click("See all {sent} sent")
   cells = tab.texts(css("dialog tbody td"))

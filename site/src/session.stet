@@ -58,9 +58,9 @@ task run_clock {
 }
 
 // The clock stops early when something happens, so that nobody sails past moving day.
-fn run_for(minutes: Int, stops_early: Bool = true) {
+fn run_for(minutes: Int) {
   (entries, began_at) = (@game.journal.size, @game.now())
-  sparks.launch(@game.run_for(minutes, stops_early))
+  sparks.launch(@game.run_for(minutes))
   if @game.journal.size > entries or @game.is_over() { @is_playing = false }
 
   // While the clock is running, a save for each hour is enough.
@@ -101,7 +101,7 @@ pub fn toggle_clock() {
 
 pub fn set_speed(speed: Speed) { @speed = speed }
 
-pub fn skip_an_hour() { run_for(hour, stops_early: false) }
+pub fn skip_an_hour() { run_for(hour) }
 
 pub fn skip_to_next_event() { run_for(@game.scenario.lease_ends_at - @game.now()) }
 

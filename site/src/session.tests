@@ -102,10 +102,10 @@ test "a game in progress outlasts a save that's spoiled from outside" {
   expect tab.texts(css(".clock strong")) == ["Mon 11:00"]
 }
 
-test "+1 hour and its key stop for the last chance to retire a server" (uses_key: Bool) {
+test "+1 hour and its key stop for the last chance to retire a server" {
   tab = open_saved(usual_start(tuesday(23), [forward_at_noon], shortened_at: 21 * hour))
   expect tab.texts(css(".card-web .headline")) == ["40m to go"]
-  if uses_key { tab.press("h") } else { tab.click("+1 hour") }
+  if each(true, false) { tab.press("h") } else { tab.click("+1 hour") }
   expect tab.texts(css(".clock strong")) == ["Tue 23:40"]
   tab.click("Retire Old web")
   expect tab.texts(css(".card-web .headline")) == ["Retired"]
