@@ -1,5 +1,5 @@
 import json
-import test_tabs { BrowserTab, open_tab }
+import test_tabs { BrowserTab, css, open_tab }
 import ./recording { Recording, TimedMove }
 import ./cast { Name, Server }
 import ./clock { day, hour }
@@ -34,6 +34,11 @@ pub fn forward(tab: BrowserTab, server: Str, name: Str) {
   tab.click("Forwarding for {server}")
   tab.click(name)
   tab.click("Save")
+}
+
+pub fn pull_plug(tab: BrowserTab, server: Str) {
+  tab.click("Pull the plug on {server}")
+  tab.click(css("dialog button.danger"))
 }
 
 pub fn start_scenario(tab: BrowserTab, title: Str) {

@@ -1,7 +1,7 @@
 import test_tabs { BrowserTab, css, open_tab }
 import ./cast { Service }
 import ./clock { day, hour }
-import ./helpers { jump_to }
+import ./helpers { jump_to, pull_plug }
 import ./traffic
 
 with test_tabs
@@ -19,11 +19,6 @@ fn trips(service: Service, from: Int, to: Int, is_old: Bool = true) -> Int {
 
 fn totals(tab: BrowserTab, panel: Str) -> List<Int> {
   tab.texts(css("{panel} dd")).map(text => text.replace(",", "").to_int() else -1)
-}
-
-fn pull_plug(tab: BrowserTab, server: Str) {
-  tab.click("Pull the plug on {server}")
-  tab.click(css("dialog button.danger"))
 }
 
 test "the totals put each visitor and message under the right heading" {

@@ -1,7 +1,7 @@
 import test_tabs { BrowserTab, css, open_tab }
 import ./clock { day, hour }
 import ./dns { Record }
-import ./helpers { edit_record, forward, open_saved, tuesday, usual_start }
+import ./helpers { edit_record, forward, open_saved, pull_plug, tuesday, usual_start }
 import ./recording { Recording, TimedMove }
 import ./world { Move }
 
@@ -186,4 +186,20 @@ test "a card that's holding mail says if its last copy goes too late" {
   tab = open_saved(usual_start(tuesday(13), shortened_at: tuesday(12)))
   last_copy = "The last copy that leads here goes at Wed 10:29, too late for the lease."
   expect mail_card(tab) == ["Holding mail", "Its mail has to be forwarded. {last_copy}"]
+}
+
+const switched_off = "It's switched off, and nothing leads here any more."
+
+test "a retired server's card says what pulling its plug bounced" {
+  tab = open_saved(usual_start(tuesday(19)))
+  tab.click("Retire Old web")
+  pull_plug(tab, "Old mail")
+  if each(false, true) { tab.reload() }
+  expect web_card(tab)[..2] == ["Retired", switched_off]
+  expect mail_card(tab) == ["Retired", "{switched_off} Pulling the plug bounced 37 messages."]
+
+  tab.click("Next event")
+  evidence = tab.texts(css(".goals small"))
+  expect evidence[0] == "2 of 2" and evidence[3] == "1,600 of 1,637"
+  expect tab.texts(css(".goals .tone-failed strong")) == ["Every message was delivered"]
 }
