@@ -1,7 +1,7 @@
 import test_tabs { BrowserTab, css, open_tab }
 import ./clock { day, hour }
 import ./dns { Record }
-import ./helpers { edit_record, forward, open_saved, pull_plug, tuesday, usual_start }
+import ./helpers { edit_record, forward, jump_to, open_saved, pull_plug, tuesday, usual_start }
 import ./recording { Recording, TimedMove }
 import ./world { Move }
 
@@ -202,4 +202,33 @@ test "a retired server's card says what pulling its plug bounced" {
   evidence = tab.texts(css(".goals small"))
   expect evidence[0] == "2 of 2" and evidence[3] == "1,600 of 1,637"
   expect tab.texts(css(".goals .tone-failed strong")) == ["Every message was delivered"]
+}
+
+test "whenever Old mail is off, its card adds up the mail that it held at each pull of the plug" {
+  set_time_limit(2m)
+  tab = open_tab("/")
+  pull_plug(tab, "Old mail")
+  too_soon = "People are still led here, and nothing answers."
+  expect mail_card(tab) == ["Off too soon", too_soon]
+
+  // In one of the three hours, its mail is passed on, or bounces for another reason.
+  (odd_hour, name) = (each(13, 14), each("mail.lumen.example", "mail.tallow.example"))
+  tab.click("Switch on Old mail")
+  tab.click("Next event")
+  var bounced = 0
+  for hours in 13..=15 {
+    if hours == odd_hour { forward(tab, "Old mail", name) }
+    jump_to(tab, tuesday(hours))
+    if hours == odd_hour { forward(tab, "Old mail", "Don't forward") }
+    held = tab.texts(css(".card-mail li strong"))[3]
+    bounced += held.to_int() else panic("{held} isn't a number")
+
+    pull_plug(tab, "Old mail")
+    loss = if bounced > 0 { " Pulling the plug bounced {bounced} messages." } else { "" }
+    expect mail_card(tab) == ["Off too soon", "{too_soon}{loss}"]
+    tab.click("Switch on Old mail")
+    expect not mail_card(tab)[1].contains("bounced")
+  }
+
+  expect bounced > 0
 }
