@@ -15,9 +15,6 @@ have been tried mostly in Chromium.
 
 The brief doesn't settle these. Each says what the page does today, and the alternative.
 
-1. **Is a server whose plug was pulled "retired"?** It is as soon as nothing leads there, even if
-   pulling the plug bounced all its mail. The card then says "nobody will miss it", and the loss
-   fails only the report's goals for mail or visitors. It could count only after **Retire**.
 4. **Should Old mail hold new mail that it can't forward?** If it forwards to the new server before
    moving day, the sender gets no answer and gives up after 8 hours. The dry run warns of that.
 6. **Should a server that's made ready by a move get a journal entry?** It gets only the notice.
@@ -120,6 +117,9 @@ None of these rules depends on a check at run time.
   can see every provider's memory, which a real administrator can't.
 - The new servers come on at moving day, and the staff leave the old mailboxes. From then on, mail
   that reaches the old server waits there until it's forwarded, and bounces if the plug is pulled.
+- A server that's off, with nothing leading to it, counts as retired, even if its plug was pulled.
+  Whenever Old mail is off, its card gives the number of held messages that pulling its plug has
+  bounced in this game, if there are any.
 - Forwarding is to a name, which the visitor's or sender's provider looks up. If that leads back to
   the same server, the visitor is lost and the message bounces. The old server tries to pass on the
   mail that it holds every 10 minutes, and keeps it for as long as no mail server answers.

@@ -95,6 +95,11 @@ pub fn Ledger.waiting_ids(self) -> List<Size> {
 // How many messages are on the old server.
 pub fn Ledger.kept(self) -> Int { @messages.count(message => message.fate == :kept) }
 
+// How many messages have bounced because they were on the old server when its plug was pulled.
+pub fn Ledger.bounced_by_plug(self) -> Int {
+  @messages.count(message => message.fate == :bounced(:switched_off))
+}
+
 // What was on the old server has bounced, and the rest is as it was.
 pub spec fn bounces_kept(before: Ledger, after: Ledger) -> Bool {
   after.messages.size == before.messages.size and every id in 0..before.messages.size {

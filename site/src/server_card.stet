@@ -77,9 +77,15 @@ fn detail(state: Outlook, service: Service) -> Text {
     :holding_mail(none) if is_forwarding => passing_on
     :holding_mail(none) => "Nothing leads here, but its mail has to be forwarded."
     :ready => "Nothing leads here any more."
-    :retired => "It's switched off, and nobody will miss it."
-    :off_too_soon => "People are still led here, and nothing answers."
+    :retired => "It's switched off, and nothing leads here any more.{plug_losses(service)}"
+    :off_too_soon => "People are still led here, and nothing answers.{plug_losses(service)}"
   }
+}
+
+fn plug_losses(service: Service) -> Text {
+  bounced = session.world.ledger.bounced_by_plug()
+  if service == :web or bounced == 0 { return "" }
+  " Pulling the plug bounced {bounced.with_noun("message", "messages")}."
 }
 
 fn last_copy(until: Int) -> Text {
