@@ -117,3 +117,26 @@ test "+1 hour goes the whole hour, unless something happens in it" {
   tab.click("+1 hour")
   expect tab.texts(css(".clock strong")) == [stop]
 }
+
+test "going back removes the notices of what was undone" {
+  tab = open_tab("/")
+  edit_record(tab, "mail.tallow.example", ["5m"])
+  tab.click("Next event")
+  undo = "Undo: You set mail.tallow.example to “Old mail”, with a lifetime of 5m."
+  tab.click(undo)
+  tab.click("Cancel")
+  expect tab.has_text(css(".toast"), "It's moving day.")
+
+  tab.click(undo)
+  tab.click("Go back")
+  expect tab.texts(css(".clock strong, .toast")) == ["Mon 09:00"]
+}
+
+test "starting a scenario removes the last one's notices" {
+  tab = open_tab("/")
+  start_scenario(tab, "The handover")
+  tab.click("Next event")
+  expect tab.has_text(css(".toast"), "couldn't reach")
+  start_scenario(tab, "By the book")
+  expect tab.texts(css(".clock strong, .toast")) == ["Mon 09:00"]
+}
