@@ -19,6 +19,9 @@ import ./timeline { Timeline }
 import ./top_bar { TopBar }
 import ./trace { TraceDialog }
 
+// A plain toast can't be taken back, so it could outlive the game that it's about.
+claim before toasts.show(_, _, _) { false }
+
 view Page() {
   var keys = shortcuts.Listener()
 

@@ -140,3 +140,38 @@ test "starting a scenario removes the last one's notices" {
   start_scenario(tab, "By the book")
   expect tab.texts(css(".clock strong, .toast")) == ["Mon 09:00"]
 }
+
+type Exit = undo | rewind | new_scenario | try_again | other_tab
+
+test "however a game is left, the only notices are those that its cards call for" {
+  set_time_limit(2m)
+  tab = open_saved(usual_start(tuesday(22)))
+  edit_record(tab, "mail.tallow.example", ["No such name"])
+  for _ in 0..2 { tab.click("Next event") }
+
+  // There's one from each card, one for a failure and one for the last hour.
+  expect tab.count(css(".toast")) == 4
+  match each(Exit.undo, :rewind, :new_scenario, :try_again, :other_tab) {
+    :undo => {
+      tab.click("Undo: You set mail.tallow.example to “No such name”, with a lifetime of 5m.")
+      tab.click("Go back")
+    }
+    :rewind => {
+      tab.click("Rewind: Old web is ready to retire.")
+      tab.click("Go back")
+    }
+    :new_scenario => start_scenario(tab, "The parked name")
+    :try_again => {
+      tab.click("Next event")
+      tab.click("Try again")
+    }
+    :other_tab => open_tab("/").click("Retire Old web")
+  }
+
+  var expected = List<Text>()
+  headlines = tab.texts(css(".headline"))
+  if headlines[0] == "Ready to retire" { expected.push("Old web is ready to retire.") }
+  if headlines[1] == "Holding mail" { expected.push("Nothing leads to Old mail now") }
+  expect tab.count(css(".toast")) == expected.size
+  expect expected.all(text => tab.has_text(css(".toast"), text))
+}
