@@ -30,6 +30,9 @@ Follow the checklist, and press **Run**. The clock stops itself when something n
 - **A dry run** in each editing dialog shows what the change would cost before you make it. That
   includes the mail that would still be waiting when the lease ends.
 - **The journal** can undo any of your moves, by going back to just before it.
+- **A notice** tells of each event, and has a button that leads to the journal or to its card. Going
+  back, starting a scenario or catching up with another tab removes the notices of the game that was
+  left, though a card's own notice follows its card.
 - There are three scenarios, and each can be finished with no loss. The game is saved in the
   browser. Tabs share that one game: when one plays, the others stop and catch up.
 

@@ -6,7 +6,7 @@ import ./session
 import ./words
 
 pub view Journal() {
-  <section class="panel journal" aria-label="Journal" tabindex="-1">
+  <section id="journal" class="panel journal" aria-label="Journal" tabindex="-1">
     <h2>"Journal"</h2>
     if session.game.journal.is_empty() {
       <p class="muted">

@@ -109,3 +109,18 @@ test "a second mistake stops the clock, though the first is still losing visitor
   expect tab.has_text(css(".journal"), "mail.tallow.example: went in a circle.")
   expect tab.texts(css(".mail dd"))[2] == "1"
 }
+
+test "an event's notice leads to the journal, or goes after five seconds" {
+  tab = open_tab("/")
+  tab.click("Next event")
+  test_tabs.wait(4s)
+  expect tab.count(css(".toast")) == 1
+  if each(true, false) {
+    tab.click("See journal")
+    expect tab.is_focused(css(".journal"))
+  } else {
+    test_tabs.wait(1500ms)
+  }
+
+  expect tab.count(css(".toast")) == 0
+}

@@ -73,10 +73,22 @@ fn run_for(minutes: Int) {
   }
 }
 
-fn announce(event: Event) {
+// A toast that has a button goes when its action is stopped.
+action announce(event: Event) {
+  overlap if running
+
   // A server's card announces these, so that it can take them back.
   if event is :ready(_) | :drained(_) { return }
-  toasts.show(words.event(event), kind: if event is :trouble(_, _) { :error } else { :info })
+  kind: toasts.Kind = if event is :trouble(_, _) { :error } else { :info }
+  if await toasts.show_with_button(words.event(event), "See journal", kind: kind, duration: 5s) {
+    Window.focus("journal")
+  }
+}
+
+// The notices of the game that's left go with it.
+fn replace_game(take next: Game) {
+  announce.stop()
+  @game = next
 }
 
 fn save() { @saved.set(recording.of(@game)) }
@@ -84,7 +96,7 @@ fn save() { @saved.set(recording.of(@game)) }
 // Another tab has played. Whatever this one was doing or asking was about a game that has gone.
 fn catch_up() {
   newest = @saved.found else return
-  @game = newest.play()
+  replace_game(newest.play())
   @is_playing = false
   @sheet = none
   ask_to_rewind.stop()
@@ -120,12 +132,12 @@ pub action ask_to_rewind(position: Size) {
   question = "Go back to {clock.moment(@game.journal[position].at)}?"
   detail = "Everything that was done from there on is undone, and the same traffic will come again."
   if not await dialog.confirm(question, detail: detail, accept: "Go back") { return }
-  @game = recording.up_to(@game, position).play()
+  replace_game(recording.up_to(@game, position).play())
   pause()
 }
 
 pub fn start(scenario: Scenario) {
-  @game = Game(scenario)
+  replace_game(Game(scenario))
   @sheet = none
   pause()
 }

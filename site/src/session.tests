@@ -169,9 +169,11 @@ test "however a game is left, the only notices are those that its cards call for
   }
 
   var expected = List<Text>()
-  headlines = tab.texts(css(".headline"))
-  if headlines[0] == "Ready to retire" { expected.push("Old web is ready to retire.") }
-  if headlines[1] == "Holding mail" { expected.push("Nothing leads to Old mail now") }
+  if tab.is_visible("Retire Old web") { expected.push("Old web is ready to retire.") }
+  if tab.has_text(css(".card-mail"), "Nothing leads here") {
+    expected.push("Nothing leads to Old mail now")
+  }
+
   expect tab.count(css(".toast")) == expected.size
   expect expected.all(text => tab.has_text(css(".toast"), text))
 }
