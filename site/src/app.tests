@@ -3,7 +3,7 @@ import test_tabs { BrowserTab, css, open_tab, wait }
 import ./cast { Name }
 import ./clock { day, hour }
 import ./dns { Record }
-import ./helpers { open_saved }
+import ./helpers { open_saved, start_scenario }
 import ./recording { Recording, TimedMove }
 
 with test_tabs
@@ -153,4 +153,39 @@ test "deeds that are shared between two tabs make the same game as they do in on
     perform(shared[rng.below(2)], deed)
     for tab in shared { expect tab.texts(story) == alone.texts(story) }
   }
+}
+
+// The second is where Stet itself says that a save has failed.
+const notices = ".toast, #notices > *"
+
+fn expect_nothing_over_dialog(tab: BrowserTab) {
+  dialog_box = tab.bounding_box(css("dialog"))
+  if not tab.is_visible(css(notices)) { return }
+  expect not tab.bounding_boxes(css(notices)).any(box => box.overlaps(dialog_box))
+}
+
+fn is_in_window(tab: BrowserTab, target: Str) -> Bool {
+  box = tab.bounding_box(target)
+  box.y >= 0.0 and box.y + box.height <= 800.0
+}
+
+test "a failure's notices don't cover the dialog that mends it, or the help" {
+  set_time_limit(2m)
+  tab = open_tab("/")
+  tab.resize(each(390, 1280), 800)
+  start_scenario(tab, "The handover")
+  for _ in 0..2 { tab.click("Next event") }
+  expect tab.texts(css(notices)).size == 2
+
+  tab.click("Edit tallow.example")
+  expect_nothing_over_dialog(tab)
+  expect is_in_window(tab, css(".dry-run"))
+  expect is_in_window(tab, "Cancel") and is_in_window(tab, "Save")
+  tab.click("Cancel")
+
+  tab.click("How it works")
+  expect_nothing_over_dialog(tab)
+  expect is_in_window(tab, "Close")
+  tab.click("Close")
+  expect tab.texts(css(notices)).size == 2
 }
