@@ -183,9 +183,45 @@ test "a failure's notices don't cover the dialog that mends it, or the help" {
   expect is_in_window(tab, "Cancel") and is_in_window(tab, "Save")
   tab.click("Cancel")
 
-  tab.click("How it works")
+  tab.press("?")
   expect_nothing_over_dialog(tab)
   expect is_in_window(tab, "Close")
   tab.click("Close")
   expect tab.texts(css(notices)).size == 2
+}
+
+test "no kind of notice covers any dialog, in a window of any shape" {
+  set_time_limit(2m)
+  (width, height) = each((320, 560), (800, 400), (1280, 800))
+  tab = open_saved(helpers.usual_start(helpers.tuesday(22)))
+  tab.resize(width, height)
+  tab.set_storage_full(true)
+
+  // Buttons are pressed by key, since a notice may lie over the page itself.
+  tab.press_in("Next event", "enter")
+  shown = tab.texts(css(notices))
+  for part in ["Old web is ready", "The lease ends in an hour", "couldn't be saved"] {
+    expect shown.any(text => text.contains(part))
+  }
+
+  openers: List<Text> = [
+    "Harbor on tallow.example: New web",
+    "Edit tallow.example",
+    "Forwarding for Old mail",
+    "Pull the plug on Old mail",
+    css(".mail .link"),
+    "Scenarios",
+    "How it works",
+    "Rewind: Old web is ready to retire.",
+  ]
+  for opener in openers {
+    tab.press_in(opener, "enter")
+    expect_nothing_over_dialog(tab)
+    tab.press("escape")
+    expect tab.texts(css(notices)).sorted() == shown.sorted()
+  }
+
+  // The report opens by itself.
+  tab.press_in("Next event", "enter")
+  expect_nothing_over_dialog(tab)
 }
