@@ -32,7 +32,8 @@ Follow the checklist, and press **Run**. The clock stops itself when something n
 - **The journal** can undo any of your moves, by going back to just before it.
 - **A notice** tells of each event, and has a button that leads to the journal or to its card. Going
   back, starting a scenario or catching up with another tab removes the notices of the game that was
-  left, though a card's own notice follows its card.
+  left, though a card's own notice follows its card. Notices are hidden while a dialog is open, and
+  their few seconds go on running out.
 - There are three scenarios, and each can be finished with no loss. The game is saved in the
   browser. Tabs share that one game: when one plays, the others stop and catch up.
 

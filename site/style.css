@@ -54,6 +54,9 @@ body { background: light-dark(#f4f0e8, #12110f); }
   .toasts { --toasts-inset: 4.75rem auto auto var(--gutter); }
 }
 
+/* Toasts and Stet's own notices are drawn above a dialog, so they're hidden while one is open. */
+:root:has(dialog[open]) :is(.toasts, #notices) { visibility: hidden; }
+
 .panel {
   display: flex;
   flex-direction: column;
