@@ -97,7 +97,8 @@ tested.
 
 **Run, +1 hour and Next event never pass a journal entry.** They share one rule, and it's proved that
 it stops at the first minute that gets an entry, and otherwise goes the whole time, or to the end of
-the lease.
+the lease. It's also proved that the journal gets a warning an hour before the lease ends, exactly
+when either old server is still on.
 
 ### Where the proofs stop
 

@@ -132,6 +132,11 @@ pub fn Game.step(edit self) -> List<Route> {
     if (old self).world.can_spare(service) { @world.can_spare(service) }
   }
 
+  // There's a warning an hour before the lease ends, just if either old server is still on.
+  claim is_noted(old self, self, :last_hour)
+    == (@world.dns.now == @scenario.lease_ends_at - 60
+      and any service: Service { @world.fleet.old_one(service).is_on })
+
   // Nobody waits out a countdown only to find that the server still can't go.
   claim every service: Service {
     if outlook.of((old self).world, service) == :draining(@world.dns.now) {

@@ -1,5 +1,5 @@
 import test_tabs { css, open_tab }
-import ./helpers { edit_record, forward }
+import ./helpers { edit_record, forward, open_saved, tuesday, usual_start }
 
 with test_tabs
 
@@ -123,4 +123,13 @@ test "an event's notice leads to the journal, or goes after five seconds" {
   }
 
   expect tab.count(css(".toast")) == 0
+}
+
+test "the clock stops an hour before the end for someone who has forgotten Old mail" {
+  tab = open_saved(usual_start(tuesday(19)))
+  tab.click("Retire Old web")
+  tab.click("Next event")
+  expect tab.texts(css(".clock strong")) == ["Tue 23:00"]
+  expect tab.texts(css(".journal li > span"))[0]
+    == "The lease ends in an hour, and an old server is still on."
 }
