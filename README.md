@@ -11,14 +11,6 @@ long as you told them to, and two of them overstay it.
 The page runs in the browser with no server. It's written in Stet, whose pages are experimental and
 have been tried mostly in Chromium.
 
-## Questions for the owner
-
-The brief doesn't settle these. Each says what the page does today, and the alternative.
-
-4. **Should Old mail hold new mail that it can't forward?** If it forwards to the new server before
-   moving day, the sender gets no answer and gives up after 8 hours. The dry run warns of that.
-6. **Should a server that's made ready by a move get a journal entry?** It gets only the notice.
-
 ## How to use it
 
 Follow the checklist, and press **Run**. The clock stops itself when something needs you.
@@ -106,7 +98,7 @@ They're about one game as it goes forward, for any moves and any traffic. These 
 
 - **What the page draws,** including the words and times on a card, in the journal and in a notice.
   Page tests read those back, with the beliefs, traces, totals, mail log, map, timeline, dry runs
-  and report.
+  and report. They also check when notices go, and that none covers a dialog.
 - **What's fed to the rules:** each scenario's opening records and copies, each provider's overstay,
   the traffic, and that the controls make the moves that they name.
 - **Saving, rewinding, keeping tabs in step and playing a dry run,** which each play a second game
@@ -130,6 +122,9 @@ None of these rules depends on a check at run time.
   mail that it holds every 10 minutes, and keeps it for as long as no mail server answers.
 - A sender that gets no answer retries every 10 minutes for 8 hours, and then the message bounces.
   A missing name or a circle bounces it at once. A visitor tries once.
+- Old mail doesn't hold new mail that it can't forward. If it forwards to the new server before
+  moving day, the sender gets no answer, and gives up after 8 hours. The dry run warns of that.
+- A server that's made ready by a move gets a notice, but no journal entry.
 - The journal notes a failed trip or a bounce, and the clock stops, unless the same service has
   failed in the same way within two hours and since your last move.
 - A `mail.` name stands in for a domain's MX record. "No such name" is remembered like any answer.
