@@ -46,6 +46,7 @@ body { background: light-dark(#f4f0e8, #12110f); }
   .stage { order: -1; }
 }
 
+.toasts { width: min(32rem, 100vw - 2rem); }
 .toast { border: 2px solid var(--primary); font-weight: 600; }
 .toast[data-kind="error"] { border-color: var(--failed); }
 
