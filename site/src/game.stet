@@ -175,6 +175,7 @@ pub fn Game.step(edit self) -> List<Route> {
     if route.ending is :failed(fault) { @last_failures.has((route.name.service, fault)) }
   }
 
+  // So did each waiting message that bounced.
   prove every id, message in old @world.ledger.messages {
     if message.fate is :retrying | :kept and @world.ledger.messages[id].fate is :bounced(fault) {
       @last_failures.has((:mail, fault))

@@ -65,7 +65,6 @@ pub proof fn same_beliefs_lead_alike(one: Dns, other: Dns, provider: Provider, s
       == (follow(one, provider, start).destination == :server(server))
   }
 
-  prove is_chain(other, provider, start, follow(one, provider, start))
   prove every chain: Chain {
     if is_chain(other, provider, start, chain) { chain == follow(one, provider, start) }
   } by {
