@@ -22,7 +22,7 @@ Follow the checklist, and press **Run**. The clock stops itself when something n
 - **A dry run** in each editing dialog shows what the change would cost before you make it. That
   includes the mail that would still be waiting when the lease ends.
 - **The journal** can undo any of your moves, by going back to just before it.
-- **A notice** tells of each event, and has a button that leads to the journal or to its card. Going
+- **A notice** tells of an event, and has a button that leads to the journal or to its card. Going
   back, starting a scenario or catching up with another tab removes the notices of the game that was
   left, though a card's own notice follows its card. Notices are hidden while a dialog is open, and
   their few seconds go on running out.
@@ -51,8 +51,8 @@ and it holds no mail. It's also proved that:
 - a countdown ends in the very minute that the last copy goes, and traffic never puts it back;
 - with no move made, a countdown's last minute is followed by "Ready to retire", unless the lease
   has ended;
-- Old mail's card says "Holding mail", and has no countdown, exactly while it's on, no record names
-  it and it holds mail. It then gives the minute that the last copy goes, if any still leads there;
+- Old mail is marked as holding mail, with no countdown, exactly while it's on, no record names it
+  and it holds mail. If copies still lead there, the time for the last one is that very minute;
 - the time in "If you repoint now" is that minute too, wherever else you then point the records;
 - the journal gets an entry that a server is ready only when it is, and always gets one in the
   minute that waiting makes a running server ready;
