@@ -20,14 +20,33 @@ Follow the checklist, and press **Run**. The clock stops itself when something n
 - **Each old server's card** counts down to when its last copy goes, and has its forwarding and its
   off switch. While it says "Holding mail", it also says what has to happen to that mail.
 - **A dry run** in each editing dialog shows what the change would cost before you make it. That
-  includes the mail that would still be waiting when the lease ends.
-- **The journal** can undo any of your moves, by going back to just before it.
+  includes the mail that would still be waiting when the lease ends. It plays the plan too, and says
+  how each old server would end.
+- **The plan** lists the steps that will be made for you. Choose Later in a record or forwarding
+  dialog to add a timed step, or Retire when ready on a card. **The rehearsal** beside it shows how
+  the game would end if you did nothing more.
+- **The journal** can undo any of your moves, by going back to just before it, and any of the plan's
+  steps, by going back to the minute before it.
 - **A notice** tells of an event, and has a button that leads to the journal or to its card. Going
   back, starting a scenario or catching up with another tab removes the notices of the game that was
   left, though a card's own notice follows its card. Notices are hidden while a dialog is open, and
   their few seconds go on running out.
 - There are three scenarios, and each can be finished with no loss. The game is saved in the
   browser. Tabs share that one game: when one plays, the others stop and catch up.
+
+## How a plan works
+
+- A timed step is for a minute after the present one and before the lease ends. It sets a record's
+  answer and lifetime, or a server's forwarding, whatever they've become by then.
+- Retire when ready waits until the server is on and ready, and no step left in the plan would point
+  a record at it. There's one for each server at most, and a plan never pulls the plug.
+- Steps are made only as the clock arrives at a minute, after its traffic, and never in the minute
+  that the lease ends. Timed ones go first, ties in the order added, and then Old web's retirement
+  and Old mail's. Each leaves the plan and gets a journal entry, so the clock stops once for them all.
+- Planning changes nothing but the plan. A step that's changed keeps its place among ties.
+- Going back keeps the plan, and returns to it the steps that it made after that minute. A step that
+  was removed stays removed, and no step acts on a minute that has been reached already.
+- The plan is saved with the game, and starting a scenario empties it.
 
 ## The rules that it keeps
 
