@@ -5,6 +5,7 @@ import ./dns
 import ./drain
 import ./ledger { Fault }
 import ./outlook
+import ./plan { Plan, Step }
 import ./routing { Route }
 import ./scenario { Scenario }
 import ./traffic
@@ -12,6 +13,7 @@ import ./world { Move, Trip, World }
 
 pub type Event =
   | made(Move)
+  | planned(Step)
   | inherited(Move)
   | moving_day
   | drained(Service)
@@ -33,21 +35,30 @@ const quiet_minutes = 2 * hour
 pub type Game {
   pub readonly scenario: Scenario,
   pub readonly world: World,
+  pub readonly plan: Plan = Plan(),
   pub readonly journal: List<Entry> = [],
   pub readonly tallies: List<Tally> = [],
   last_failures: Map<(Service, Fault), Int> = Map(),
 }
   claim every spell, _ in @last_failures { tells_of(@journal, spell.0, spell.1) }
+  // No step is left behind by the clock, or timed for when nothing can be done.
+  claim every timed in @plan.timed { @world.dns.now < timed.at < @scenario.lease_ends_at }
   // However a game is played, it never cuts a copy short or rewrites the ledger.
   claim every method { dns.keeps_answers((old self).world.dns, @world.dns) }
   claim every method { ledger.keeps_history((old self).world.ledger, @world.ledger) }
   claim every method { keeps_journal_true(old self, self) }
 
-// The journal only grows, and a new entry calls a server ready only if it is.
+// The journal only grows, and a new entry calls a server ready only if it is, or if a later one
+// says that the plan has pointed a record back at it.
 spec fn keeps_journal_true(before: Game, after: Game) -> Bool {
-  after.journal.starts_with(before.journal) and every service: Service {
-    if is_noted(before, after, :ready(service)) { after.world.can_spare(service) }
-  }
+  after.journal.starts_with(before.journal)
+    and every position in before.journal.size..after.journal.size {
+      if after.journal[position].event is :ready(service) {
+        after.world.can_spare(service) or any later in position..after.journal.size {
+          after.journal[later].event is :planned(:timed(timed)) and timed.points_at(service)
+        }
+      }
+    }
 }
 
 spec fn is_noted(before: Game, after: Game, event: Event) -> Bool {
@@ -61,12 +72,14 @@ spec fn are_new_entries_current(before: Game, after: Game) -> Bool {
   }
 }
 
-// Since the administrator's last move, the journal has said that this service fails in this way.
+// Since the last move, by hand or by the plan, the journal has said that this service fails so.
 spec fn tells_of(journal: [Entry], service: Service, fault: Fault) -> Bool {
   any position in 0..journal.size {
     journal[position].event is :trouble(trip, told)
       and (trip.name.service, told) == (service, fault)
-      and every later in position..journal.size { journal[later].event is not :made(_) }
+      and every later in position..journal.size {
+        journal[later].event is not :made(_) | :planned(_)
+      }
   }
 }
 
@@ -97,8 +110,91 @@ pub fn Game.make(edit self, move: Move) -> Bool {
   true
 }
 
-// Lets a minute pass, unless the lease has ended. Returns the routes that were taken in it.
+// Why a step can't be timed for a minute.
+pub type BadTime = too_early | too_late
+
+pub fn Game.check_time(self, minute: Int) -> BadTime? {
+  claim (result is none) == (@world.dns.now < minute < @scenario.lease_ends_at)
+  claim (result == :too_early) == (minute <= @world.dns.now)
+
+  if minute <= @now() { return :too_early }
+  if minute >= @scenario.lease_ends_at { :too_late } else { none }
+}
+
+// The id for a step that's added now. It follows those that were made too, since they may come
+// back.
+pub fn Game.new_step_id(self) -> Int {
+  claim every timed in @plan.timed { timed.id < result }
+  claim every entry in @journal {
+    if entry.event is :planned(:timed(timed)) { timed.id < result }
+  }
+
+  var last = 0
+  for timed in @plan.timed { last = max(last, timed.id) }
+  for entry in @journal {
+    if entry.event is :planned(:timed(timed)) { last = max(last, timed.id) }
+  }
+
+  last + 1
+}
+
+// Adds a step to the plan, or changes the one that has its id. Returns false if its time is
+// refused.
+pub fn Game.plan_step(edit self, step: Step) -> Bool {
+  claim result == if step is :timed(timed) { @world.dns.now < timed.at < @scenario.lease_ends_at }
+  claim if result { @plan.has(step) } else { identical(self, old self) }
+  claim only_plans(old self, self, step)
+
+  if step is :timed(timed) and @check_time(timed.at) is not none { return false }
+  @plan.put(step)
+  true
+}
+
+pub fn Game.remove_step(edit self, step: Step) {
+  claim not @plan.has(step) and only_plans(old self, self, step)
+
+  @plan.remove(step)
+}
+
+// Nothing has changed but this step of the plan.
+spec fn only_plans(before: Game, after: Game, step: Step) -> Bool {
+  identical(after.world, before.world)
+    and after.journal == before.journal
+    and after.scenario == before.scenario
+    and every other: Step {
+      plan.are_one(other, step) or after.plan.has(other) == before.plan.has(other)
+    }
+}
+
+// Lets a minute pass, unless the lease has ended: first its traffic, and then the plan's steps.
+// Returns the routes that were taken in it.
 pub fn Game.step(edit self) -> List<Route> {
+  if @is_over() { return [] }
+  due = @plan.take_due(@now() + 1)
+  routes = @pass_minute()
+  for timed in due { @carry_out(:timed(timed)) }
+  @retire_if_due(:web)
+  @retire_if_due(:mail)
+  routes
+}
+
+fn Game.retire_if_due(edit self, service: Service) {
+  if @is_over() or not @plan.retires(service) { return }
+  if @plan.wait_for(service, @world) is not none { return }
+  @plan.remove(:retire(service))
+  @carry_out(:retire(service))
+}
+
+// Makes a step's move, by the same rules as one that's made by hand.
+pub fn Game.carry_out(edit self, step: Step) {
+  if not @is_over() and @world.apply(step.move()) { @note(:planned(step)) }
+}
+
+// The minute's traffic, and what the journal has to say of it.
+fn Game.pass_minute(edit self) -> List<Route> {
+  proved require every timed in @plan.timed { timed.at != @world.dns.now + 1 }
+  claim identical(@plan, old @plan) and @scenario == old @scenario
+
   // Just one minute passes. No record or server changes, and each message is entered once.
   spec is_running = old @world.dns.now < old @scenario.lease_ends_at
   claim @world.dns.now == old @world.dns.now + if is_running { 1 } else { 0 }
@@ -295,6 +391,6 @@ fn Game.note(edit self, take event: Event) {
   proved require if event is :ready(service) { @world.can_spare(service) }
 
   // What still fails after a move is news, since the move may have caused it or failed to mend it.
-  if event is :made(_) { @last_failures.clear() }
+  if event is :made(_) | :planned(_) { @last_failures.clear() }
   @journal.push(Entry { at: @now(), event })
 }

@@ -4,6 +4,8 @@ import ./recording { Recording, TimedMove }
 import ./cast { Name, Server }
 import ./clock { day, hour }
 import ./dns { Dns, Record }
+import ./game { Game }
+import ./plan { Change, Step, Timed }
 
 // The old names lead to the old servers for a day at a time, and www is an alias for an hour.
 pub fn sample_dns() -> Dns {
@@ -84,3 +86,23 @@ fn point(at: Int, name: Name, server: Server) -> TimedMove {
 }
 
 pub const forward_at_noon = TimedMove { at: tuesday(12), move: :forward(:mail, :mail_lumen) }
+
+pub fn pointing(name: Name, server: Server) -> Change {
+  :set_record(name, Record { target: :server(server), lifetime: 5 })
+}
+
+pub fn plan_at(edit game: Game, at: Int, change: Change) {
+  expect game.plan_step(:timed(Timed { id: game.new_step_id(), at, change }))
+}
+
+// By the book at Mon 09:00, with the seven steps that win it.
+pub fn usual_plan(shortened_at: Int = 12 * hour) -> Game {
+  var game = Game(:by_the_book)
+  plan_at(edit game, shortened_at, pointing(:tallow, :old_web))
+  plan_at(edit game, shortened_at, pointing(:mail_tallow, :old_mail))
+  plan_at(edit game, tuesday(12), pointing(:tallow, :new_web))
+  plan_at(edit game, tuesday(12), pointing(:mail_tallow, :new_mail))
+  plan_at(edit game, tuesday(12), :forward(:mail, :mail_lumen))
+  expect game.plan_step(:retire(:web)) and game.plan_step(:retire(:mail))
+  game
+}

@@ -28,6 +28,7 @@ pub fn short_target(full: Target) -> Text {
 pub fn event(event: Event) -> Text {
   match event {
     :made(move) => "You {deed(move)}."
+    :planned(step) => "Your plan {deed(step.move())}."
     :inherited(move) => "Your predecessor {deed(move)}."
     :moving_day =>
       "It's moving day. The new servers are on, and the staff have left the old mailboxes."
