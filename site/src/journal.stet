@@ -47,7 +47,7 @@ table tone(event: Event) -> Literal {
 }
 
 table rewind_label(event: Event) -> Str? {
-  :made(_)                                => "Undo"
+  :made(_) or :planned(_)                 => "Undo"
   :moving_day or :drained(_) or :ready(_) => "Rewind"
   else                                    => none
 }

@@ -1,32 +1,59 @@
 // A game can be rebuilt from its moves alone, which is how it's rewound and how it's saved.
 import json { Json }
 import ./game { Entry, Game }
+import ./plan { Step }
 import ./scenario { Scenario }
 import ./world { Move }
 
-pub data TimedMove { at: Int, move: Move }
-pub data Recording { scenario: Scenario, moves: List<TimedMove> = [], now: Int = scenario.start }
+// `step` is the plan's step that made the move, unless it was made by hand.
+pub data TimedMove { at: Int, move: Move, step: Step? = none }
+
+// `plan` has the steps that are still to come.
+pub data Recording {
+  scenario: Scenario,
+  moves: List<TimedMove> = [],
+  now: Int = scenario.start,
+  plan: List<Step> = [],
+}
 
 pub Recording is Json
 
 pub fn of(game: Game) -> Recording {
-  Recording { scenario: game.scenario, moves: moves_in(game.journal), now: game.now() }
-}
-
-// The game up to a journal entry. If that's a move, it hasn't been made yet.
-pub fn up_to(game: Game, position: Size) -> Recording {
   Recording {
     scenario: game.scenario,
-    moves: moves_in(game.journal[..position]),
-    now: game.journal[position].at,
+    moves: moves_in(game.journal),
+    now: game.now(),
+    plan: game.plan.steps(),
   }
 }
 
+// The minute that going back to an entry leads to. A step is made as its minute arrives, so it can
+// only be changed in the one before.
+pub fn return_time(entry: Entry) -> Int {
+  if entry.event is :planned(_) { entry.at - 1 } else { entry.at }
+}
+
+// The game up to a journal entry. If that's a move, it hasn't been made yet. The plan is kept, and
+// gets back the steps that it made in later minutes.
+pub fn up_to(game: Game, position: Size) -> Recording {
+  now = return_time(game.journal[position])
+  var kept = List<Entry>(), steps = game.plan.steps()
+  for place, entry in game.journal {
+    match entry.event {
+      :planned(step) if entry.at > now => steps.push(step)
+      :planned(_) => kept.push(entry)
+      else => if place < position { kept.push(entry) }
+    }
+  }
+
+  Recording { scenario: game.scenario, moves: moves_in(kept), now, plan: steps }
+}
+
 fn moves_in(entries: [Entry]) -> List<TimedMove> {
-  entries.filter_map(entry => if entry.event is :made(move) {
-    TimedMove { at: entry.at, move }
-  } else {
-    none
+  entries.filter_map(entry => match entry.event {
+    :made(move) => TimedMove { at: entry.at, move }
+    :planned(step) => TimedMove { at: entry.at, move: step.move(), step }
+    else => none
   })
 }
 
@@ -35,10 +62,12 @@ pub fn Recording.play(self) -> Game {
   var game = Game(@scenario)
   for timed in @moves {
     game.run_until(timed.at)
-    _ = game.make(timed.move)
+    if timed.step is some(step) { game.carry_out(step) } else { _ = game.make(timed.move) }
   }
 
+  // The plan comes last, so that none of its steps acts on a minute that has been reached.
   game.run_until(@now)
+  for step in @plan { _ = game.plan_step(step) }
   game
 }
 

@@ -129,8 +129,14 @@ pub action ask_to_rewind(position: Size) {
   skip if running
 
   pause()
-  question = "Go back to {clock.moment(@game.journal[position].at)}?"
-  detail = "Everything that was done from there on is undone, and the same traffic will come again."
+  question = "Go back to {clock.moment(recording.return_time(@game.journal[position]))}?"
+  var detail =
+    "Everything that was done from there on is undone, and the same traffic will come again."
+  has_planned = @game.journal.any(entry => entry.event is :planned(_))
+  if has_planned or not @game.plan.steps().is_empty() {
+    detail += " Your plan is kept, and gets back any steps that it made after that minute."
+  }
+
   if not await dialog.confirm(question, detail: detail, accept: "Go back") { return }
   replace_game(recording.up_to(@game, position).play())
   pause()

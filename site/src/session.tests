@@ -177,3 +177,13 @@ test "however a game is left, the only notices are those that its cards call for
   expect tab.count(css(".toast")) == expected.size
   expect expected.all(text => tab.has_text(css(".toast"), text))
 }
+
+test "a game that was saved before there were plans still opens" {
+  tab = open_tab("/")
+  shorten =
+    `{"at":540,"move":{"set_record":["tallow",{"target":{"server":"old_web"},"lifetime":5}]}}`
+  tab.store(:local, "game", `{"scenario":"by_the_book","moves":[` + shorten + `],"now":700}`)
+  tab.reload()
+  expect tab.texts(css(".clock strong, .journal li > span"))
+    == ["Mon 11:40", "You set tallow.example to “Old web”, with a lifetime of 5m."]
+}
