@@ -8,6 +8,7 @@ import ./help { Help }
 import ./journal { Journal }
 import ./mail_log { MailLog }
 import ./map { TrafficMap }
+import ./plan_panel { PlanPanel }
 import ./record_editor { RecordEditor }
 import ./report { Report }
 import ./scenarios { ScenarioChooser }
@@ -37,6 +38,7 @@ view Page() {
         </div>
       </div>
       <Beliefs/>
+      <PlanPanel/>
       <Journal/>
     </main>
     if session.sheet is some(sheet) { <OpenSheet sheet={sheet}/> }

@@ -106,3 +106,10 @@ pub fn usual_plan(shortened_at: Int = 12 * hour) -> Game {
   expect game.plan_step(:retire(:web)) and game.plan_step(:retire(:mail))
   game
 }
+
+pub fn open_game(game: Game) -> BrowserTab { open_saved(recording.of(game)) }
+
+// The figures of the four goals, and then the lines for the old servers and the next loss.
+pub fn rehearsal_on(tab: BrowserTab) -> List<Text> {
+  tab.texts(css(".rehearsal :is(.goals small, .farewells li, .next-loss)"))
+}

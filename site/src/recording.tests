@@ -1,5 +1,4 @@
 import json
-import ./cast { Service }
 import ./clock { day, hour }
 import ./game { Event }
 import ./helpers { plan_at, pointing, tuesday, usual_plan }

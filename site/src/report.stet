@@ -30,9 +30,7 @@ pub view Report() {
         }
       </p>
     </div>
-    <ul class="goals">
-      for goal in Goal.all { <GoalLine goal={goal}/> }
-    </ul>
+    <Goals world={session.world}/>
     <footer>
       <button on.click={session.close()}>"Look back"</button>
       if @is_clean and @next is some(next) {
@@ -46,8 +44,14 @@ pub view Report() {
   </dialog.Dialog>
 }
 
-view GoalLine(goal: Goal) {
-  live is_met = goal.is_met(session.world)
+pub view Goals(world: World) {
+  <ul class="goals">
+    for goal in Goal.all { <GoalLine goal={goal} world={world}/> }
+  </ul>
+}
+
+view GoalLine(goal: Goal, world: World) {
+  live is_met = goal.is_met(world)
 
   <li class.tone-new={@is_met} class.tone-failed={not @is_met}>
     <Icon name={if @is_met { icons.circle_check } else { icons.circle_x }}/>
@@ -55,7 +59,7 @@ view GoalLine(goal: Goal) {
       if @is_met { "Met: " } else { "Missed: " }
     </span>
     <strong>{goal.label}</strong>
-    <small>{evidence(goal, session.world)}</small>
+    <small>{evidence(goal, world)}</small>
   </li>
 }
 

@@ -26,3 +26,4 @@ h2 { display: flex; align-items: center; gap: 0.4rem; }
 .blockers .clear { background: var(--muted); color: var(--muted-foreground); }
 
 .controls { display: flex; flex-flow: row wrap; justify-content: space-between; gap: 0.3rem; margin: 0; padding: 0; border: 0; }
+.planned { display: flex; align-items: center; gap: 0.4rem; min-height: 1.75rem; padding-inline: 0.6rem; color: var(--muted-foreground); font-size: 0.88rem; }

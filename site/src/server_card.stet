@@ -151,6 +151,19 @@ view Controls(service: Service, is_ready: Bool) {
           <Icon name={icons.unplug}/>"Pull the plug"
         </button>
       }
+      if session.game.plan.retires(service) {
+        <span class="planned">
+          <Icon name={icons.calendar_check}/>"Its retirement is in your plan"
+        </span>
+      } else {
+        <button
+          class="small"
+          aria-label="Retire {@label} when ready"
+          on.click={session.plan_step(:retire(service))}
+        >
+          <Icon name={icons.calendar_plus}/>"Retire when ready"
+        </button>
+      }
     } else {
       <button
         class="small"

@@ -4,8 +4,10 @@ import widgets/dialog
 import widgets/toasts
 import ./cast { Name, Provider, Service }
 import ./clock { hour }
-import ./game { Event, Game }
+import ./game { Entry, Game }
+import ./plan { Step }
 import ./recording { Recording }
+import ./rehearsal { Rehearsal }
 import ./scenario { Scenario }
 import ./sparks
 import ./words
@@ -34,6 +36,9 @@ live saved =
 
 pub var sheet: Sheet? = none
 pub var game = @saved.value.play()
+
+// This is renewed whenever something is done to the game, and stays true while the clock runs.
+pub var rehearsed = Rehearsal(@game)
 pub var is_playing = false
 pub var speed = Speed.steady
 
@@ -66,21 +71,31 @@ fn run_for(minutes: Int) {
   // While the clock is running, a save for each hour is enough.
   if not @is_playing or @game.now() / hour > began_at / hour { save() }
 
-  if @game.is_over() {
-    @sheet = :report
-  } else {
-    for entry in @game.journal[entries..] { announce(entry.event) }
+  if @game.is_over() { @sheet = :report } else { announce_all(@game.journal[entries..]) }
+}
+
+fn announce_all(entries: [Entry]) {
+  steps = entries.count(entry => entry.event is :planned(_))
+  for entry in entries {
+    match entry.event {
+      // A server's card announces these, so that it can take them back.
+      :ready(_) | :drained(_) => continue
+      :planned(_) if steps > 1 => continue
+      // The plan may have retired the last server in this very minute.
+      :last_hour if not (@world.fleet.web.is_on or @world.fleet.mail.is_on) => continue
+      :trouble(_, _) => announce(words.event(entry.event), :error)
+      else => announce(words.event(entry.event), :info)
+    }
   }
+
+  if steps > 1 { announce("Your plan made {steps} steps.", :info) }
 }
 
 // A toast that has a button goes when its action is stopped.
-action announce(event: Event) {
+action announce(text: Text, kind: toasts.Kind) {
   overlap if running
 
-  // A server's card announces these, so that it can take them back.
-  if event is :ready(_) | :drained(_) { return }
-  kind: toasts.Kind = if event is :trouble(_, _) { :error } else { :info }
-  if await toasts.show_with_button(words.event(event), "See journal", kind: kind, duration: 5s) {
+  if await toasts.show_with_button(text, "See journal", kind: kind, duration: 5s) {
     Window.focus("journal")
   }
 }
@@ -89,6 +104,7 @@ action announce(event: Event) {
 fn replace_game(take next: Game) {
   announce.stop()
   @game = next
+  @rehearsed = Rehearsal(@game)
 }
 
 fn save() { @saved.set(recording.of(@game)) }
@@ -122,7 +138,21 @@ pub fn open(sheet: Sheet) { @sheet = sheet }
 pub fn close() { @sheet = none }
 
 pub fn make(move: Move) {
-  if @game.make(move) { save() }
+  if @game.make(move) { rehearse_and_save() }
+}
+
+pub fn plan_step(step: Step) {
+  if @game.plan_step(step) { rehearse_and_save() }
+}
+
+pub fn remove_step(step: Step) {
+  @game.remove_step(step)
+  rehearse_and_save()
+}
+
+fn rehearse_and_save() {
+  @rehearsed = Rehearsal(@game)
+  save()
 }
 
 pub action ask_to_rewind(position: Size) {

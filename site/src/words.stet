@@ -1,9 +1,10 @@
 // How the console words and colors things.
 import ./cast { old_server }
 import ./clock
-import ./dns { Target }
+import ./dns { Record, Target }
 import ./drain
 import ./game { Event }
+import ./plan { Step }
 import ./routing { Course }
 import ./world { Move, World }
 
@@ -53,9 +54,24 @@ pub fn correction(event: Event, world: World) -> Text? {
   }
 }
 
+pub fn step(step: Step) -> Text {
+  match step {
+    :timed(timed) => match timed.change {
+      :set_record(name, record) => "Set {name.label} to {setting(record)}."
+      :forward(service, some(name)) => "Forward {old_server(service).label} to {name.label}."
+      :forward(service, none) => "Stop forwarding {old_server(service).label}."
+    }
+    :retire(service) => "Retire {old_server(service).label}."
+  }
+}
+
+fn setting(record: Record) -> Text {
+  "“{target(record.target)}”, with a lifetime of {clock.span(record.lifetime)}"
+}
+
 fn deed(move: Move) -> Text {
   match move {
-    :set_record(name, record) => "set {name.label} to “{target(record.target)}”, with a lifetime of {clock.span(record.lifetime)}"
+    :set_record(name, record) => "set {name.label} to {setting(record)}"
     :forward(service, some(name)) => "forwarded {old_server(service).label} to {name.label}"
     :forward(service, none) => "stopped forwarding {old_server(service).label}"
     :retire(service) => "retired {old_server(service).label}"

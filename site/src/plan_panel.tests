@@ -1,0 +1,156 @@
+import test_tabs { BrowserTab, css, open_tab, wait }
+import ./helpers {
+  edit_record, open_game, plan_at, pointing, rehearsal_on, start_scenario, tuesday, usual_plan,
+}
+
+with test_tabs
+
+const no_loss = "From here on, no visitor is lost and no message bounces."
+const clean: List<Text> = ["2 of 2", "6 of 6", "4,786 served, 0 lost", "1,637 of 1,637"]
+const forwarding = "Tue 12:00, Forward Old mail to mail.lumen.example."
+
+fn times(tab: BrowserTab) -> List<Text> { tab.texts(css(".plan time")) }
+
+fn expect_clean_report(tab: BrowserTab) {
+  while not tab.is_visible("Look back") { tab.click("Next event") }
+  expect tab.is_visible("Nobody noticed a thing") and tab.texts(css(".goals small")) == clean
+  expect times(tab) == [] and tab.count(css(".rehearsal")) == 0
+}
+
+test "an empty plan says how to begin, and its rehearsal misses three goals" {
+  tab = open_tab("/")
+  expect tab.has_text(css(".steps"), "choose Later")
+  expect rehearsal_on(tab) == [
+    "0 of 2",
+    "3 of 6",
+    "4,786 served, 0 lost",
+    "1,376 of 1,637",
+    "Old web: Not ready in time",
+    "Old mail: Not ready in time",
+    no_loss,
+  ]
+  expect tab.texts(css(".rehearsal .sr-only")) == ["Missed:", "Missed:", "Met:", "Missed:"]
+}
+
+test "the usual plan is listed, rehearsed and carried out" {
+  tab = open_game(usual_plan())
+  expect tab.texts(css(".steps :is(time, li span)")) == [
+    "Mon 12:00",
+    "Set tallow.example to “Old web”, with a lifetime of 5m.",
+    "Mon 12:00",
+    "Set mail.tallow.example to “Old mail”, with a lifetime of 5m.",
+    "Tue 12:00",
+    "Set tallow.example to “New web”, with a lifetime of 5m.",
+    "Tue 12:00",
+    "Set mail.tallow.example to “New mail”, with a lifetime of 5m.",
+    "Tue 12:00",
+    "Forward Old mail to mail.lumen.example.",
+    "When ready",
+    "Retire Old web.",
+    "When ready",
+    "Retire Old mail.",
+  ]
+
+  lines: List<Text> = ["Old web: Retired at Tue 15:02", "Old mail: Retired at Tue 16:42", no_loss]
+  expect rehearsal_on(tab) == clean + lines and tab.count(css(".rehearsal .tone-new")) == 4
+  for (stop, retired) in [("Mon 12:00", 0), ("Tue 12:00", 0), ("Tue 15:02", 1), ("Tue 16:42", 2)] {
+    tab.click("Next event")
+    expect tab.texts(css(".clock strong")) == [stop]
+    expect rehearsal_on(tab) == clean + lines[retired..]
+  }
+
+  expect tab.texts(css(".journal li > span")).count(text => text.starts_with("Your plan")) == 7
+  expect_clean_report(tab)
+}
+
+test "Run stops once for a minute's steps, which share a notice" {
+  tab = open_game(usual_plan())
+  tab.set_frame_rate(4)
+  tab.click("Fast")
+  tab.click("Run")
+  wait(3s)
+  expect tab.texts(css(".clock strong")) == ["Mon 12:00"] and tab.is_visible("Run")
+  expect tab.count(css(".toast")) == 1 and tab.has_text(css(".toast"), "Your plan made 2 steps.")
+}
+
+test "no notice warns of a server that the plan retired in the same minute" {
+  var game = usual_plan()
+  game.remove_step(:retire(:web))
+  game.run_until(tuesday(23) - 1)
+  tab = open_game(game)
+  tab.click("Retire Old web when ready")
+  tab.click("Next event")
+  expect tab.count(css(".toast")) == 1 and tab.has_text(css(".toast"), "Your plan retired Old web.")
+}
+
+test "a card adds its retirement once, and the rehearsal follows each step and move" {
+  tab = open_game(usual_plan())
+  expect not tab.is_visible("Retire Old web when ready")
+  tab.click("Remove: When ready, Retire Old web.")
+  expect rehearsal_on(tab)[4] == "Old web: Ready from Tue 15:02, but left on"
+  tab.click("Retire Old web when ready")
+  expect rehearsal_on(tab)[4] == "Old web: Retired at Tue 15:02" and times(tab).size == 7
+
+  tab.click("Remove: {forwarding}")
+  expect rehearsal_on(tab)[3..6]
+    == ["1,600 of 1,637", "Old web: Retired at Tue 15:02", "Old mail: Not ready in time"]
+  helpers.pull_plug(tab, "Old web")
+  expect rehearsal_on(tab)[4..] == [
+    "Old mail: Not ready in time",
+    "A visitor is lost at Mon 09:01 on the way to www.tallow.example, since no server answered.",
+  ]
+  expect tab.texts(css(".steps small"))
+    == ["Waiting, since it's switched off.", "Waiting, since it's still needed."]
+}
+
+test "a ready server stays on while a step will point a record at it" {
+  var game = usual_plan()
+  plan_at(edit game, tuesday(17), pointing(:tallow, :old_web))
+  plan_at(edit game, tuesday(17, minutes: 10), pointing(:tallow, :new_web))
+  tab = open_game(game)
+  expect rehearsal_on(tab)[4] == "Old web: Retired at Tue 17:15"
+  for _ in 0..3 { tab.click("Next event") }
+  expect tab.texts(css(".clock strong, .card-web .headline")) == ["Tue 15:02", "Ready to retire"]
+  expect tab.is_visible("Waiting, since the step at Tue 17:00 will point a record at it.")
+
+  while not tab.is_visible("Your plan retired Old web.") { tab.click("Next event") }
+  expect tab.texts(css(".clock strong")) == ["Tue 17:15"]
+  expect_clean_report(tab)
+}
+
+test "of two steps for one record in one minute, the one that was added last wins" {
+  var game = usual_plan()
+  plan_at(edit game, tuesday(12), pointing(:tallow, :old_web))
+  shown = rehearsal_on(open_game(game))
+  expect shown[..2] == ["1 of 2", "4 of 6"] and shown[4] == "Old web: Not ready in time"
+}
+
+test "going back returns steps to the plan, and a reload or another tab shows the same" {
+  tab = open_game(usual_plan())
+  for _ in 0..4 { tab.click("Next event") }
+  tab.click("Rewind: {words.event(:moving_day)}")
+  tab.click("Go back")
+  expect tab.texts(css(".clock strong")) == ["Tue 12:00"]
+  expect times(tab) == ["When ready", "When ready"] and tab.is_visible("Forwards to mail.lumen")
+  expect tab.texts(css(".farewells li")).size == 2
+
+  tab.click("Undo: Your plan forwarded Old mail to mail.lumen.example.")
+  expect tab.is_visible("Go back to Tue 11:59?")
+  tab.click("Go back")
+  expect tab.texts(css(".clock strong")) == ["Tue 11:59"] and times(tab).size == 5
+  expect tab.texts(css(".record :is(span, small)"))[..2] == ["Old web", "lifetime 5m"]
+
+  shown = tab.texts(css(".plan"))
+  tab.reload()
+  expect tab.texts(css(".plan")) == shown and open_tab("/").texts(css(".plan")) == shown
+  expect_clean_report(tab)
+}
+
+test "tabs share the plan as it's changed, and starting a scenario empties it" {
+  (first, second) = (open_game(usual_plan()), open_tab("/"))
+  first.click("Remove: {forwarding}")
+  second.click("Remove: When ready, Retire Old web.")
+  expect times(first).size == 5 and first.texts(css(".plan")) == second.texts(css(".plan"))
+  start_scenario(first, "The handover")
+  expect times(first) == [] and first.texts(css(".plan")) == second.texts(css(".plan"))
+}
