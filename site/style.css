@@ -103,5 +103,12 @@ dialog { width: min(34rem, 100vw - 2rem); }
 .choices { display: flex; flex-flow: row wrap; gap: 0.4rem; padding: 0; border: 0; }
 .choices.two { display: grid; grid-template-columns: repeat(auto-fit, minmax(14rem, 1fr)); }
 
+/* On a phone, a dialog is packed tighter, so that its dry run and its buttons stay in view. */
+@media (width < 48rem) {
+  dialog:has(.dry-run) { padding: 1rem; }
+  dialog:has(.dry-run) form { gap: 0.6rem; }
+  .choices.two { grid-template-columns: repeat(auto-fit, minmax(9rem, 1fr)); }
+}
+
 /* The mail log's rows scroll, so that its toolbar and its buttons stay in view. */
 .wide-dialog div:has(> table) { max-height: max(12rem, 100dvh - 20rem); }

@@ -1,29 +1,23 @@
-// Dry runs, which play a copy of the game to the end of the lease with nobody at the console.
-import ./game { Game }
+// Dry runs, which play a copy of the game and its plan to the end of the lease.
+import ./game { Game, Order }
 import ./goals { Goal }
-import ./world { Move, World }
+import ./rehearsal { Rehearsal }
+import ./world { World }
 
 // Mail that's still waiting when the lease ends is never delivered, so it counts too.
 pub data Losses { visitors: Int, bounced: Int, waiting: Int }
 
 pub fn Losses.is_clean(self) -> Bool { @visitors == 0 and @bounced == 0 and @waiting == 0 }
 
-// What's still to be lost if nothing more is done.
-pub fn left_alone(game: Game) -> Losses { losses(game, copy game) }
-
-// What's still to be lost if this move is the last.
-pub fn after(game: Game, move: Move) -> Losses {
+// How the game would end if this order were the last.
+pub fn after(game: Game, order: Order) -> Rehearsal {
   var trial = copy game
-  _ = trial.make(move)
-  losses(game, trial)
+  _ = trial.give(order)
+  Rehearsal(trial)
 }
 
-fn losses(game: Game, take trial: Game) -> Losses {
-  trial.run_until(trial.scenario.lease_ends_at)
-  between(game.world, trial.world)
-}
-
-fn between(today: World, end: World) -> Losses {
+// What's still to be lost on the way to a rehearsal's end.
+pub fn between(today: World, end: World) -> Losses {
   // A dry run is clean just when no more visitors are lost, and the only mail that isn't delivered
   // in the end is what had bounced already.
   spec undelivered = end.ledger.messages.count(message => message.fate != :delivered)
@@ -50,8 +44,8 @@ test "a dry run gives what then happens, and leaves out what was lost already" {
   before = copy game.world
   expect before.visitors.lost > 0 and before.ledger.bounced > 0
 
-  predicted = after(game, :switch_on(:web))
-  expect predicted.visitors < left_alone(game).visitors
+  predicted = between(before, after(game, :now(:switch_on(:web))).end)
+  expect predicted.visitors < between(before, Rehearsal(game).end).visitors
   expect game.make(:switch_on(:web))
   game.run_until(game.scenario.lease_ends_at)
   expect game.world.visitors.lost == before.visitors.lost + predicted.visitors

@@ -22,6 +22,9 @@ pub type Event =
   | last_hour
   | lease_ended
 
+// What the administrator can ask for: a move by hand, or a step for the plan.
+pub type Order = now(Move) | later(Step)
+
 pub data Entry { at: Int, event: Event }
 
 // The trips that were made in one slot of time, by how they went.
@@ -148,6 +151,14 @@ pub fn Game.plan_step(edit self, step: Step) -> Bool {
   if step is :timed(timed) and @check_time(timed.at) is not none { return false }
   @plan.put(step)
   true
+}
+
+// Returns false if the order was refused.
+pub fn Game.give(edit self, order: Order) -> Bool {
+  match order {
+    :now(move) => @make(move)
+    :later(step) => @plan_step(step)
+  }
 }
 
 pub fn Game.remove_step(edit self, step: Step) {

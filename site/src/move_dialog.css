@@ -9,6 +9,7 @@
 }
 
 .dry-run div { display: grid; }
+.dry-run :global(.farewells) { margin-top: 0.2rem; color: var(--foreground); }
 .dry-run small { color: var(--muted-foreground); }
 
 .choice {

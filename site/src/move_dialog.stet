@@ -1,32 +1,34 @@
 // The frame of every dialog that makes a move. It shows a dry run before anything is done.
 import icons { Icon }
 import widgets/dialog
+import ./cast { Service }
 import ./forecast { Losses }
+import ./game { Order }
+import ./plan_panel { Farewells }
 import ./session
-import ./world { Move }
 
-// `move` is none while the form says what's true already.
+// `order` is none while the form says what's true already, or has a time that's refused.
 pub view MoveDialog(
   title: Str,
-  move: Move?,
+  order: Order?,
   accept: Str = "Save",
   is_drastic: Bool = false,
   children: view(),
 ) {
   fn submit() {
-    chosen = move else return
+    chosen = order else return
     session.close()
-    session.make(chosen)
+    session.give(chosen)
   }
 
   <dialog.Dialog aria-label={title} on.close={session.close()}>
     <form on.submit={submit()}>
       <h2>{title}</h2>
       children()
-      <DryRun move={move}/>
+      <DryRun order={order}/>
       <footer>
         <button type="button" on.click={session.close()}>"Cancel"</button>
-        <button class={if is_drastic { "danger" } else { "primary" }} disabled={move is none}>
+        <button class={if is_drastic { "danger" } else { "primary" }} disabled={order is none}>
           {accept}
         </button>
       </footer>
@@ -34,9 +36,19 @@ pub view MoveDialog(
   </dialog.Dialog>
 }
 
-view DryRun(move: Move?) {
-  live as_it_is = forecast.left_alone(session.game)
-  live changed = if move is some(chosen) { forecast.after(session.game, chosen) } else { @as_it_is }
+view DryRun(order: Order?) {
+  live trial = if order is some(chosen) {
+    forecast.after(session.game, chosen)
+  } else {
+    session.rehearsed
+  }
+
+  live as_it_is = forecast.between(session.world, session.rehearsed.end)
+  live changed = forecast.between(session.world, @trial.end)
+  live do_servers_end_alike = Service.all.all(
+    service => @trial.farewell(service, session.now)
+      == session.rehearsed.farewell(service, session.now)
+  )
 
   <div class="dry-run {tone(@changed)}" role="status">
     <Icon name={icons.flask_conical}/>
@@ -44,14 +56,17 @@ view DryRun(move: Move?) {
       <small>"Dry run to the end of the lease, if you did nothing more"</small>
       <strong>{describe(@changed)}</strong>
       <small>
-        if move is none {
+        if order is none {
           "That's as things stand."
-        } else if @changed == @as_it_is {
+        } else if @changed != @as_it_is {
+          "Without this change: {describe(@as_it_is).lower_ascii()}"
+        } else if @do_servers_end_alike {
           "That's the same as without this change."
         } else {
-          "Without this change: {describe(@as_it_is).lower_ascii()}"
+          "The losses are the same as without this change."
         }
       </small>
+      <Farewells rehearsed={@trial}/>
     </div>
   </div>
 }

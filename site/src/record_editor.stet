@@ -2,22 +2,22 @@
 import ./cast { Name }
 import ./clock { day, hour }
 import ./dns { Dns, Lifetime, Record, Target }
+import ./game { Order }
 import ./move_dialog { Choice, MoveDialog }
 import ./session
 import ./words
-import ./world { Move }
 
 const lifetimes: List<Lifetime> = [5, hour, 4 * hour, 12 * hour, day, 2 * day]
 
 pub view RecordEditor(name: Name) {
   var draft = session.world.dns.record(name)
-  live move: Move? = if @draft == session.world.dns.record(name) {
+  live order: Order? = if @draft == session.world.dns.record(name) {
     none
   } else {
-    :set_record(name, @draft)
+    :now(:set_record(name, @draft))
   }
 
-  <MoveDialog title="Edit {name.label}" move={@move}>
+  <MoveDialog title="Edit {name.label}" order={@order}>
     <fieldset class="choices two">
       <legend>"Answer with"</legend>
       for i, target in targets(name) key i {

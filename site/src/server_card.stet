@@ -138,7 +138,7 @@ view Controls(service: Service, is_ready: Bool) {
         <button
           class="small primary"
           aria-label="Retire {@label}"
-          on.click={session.make(:retire(service))}
+          on.click={session.give(:now(:retire(service)))}
         >
           <Icon name={icons.power}/>"Retire"
         </button>
@@ -159,7 +159,7 @@ view Controls(service: Service, is_ready: Bool) {
         <button
           class="small"
           aria-label="Retire {@label} when ready"
-          on.click={session.plan_step(:retire(service))}
+          on.click={session.give(:later(:retire(service)))}
         >
           <Icon name={icons.calendar_plus}/>"Retire when ready"
         </button>
@@ -168,7 +168,7 @@ view Controls(service: Service, is_ready: Bool) {
       <button
         class="small"
         aria-label="Switch on {@label}"
-        on.click={session.make(:switch_on(service))}
+        on.click={session.give(:now(:switch_on(service)))}
       >
         <Icon name={icons.plug}/>"Switch on"
       </button>

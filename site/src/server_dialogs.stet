@@ -1,15 +1,15 @@
 // The dialogs that an old server's card opens.
 import ./cast { Name, Service }
+import ./game { Order }
 import ./move_dialog { Choice, MoveDialog }
 import ./session
-import ./world { Move }
 
 pub view ForwardingEditor(service: Service) {
   var draft = session.world.fleet.old_one(service).forwards_to
   live is_changed = @draft != session.world.fleet.old_one(service).forwards_to
-  live move: Move? = if @is_changed { :forward(service, @draft) } else { none }
+  live order: Order? = if @is_changed { :now(:forward(service, @draft)) } else { none }
 
-  <MoveDialog title="Forwarding for {cast.old_server(service).label}" move={@move}>
+  <MoveDialog title="Forwarding for {cast.old_server(service).label}" order={@order}>
     <fieldset class="choices two">
       <legend>"Send whatever arrives here on to"</legend>
       <Choice group="forward" is_chosen={@draft is none} on.choose={@draft = none}>
@@ -34,7 +34,7 @@ pub view PlugDialog(service: Service) {
 
   <MoveDialog
     title="Pull the plug on {cast.old_server(service).label}?"
-    move={Move.pull_plug(service)}
+    order={Order.now(:pull_plug(service))}
     accept="Pull the plug"
     is_drastic
   >

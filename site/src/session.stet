@@ -4,14 +4,13 @@ import widgets/dialog
 import widgets/toasts
 import ./cast { Name, Provider, Service }
 import ./clock { hour }
-import ./game { Entry, Game }
+import ./game { Entry, Game, Order }
 import ./plan { Step }
 import ./recording { Recording }
 import ./rehearsal { Rehearsal }
 import ./scenario { Scenario }
 import ./sparks
 import ./words
-import ./world { Move }
 
 pub table Speed | label: Str | minutes_a_second: F64 {
   slow          | "Slow"     | 10.0
@@ -137,12 +136,8 @@ pub fn open(sheet: Sheet) { @sheet = sheet }
 
 pub fn close() { @sheet = none }
 
-pub fn make(move: Move) {
-  if @game.make(move) { rehearse_and_save() }
-}
-
-pub fn plan_step(step: Step) {
-  if @game.plan_step(step) { rehearse_and_save() }
+pub fn give(order: Order) {
+  if @game.give(order) { rehearse_and_save() }
 }
 
 pub fn remove_step(step: Step) {
