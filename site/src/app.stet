@@ -52,6 +52,10 @@ view OpenSheet(sheet: Sheet) {
     :trace(provider, name) => <TraceDialog provider={provider} name={name}/>
     :record(name) => <RecordEditor name={name}/>
     :forwarding(service) => <ForwardingEditor service={service}/>
+    :step(timed) => match timed.change {
+      :set_record(name, _) => <RecordEditor name={name} step={timed} key={timed.id}/>
+      :forward(service, _) => <ForwardingEditor service={service} step={timed} key={timed.id}/>
+    }
     :plug(service) => <PlugDialog service={service}/>
     :mail_log => <MailLog/>
     :scenarios => <ScenarioChooser/>

@@ -113,3 +113,34 @@ pub fn open_game(game: Game) -> BrowserTab { open_saved(recording.of(game)) }
 pub fn rehearsal_on(tab: BrowserTab) -> List<Text> {
   tab.texts(css(".rehearsal :is(.goals small, .farewells li, .next-loss)"))
 }
+
+// Sets the open dialog's time to one such as "Tue 12:00".
+pub fn set_time(tab: BrowserTab, moment: Str) {
+  tab.type("Day", moment[..3])
+  tab.type("Time", moment[4..])
+}
+
+pub fn plan_change(tab: BrowserTab, opener: Str, choices: [Str], moment: Str) {
+  tab.click(opener)
+  for choice in choices { tab.click(choice) }
+  tab.click("Later")
+  set_time(tab, moment)
+  tab.click("Add to plan")
+}
+
+pub fn enter_usual_plan(tab: BrowserTab) {
+  plan_change(tab, "Edit tallow.example", ["5m"], "Mon 12:00")
+  plan_change(tab, "Edit mail.tallow.example", ["5m"], "Mon 12:00")
+  plan_change(tab, "Edit tallow.example", ["New web", "5m"], "Tue 12:00")
+  plan_change(tab, "Edit mail.tallow.example", ["New mail", "5m"], "Tue 12:00")
+  plan_change(tab, "Forwarding for Old mail", ["mail.lumen.example"], "Tue 12:00")
+  tab.click("Retire Old mail when ready")
+  tab.click("Retire Old web when ready")
+}
+
+// Gives a new time to the step whose line has these words.
+pub fn move_step(tab: BrowserTab, words: Str, moment: Str) {
+  tab.click(css(".steps [aria-label^=Change][aria-label*='{words}']"))
+  set_time(tab, moment)
+  tab.click("Save")
+}

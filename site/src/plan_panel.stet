@@ -46,6 +46,15 @@ view StepLine(step: Step) {
       <span>{@text}</span>
       if step is :retire(service) { <small>{waiting(service)}</small> }
     </div>
+    if step is :timed(timed) {
+      <button
+        class="ghost small"
+        aria-label="Change: {@time}, {@text}"
+        on.click={session.open(:step(timed))}
+      >
+        <Icon name={icons.pencil}/>"Change"
+      </button>
+    }
     <button
       class="ghost small"
       aria-label="Remove: {@time}, {@text}"

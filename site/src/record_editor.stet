@@ -1,23 +1,25 @@
-// The dialog that edits one record.
+// The dialog that edits one record, or a step that will.
 import ./cast { Name }
+import ./change_dialog { ChangeDialog }
 import ./clock { day, hour }
 import ./dns { Dns, Lifetime, Record, Target }
-import ./game { Order }
-import ./move_dialog { Choice, MoveDialog }
+import ./move_dialog { Choice }
+import ./plan { Change, Timed }
 import ./session
 import ./words
 
 const lifetimes: List<Lifetime> = [5, hour, 4 * hour, 12 * hour, day, 2 * day]
 
-pub view RecordEditor(name: Name) {
-  var draft = session.world.dns.record(name)
-  live order: Order? = if @draft == session.world.dns.record(name) {
-    none
-  } else {
-    :now(:set_record(name, @draft))
-  }
+pub view RecordEditor(name: Name, step: Timed? = none) {
+  live today = session.world.dns.record(name)
+  var draft = if step?.change is some(:set_record(_, planned)) { planned } else { @today }
 
-  <MoveDialog title="Edit {name.label}" order={@order}>
+  <ChangeDialog
+    title={if step is none { "Edit {name.label}" } else { "Change the step for {name.label}" }}
+    change={Change.set_record(name, @draft)}
+    is_so_already={@draft == @today}
+    step={step}
+  >
     <fieldset class="choices two">
       <legend>"Answer with"</legend>
       for i, target in targets(name) key i {
@@ -43,7 +45,7 @@ pub view RecordEditor(name: Name) {
       }
     </fieldset>
     <p class="copies">{copies_out(session.world.dns, name)}</p>
-  </MoveDialog>
+  </ChangeDialog>
 }
 
 fn targets(name: Name) -> List<Target> {

@@ -1,15 +1,22 @@
 // The dialogs that an old server's card opens.
 import ./cast { Name, Service }
+import ./change_dialog { ChangeDialog }
 import ./game { Order }
 import ./move_dialog { Choice, MoveDialog }
+import ./plan { Change, Timed }
 import ./session
 
-pub view ForwardingEditor(service: Service) {
-  var draft = session.world.fleet.old_one(service).forwards_to
-  live is_changed = @draft != session.world.fleet.old_one(service).forwards_to
-  live order: Order? = if @is_changed { :now(:forward(service, @draft)) } else { none }
+pub view ForwardingEditor(service: Service, step: Timed? = none) {
+  live label = cast.old_server(service).label
+  live today = session.world.fleet.old_one(service).forwards_to
+  var draft = if step?.change is some(:forward(_, planned)) { planned } else { @today }
 
-  <MoveDialog title="Forwarding for {cast.old_server(service).label}" order={@order}>
+  <ChangeDialog
+    title={if step is none { "Forwarding for {@label}" } else { "Change the step for {@label}" }}
+    change={Change.forward(service, @draft)}
+    is_so_already={@draft == @today}
+    step={step}
+  >
     <fieldset class="choices two">
       <legend>"Send whatever arrives here on to"</legend>
       <Choice group="forward" is_chosen={@draft is none} on.choose={@draft = none}>
@@ -26,7 +33,7 @@ pub view ForwardingEditor(service: Service) {
       "here goes in a circle."
       if service == :mail { " Mail that's held here is passed on in the same way." }
     </p>
-  </MoveDialog>
+  </ChangeDialog>
 }
 
 pub view PlugDialog(service: Service) {

@@ -5,7 +5,7 @@ import widgets/toasts
 import ./cast { Name, Provider, Service }
 import ./clock { hour }
 import ./game { Entry, Game, Order }
-import ./plan { Step }
+import ./plan { Step, Timed }
 import ./recording { Recording }
 import ./rehearsal { Rehearsal }
 import ./scenario { Scenario }
@@ -23,6 +23,7 @@ pub type Sheet =
   | trace(Provider, Name)
   | record(Name)
   | forwarding(Service)
+  | step(Timed)
   | plug(Service)
   | mail_log
   | scenarios
