@@ -105,9 +105,12 @@ dialog { width: min(34rem, 100vw - 2rem); }
 
 /* On a phone, a dialog is packed tighter, so that its dry run and its buttons stay in view. */
 @media (width < 48rem) {
-  dialog:has(.dry-run) { padding: 1rem; }
-  dialog:has(.dry-run) form { gap: 0.6rem; }
-  .choices.two { grid-template-columns: repeat(auto-fit, minmax(9rem, 1fr)); }
+  dialog:has(.dry-run, .help) { width: min(34rem, 100vw - 1rem); max-width: none; padding: 1rem; }
+  dialog form { gap: 0.6rem; }
+  dialog form p, .help p { margin: 0; }
+  .help { --gap: 0.6rem; }
+  .choices { gap: 0.3rem; }
+  .choices.two { grid-template-columns: repeat(auto-fit, minmax(10rem, 1fr)); }
 }
 
 /* The mail log's rows scroll, so that its toolbar and its buttons stay in view. */

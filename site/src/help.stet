@@ -25,7 +25,7 @@ pub fn run(command: Action) {
 
 pub view Help() {
   <dialog.Dialog aria-label="Help" on.close={session.close()}>
-    <div class="stack">
+    <div class="stack help">
       <h2 tabindex="-1" autofocus>"How it works"</h2>
       <p>
         <strong>"Records. "</strong>
@@ -46,6 +46,12 @@ pub view Help() {
       <p>
         <strong>"An old server is ready to retire "</strong>
         "when no record and no copy leads to it, and it holds no mail. Retire both before the lease ends."
+      </p>
+      <p>
+        <strong>"Planning. "</strong>
+        "Choose Later in a record or forwarding dialog, or Retire when ready on a card, to add a step "
+        "to your plan. The rehearsal shows how the game would end if you did nothing more. Each step "
+        "is made after its minute's traffic, and stops the clock. Undo gives it back to be changed."
       </p>
       <shortcuts.Sheet commands={commands}/>
     </div>

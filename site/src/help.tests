@@ -19,3 +19,11 @@ test "the keys drive the clock, but not from inside a dialog" {
   tab.press("r")
   expect tab.is_visible("Run")
 }
+
+test "the help explains planning" {
+  tab = open_tab("/")
+  tab.click("How it works")
+  for words in ["Later", "Retire when ready", "rehearsal"] {
+    expect tab.has_text(css("dialog"), words)
+  }
+}

@@ -25,3 +25,7 @@
 }
 
 .choice:has(:checked) { border-color: var(--primary); background: color-mix(in srgb, var(--primary) 9%, var(--card)); }
+
+@media (width < 48rem) {
+  .choice { gap: 0.25rem; padding-inline: 0.35rem; font-size: 0.93em; }
+}

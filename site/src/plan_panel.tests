@@ -154,3 +154,15 @@ test "tabs share the plan as it's changed, and starting a scenario empties it" {
   start_scenario(first, "The handover")
   expect times(first) == [] and first.texts(css(".plan")) == second.texts(css(".plan"))
 }
+
+test "the chart marks each timed step that's still to come" {
+  tab = open_game(usual_plan())
+  expect tab.count(css(".timeline .mark")) == 5
+
+  // Tue 12:00 is 27 hours into a game of 39.
+  mark = css(".mark[aria-label='Planned for Tue 12:00: Forward Old mail to mail.lumen.example.']")
+  (box, plot) = (tab.bounding_box(mark), tab.bounding_box(css(".plot")))
+  expect (box.x + box.width / 2.0 - plot.x - plot.width * 27.0 / 39.0).abs() < 3.0
+  tab.click("Next event")
+  expect tab.count(css(".timeline .mark")) == 3
+}

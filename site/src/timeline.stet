@@ -4,6 +4,7 @@ import ./game { Tally, slot_minutes }
 import ./scenario { start }
 import ./session
 import ./traffic
+import ./words
 
 // The chart is measured in minutes across and trips up.
 const height = traffic.peak_trips * slot_minutes
@@ -12,6 +13,7 @@ const tick_minutes = 12 * hour
 pub view Timeline() {
   live moving_day = session.game.scenario.moving_day
   live end = session.game.scenario.lease_ends_at
+  live steps = session.game.plan.by_time()
 
   fn across(minute: Int) -> F64 { 100.0 * F64(minute - start) / F64(@end - start) }
 
@@ -32,8 +34,20 @@ pub view Timeline() {
           <Bar x={start + slot * slot_minutes} tally={tally}/>
         }
       </svg>
-      if session.game.tallies.is_empty() {
+      if session.game.tallies.is_empty() and @steps.is_empty() {
         <p class="waiting">"Traffic will be charted here once the clock runs."</p>
+      }
+      for timed in @steps {
+        ties = @steps.filter(other => other.at == timed.at)
+        label = "Planned for {clock.moment(timed.at)}: {words.step(:timed(timed))}"
+        <span
+          class="mark"
+          role="img"
+          aria-label={label}
+          title={label}
+          style.left="{across(timed.at)}%"
+          style.top="{mark_top(ties.count(other => other.id < timed.id), ties.size)}%"
+        ></span>
       }
       <span class="lease">"Lease ends"</span>
       <div class="now" style.left="{across(session.now)}%"></div>
@@ -45,6 +59,9 @@ pub view Timeline() {
     </div>
   </section>
 }
+
+// The marks of one minute's steps go one below the other, and close up if there are many.
+fn mark_top(place: Int, ties: Int) -> F64 { 30.0 + 60.0 * F64(place) / F64(max(ties, 4)) }
 
 view Bar(x: Int, tally: Tally) {
   <g>
