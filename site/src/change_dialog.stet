@@ -39,8 +39,17 @@ pub view ChangeDialog(
     <fieldset class="choices when">
       <legend>"When"</legend>
       if step is none {
-        <Choice group="when" is_chosen={not @is_later} on.choose={@is_later = false}>"Now"</Choice>
-        <Choice group="when" is_chosen={@is_later} on.choose={@is_later = true}>"Later"</Choice>
+        <Choice
+          group="when"
+          is_chosen={not @is_later}
+          takes_focus={false}
+          on.choose={@is_later = false}
+        >
+          "Now"
+        </Choice>
+        <Choice group="when" is_chosen={@is_later} takes_focus={false} on.choose={@is_later = true}>
+          "Later"
+        </Choice>
       }
       if @is_later {
         <div class="moment">

@@ -107,3 +107,57 @@ test "a step's dialog starts from the step, and a change keeps its place among t
   ]
   expect tab.count(css(".steps li")) == 7
 }
+
+test "a step can be added, changed and removed by keyboard" {
+  tab = open_tab("/")
+  tab.press_in("Edit tallow.example", "enter")
+  expect tab.is_focused("1d")
+  tab.press("tab")
+  expect tab.is_focused("Now")
+  for key in ["right", "tab", "down", "tab", "up", "enter"] { tab.press(key) }
+  expect tab.texts(css(".steps time")) == ["Tue 11:00"] and tab.is_focused("Edit tallow.example")
+
+  tab.press_in(css(".steps [aria-label^=Change]"), "enter")
+  for key in ["shift+tab", "down", "enter"] { tab.press(key) }
+  expect tab.has_text(css(".steps li"), "New web")
+    and tab.is_focused(css(".steps [aria-label^=Change]"))
+  for key in ["tab", "enter"] { tab.press(key) }
+  expect tab.count(css(".steps li")) == 0 and tab.is_focused(css(".steps"))
+
+  tab.press_in("Retire Old web when ready", "enter")
+  expect tab.count(css(".steps li")) == 1 and tab.is_focused(css(".card-web"))
+}
+
+test "on a phone, the usual plan can be entered, read, changed and removed" {
+  set_time_limit(2m)
+  tab = open_tab("/")
+  tab.resize(390, 800)
+  enter_usual_plan(tab)
+  expect not tab.overflows_horizontally(css("html")) and rehearsal_on(tab)[3] == "1,637 of 1,637"
+  for box in tab.bounding_boxes(css(".plan :is(time, span, small, button, li, p)")) {
+    expect box.x >= 0.0 and box.x + box.width <= 390.0
+  }
+
+  // These have the longest choices, the longest dry run and the longest refusal.
+  tab.click("Edit tallow.example")
+  for choice in ["No such name", "Later"] { tab.click(choice) }
+  for moment in ["Tue 13:00", "Wed 00:00"] {
+    set_time(tab, moment)
+    expect not tab.overflows_horizontally(css("dialog"))
+    frame = tab.bounding_box(css("dialog"))
+    expect frame.y >= 0.0 and frame.y + frame.height <= 800.0
+    expect tab.bounding_boxes(css("dialog button"))
+      .all(box => box.y + box.height < frame.y + frame.height)
+  }
+
+  tab.click("Cancel")
+  move_step(tab, "Forward", "Tue 13:00")
+  expect tab.texts(css(".steps time"))[4] == "Tue 13:00"
+  for _ in 0..6 { tab.click(css(".steps li:first-child [aria-label^=Remove]")) }
+  expect tab.texts(css(".steps li span")) == ["Retire Old mail."]
+
+  // The title and its menu have scrolled away.
+  tab.scroll_by(css(".steps"), 0.0, -5000.0)
+  start_scenario(tab, "The handover")
+  expect tab.count(css(".steps li")) == 0 and not tab.overflows_horizontally(css("html"))
+}
