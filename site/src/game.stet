@@ -5,7 +5,7 @@ import ./dns
 import ./drain
 import ./ledger { Fault }
 import ./outlook
-import ./plan { Plan, Step }
+import ./plan { Plan, Step, Timed }
 import ./routing { Route }
 import ./scenario { Scenario }
 import ./traffic
@@ -57,11 +57,33 @@ spec fn keeps_journal_true(before: Game, after: Game) -> Bool {
   after.journal.starts_with(before.journal)
     and every position in before.journal.size..after.journal.size {
       if after.journal[position].event is :ready(service) {
-        after.world.can_spare(service) or any later in position..after.journal.size {
-          after.journal[later].event is :planned(:timed(timed)) and timed.points_at(service)
-        }
+        is_ready_or_pointed_back(after, position, service)
       }
     }
+}
+
+spec fn is_ready_or_pointed_back(game: Game, since: Int, service: Service) -> Bool {
+  game.world.can_spare(service) or any later in 0..game.journal.size {
+    later >= since
+      and game.journal[later].event is :planned(:timed(timed))
+      and timed.points_at(service)
+  }
+}
+
+// A ready server stays ready, unless a new entry says that the plan has pointed a record at it.
+spec fn stays_ready(before: Game, after: Game) -> Bool {
+  every service: Service {
+    if before.world.can_spare(service) {
+      is_ready_or_pointed_back(after, before.journal.size, service)
+    }
+  }
+}
+
+proof fn journal_stays_true(first: Game, second: Game, third: Game) {
+  require keeps_journal_true(first, second) and keeps_journal_true(second, third)
+  require stays_ready(second, third)
+  claim keeps_journal_true(first, third)
+  claim if stays_ready(first, second) { stays_ready(first, third) }
 }
 
 spec fn is_noted(before: Game, after: Game, event: Event) -> Bool {
@@ -107,6 +129,8 @@ pub fn Game.make(edit self, move: Move) -> Bool {
 
   // A move takes no time, so it can't run a copy out.
   claim @world.dns.now == old @world.dns.now
+  claim if result { identical(@world, moved(old @world, move)) }
+  claim identical(@plan, old @plan)
 
   if @is_over() or not @world.apply(move) { return false }
   @note(:made(move))
@@ -180,16 +204,168 @@ spec fn only_plans(before: Game, after: Game, step: Step) -> Bool {
 // Lets a minute pass, unless the lease has ended: first its traffic, and then the plan's steps.
 // Returns the routes that were taken in it.
 pub fn Game.step(edit self) -> List<Route> {
+  spec is_running = old @world.dns.now < old @scenario.lease_ends_at
+  claim @world.dns.now == old @world.dns.now + if is_running { 1 } else { 0 }
+  claim is_running or identical(self, old self)
+  claim @scenario == old @scenario and are_new_entries_current(old self, self)
+  claim stays_ready(old self, self)
+  claim @world.ledger.messages.size
+    == old @world.ledger.messages.size + result.count(route => route.name.service == :mail)
+
+  // The steps for this minute leave the plan, and no others do.
+  claim @plan.timed == (old @plan.timed).filter(timed => timed.at != @world.dns.now)
+
+  // After the traffic, each step that left is entered once, in order, and does what its move does.
+  claim if is_running {
+    has_made(after_traffic(old self), self, steps_that_left(old @plan, @plan, @world.dns.now))
+  }
+
+  // A retirement is made exactly when it has nothing to wait for, and the lease hasn't ended.
+  claim every service: Service {
+    is_due = @world.dns.now < @scenario.lease_ends_at
+      and (old @world).fleet.old_one(service).is_on
+      and is_spare_for_good(self, service)
+    @plan.retires(service) == ((old @plan).retires(service) and not is_due)
+  }
+
+  // The harm that must never happen: a server goes off unasked, or while it is or will be needed.
+  claim every service: Service {
+    if (old @world).fleet.old_one(service).is_on and not @world.fleet.old_one(service).is_on {
+      (old @plan).retires(service) and is_spare_for_good(self, service)
+    }
+  }
+
   if @is_over() { return [] }
   due = @plan.take_due(@now() + 1)
   routes = @pass_minute()
-  for timed in due { @carry_out(:timed(timed)) }
+  spec arrived = self
+  @carry_out_all(due)
+  spec changed = self
   @retire_if_due(:web)
+  spec web_gone = self
   @retire_if_due(:mail)
+
+  prove identical(arrived, after_traffic(old self))
+  prove keeps_journal_true(old self, arrived) and stays_ready(old self, arrived)
+  proof journal_stays_true(old self, arrived, changed)
+  proof journal_stays_true(old self, changed, web_gone)
+  proof journal_stays_true(old self, web_gone, self)
+  spec timed_steps = due.map(timed => Step.timed(timed))
+  spec web_steps = retirement(old @plan, @plan, :web)
+  spec mail_steps = retirement(old @plan, @plan, :mail)
+  proof made_in_turn(arrived, changed, web_gone, timed_steps, web_steps)
+  proof made_in_turn(arrived, web_gone, self, timed_steps + web_steps, mail_steps)
   routes
 }
 
+// The server is ready, and no step in the plan would point a record at it.
+spec fn is_spare_for_good(game: Game, service: Service) -> Bool {
+  game.world.can_spare(service) and every timed in game.plan.timed { not timed.points_at(service) }
+}
+
+// The minute's timed steps in the order that they were added, and then the retirements that went.
+spec fn steps_that_left(before: Plan, after: Plan, minute: Int) -> [Step] {
+  before.timed.filter(timed => timed.at == minute).map(timed => Step.timed(timed))
+    + retirement(before, after, :web)
+    + retirement(before, after, :mail)
+}
+
+spec fn retirement(before: Plan, after: Plan, service: Service) -> [Step] {
+  if before.retires(service) and not after.retires(service) { [Step.retire(service)] } else { [] }
+}
+
+// The journal has gained just these steps, and the world is as their moves leave it.
+spec fn has_made(before: Game, after: Game, steps: [Step]) -> Bool {
+  identical(after.world, moved_by(before.world, steps))
+    and after.journal.starts_with(before.journal)
+    and after.journal.size == before.journal.size + steps.size
+    and every i, step in steps {
+      after.journal[before.journal.size + i].event == :planned(step)
+    }
+}
+
+spec fn moved_by(world: World, steps: [Step]) -> World {
+  last = steps.last() else return world
+  moved(moved_by(world, steps[..steps.size - 1]), last.move())
+}
+
+// A claim can't call a function that edits, so these two do that to a copy.
+fn moved(world: World, move: Move) -> World {
+  var next = copy world
+  _ = next.apply(move)
+  next
+}
+
+fn after_traffic(game: Game) -> Game {
+  var next = copy game
+  _ = next.plan.take_due(next.now() + 1)
+  _ = next.pass_minute()
+  next
+}
+
+proof fn made_in_turn(first: Game, second: Game, third: Game, steps: [Step], last: [Step]) {
+  require has_made(first, second, steps) and has_made(second, third, last) and last.size <= 1
+  claim has_made(first, third, steps + last)
+
+  if last.first() is some(step) {
+    prove (steps + last)[..steps.size] == steps
+    prove identical(third.world, moved(second.world, step.move()))
+    prove identical(
+      moved_by(first.world, steps + last),
+      moved(moved_by(first.world, steps), step.move()),
+    )
+  } else {
+    prove steps + last == steps
+  }
+}
+
+fn Game.carry_out_all(edit self, due: [Timed]) {
+  proved require due.is_empty() or @world.dns.now < @scenario.lease_ends_at
+  claim has_made(old self, self, due.map(timed => Step.timed(timed)))
+  claim takes_no_time(old self, self) and stays_ready(old self, self)
+  claim identical(@plan, old @plan)
+  claim every service: Service {
+    @world.fleet.old_one(service).is_on == (old @world).fleet.old_one(service).is_on
+  }
+
+  for done, timed in due {
+    invariant has_made(old self, self, due[..done].map(it => Step.timed(it)))
+    invariant takes_no_time(old self, self) and stays_ready(old self, self)
+    invariant keeps_journal_true(old self, self)
+
+    spec before = self
+    @carry_out(:timed(timed))
+    proof journal_stays_true(old self, before, self)
+    proof made_in_turn(old self, before, self, due[..done].map(it => Step.timed(it)), [
+      Step.timed(timed),
+    ])
+    prove due[..done + 1].map(it => Step.timed(it))
+      == due[..done].map(it => Step.timed(it)) + [Step.timed(timed)]
+  }
+}
+
+spec fn takes_no_time(before: Game, after: Game) -> Bool {
+  after.world.dns.now == before.world.dns.now
+    and after.world.ledger == before.world.ledger
+    and after.scenario == before.scenario
+    and are_new_entries_current(before, after)
+}
+
 fn Game.retire_if_due(edit self, service: Service) {
+  spec is_due = (old @plan).retires(service)
+    and old @world.dns.now < old @scenario.lease_ends_at
+    and (old @world).fleet.old_one(service).is_on
+    and is_spare_for_good(old self, service)
+  claim has_made(old self, self, retirement(old @plan, @plan, service))
+  claim takes_no_time(old self, self) and @plan.timed == old @plan.timed
+  claim every other: Service {
+    is_going = other == service and is_due
+    @plan.retires(other) == ((old @plan).retires(other) and not is_going)
+      and @world.fleet.old_one(other).is_on
+        == ((old @world).fleet.old_one(other).is_on and not is_going)
+      and @world.can_spare(other) == (old @world).can_spare(other)
+  }
+
   if @is_over() or not @plan.retires(service) { return }
   if @plan.wait_for(service, @world) is not none { return }
   @plan.remove(:retire(service))
@@ -198,6 +374,15 @@ fn Game.retire_if_due(edit self, service: Service) {
 
 // Makes a step's move, by the same rules as one that's made by hand.
 pub fn Game.carry_out(edit self, step: Step) {
+  spec is_too_soon = step is :retire(service) and not (old self).world.can_spare(service)
+  claim if old @world.dns.now < old @scenario.lease_ends_at and not is_too_soon {
+    has_made(old self, self, [step])
+  } else {
+    identical(self, old self)
+  }
+
+  claim takes_no_time(old self, self) and stays_ready(old self, self)
+
   if not @is_over() and @world.apply(step.move()) { @note(:planned(step)) }
 }
 
@@ -326,7 +511,13 @@ pub fn Game.run_for(edit self, minutes: Int) -> List<Route> {
 }
 
 pub fn Game.run_until(edit self, minute: Int) {
-  while @now() < minute and not @is_over() { _ = @step() }
+  while @now() < minute and not @is_over() {
+    invariant keeps_journal_true(old self, self)
+
+    spec before = self
+    _ = @step()
+    proof journal_stays_true(old self, before, self)
+  }
 }
 
 // How close a running old server has come to being ready.

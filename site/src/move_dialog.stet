@@ -86,7 +86,13 @@ fn describe(losses: Losses) -> Text {
 }
 
 // One radio button in a `.choices` fieldset.
-pub view Choice(group: HtmlName, is_chosen: Bool, takes_focus: Bool = true, on.choose, children: view()) {
+pub view Choice(
+  group: HtmlName,
+  is_chosen: Bool,
+  takes_focus: Bool = true,
+  on.choose,
+  children: view(),
+) {
   <label class="choice">
     <input
       type="radio"
