@@ -289,7 +289,22 @@ spec fn moved_by(world: World, steps: [Step]) -> World {
   moved(moved_by(world, steps[..steps.size - 1]), last.move())
 }
 
-// A claim can't call a function that edits, so these two do that to a copy.
+// The game as it will be when the lease ends, if nothing more is done.
+pub spec fn ending(game: Game) -> Game {
+  after_minutes(game, game.scenario.lease_ends_at - game.world.dns.now)
+}
+
+spec fn after_minutes(game: Game, minutes: Int) -> Game {
+  if minutes <= 0 { game } else { after_minutes(stepped(game), minutes - 1) }
+}
+
+// A claim can't call a function that edits, so these three do that to a copy.
+fn stepped(game: Game) -> Game {
+  var next = copy game
+  _ = next.step()
+  next
+}
+
 fn moved(world: World, move: Move) -> World {
   var next = copy world
   _ = next.apply(move)
@@ -498,10 +513,13 @@ pub fn Game.run_for(edit self, minutes: Int) -> List<Route> {
     @world.dns.now <= goal
   }
 
+  // However the clock is run, the game is bound for the same end.
+  claim identical(ending(self), ending(old self))
+
   entries = @journal.size
   var routes = List<Route>()
   for _ in 0..minutes {
-    invariant @journal.size == entries
+    invariant @journal.size == entries and identical(ending(self), ending(old self))
 
     routes.append(@step())
     if @journal.size > entries or @is_over() { break }
@@ -511,8 +529,10 @@ pub fn Game.run_for(edit self, minutes: Int) -> List<Route> {
 }
 
 pub fn Game.run_until(edit self, minute: Int) {
+  claim identical(ending(self), ending(old self))
+
   while @now() < minute and not @is_over() {
-    invariant keeps_journal_true(old self, self)
+    invariant keeps_journal_true(old self, self) and identical(ending(self), ending(old self))
 
     spec before = self
     _ = @step()

@@ -109,6 +109,8 @@ pub fn Plan.by_time(self) -> List<Timed> {
 
 // Every step, in the order that they're listed and made.
 pub fn Plan.steps(self) -> List<Step> {
+  claim every step: Step { result.has(step) == @has(step) }
+
   var steps = @by_time().map(timed => Step.timed(timed))
   if @retires_web { steps.push(:retire(:web)) }
   if @retires_mail { steps.push(:retire(:mail)) }

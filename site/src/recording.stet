@@ -36,6 +36,19 @@ pub fn return_time(entry: Entry) -> Int {
 // The game up to a journal entry. If that's a move, it hasn't been made yet. The plan is kept, and
 // gets back the steps that it made in later minutes.
 pub fn up_to(game: Game, position: Size) -> Recording {
+  spec chosen = game.journal[position]
+  claim result.now == if chosen.event is :planned(_) { chosen.at - 1 } else { chosen.at }
+
+  // The plan has what it had, and the steps that were made after that minute, and nothing else.
+  claim every step: Step {
+    result.plan.has(step)
+      == (game.plan.has(step)
+        or any entry in game.journal { entry.event == :planned(step) and entry.at > result.now })
+  }
+
+  // So no step is both made and still to come.
+  claim every timed in result.moves { timed.step is none or timed.at <= result.now }
+
   now = return_time(game.journal[position])
   var kept = List<Entry>(), steps = game.plan.steps()
   for place, entry in game.journal {

@@ -3,7 +3,7 @@
 // A rehearsal plays every minute that's left, which is too much work for each frame. So it keeps
 // enough to answer for any of those minutes, and lasts until something is done.
 import ./cast { Name, Service }
-import ./game { Game }
+import ./game { Game, ending }
 import ./ledger { Fault }
 import ./routing { Route }
 import ./world { World }
@@ -24,9 +24,13 @@ pub type Rehearsal {
 }
 
 pub fn Rehearsal.new(game: Game) -> Rehearsal {
+  claim identical(result.end, ending(game).world)
+
   var trial = copy game, losses = List<Loss>()
   var web = first_farewell(trial.world, :web), mail = first_farewell(trial.world, :mail)
   while not trial.is_over() {
+    invariant identical(ending(trial), ending(game))
+
     (waiting, sent) = (trial.world.ledger.waiting_ids(), trial.world.ledger.messages.size)
     routes = trial.step()
     if loss_in(trial.world, waiting, sent, routes) is some(loss) { losses.push(loss) }
