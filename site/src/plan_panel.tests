@@ -1,7 +1,8 @@
 import test_tabs { BrowserTab, css, open_tab, wait }
-import ./helpers {
-  edit_record, open_game, plan_at, pointing, rehearsal_on, start_scenario, tuesday, usual_plan,
-}
+import ./clock { day }
+import ./dns { Record }
+import ./helpers { open_game, plan_at, pointing, rehearsal_on, start_scenario, tuesday, usual_plan }
+import ./recording { Recording }
 
 with test_tabs
 
@@ -165,4 +166,50 @@ test "the chart marks each timed step that's still to come" {
   expect (box.x + box.width / 2.0 - plot.x - plot.width * 27.0 / 39.0).abs() < 3.0
   tab.click("Next event")
   expect tab.count(css(".timeline .mark")) == 3
+}
+
+test "a losing game ends as it was rehearsed, however the clock is run and across reloads" {
+  set_time_limit(2m)
+  var game = usual_plan()
+  plan_at(edit game, tuesday(20), :set_record(:lumen, Record { target: :nothing, lifetime: 5 }))
+  game.remove_step(:retire(:web))
+  tab = open_game(game)
+  tab.set_frame_rate(4)
+  tab.click("Fast")
+  first = rehearsal_on(tab)
+  expect first[6].starts_with("A visitor is lost at Tue 20:")
+    and first[6].ends_with("no such name.")
+
+  var lines = Set<Text>(), turn = 0
+  while not tab.is_visible("Look back") {
+    shown = rehearsal_on(tab)
+    tab.reload()
+    expect rehearsal_on(tab) == shown and shown[..4] == first[..4]
+    _ = lines.add(shown[4])
+    match turn % 3 {
+      0 => tab.click("Next event")
+      1 => tab.click("+1 hour")
+      else => {
+        tab.click("Run")
+        wait(1s)
+        if tab.is_visible("Pause") { tab.click("Pause") }
+      }
+    }
+
+    turn += 1
+  }
+
+  expect tab.texts(css(".goals small")) == first[..4]
+  expect lines.size == 2 and lines.has("Old web: Ready from now on, but left on")
+}
+
+test "a retirement says when it's about to be made, and when it's too late" {
+  (minute, note) = each(
+    (2 * day - 2, "It's ready, and will go in the next minute."),
+    (2 * day - 1, "Too late, since no step is made in the minute that the lease ends."),
+    (2 * day, "The lease ended before this could be made."),
+  )
+  saved = helpers.usual_start(minute)
+  tab = helpers.open_saved(Recording { ..saved, plan: [:retire(:web)] })
+  expect tab.texts(css(".steps small")) == [note]
 }
