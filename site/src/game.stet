@@ -321,17 +321,6 @@ fn after_traffic(game: Game) -> Game {
 proof fn made_in_turn(first: Game, second: Game, third: Game, steps: [Step], last: [Step]) {
   require has_made(first, second, steps) and has_made(second, third, last) and last.size <= 1
   claim has_made(first, third, steps + last)
-
-  if last.first() is some(step) {
-    prove (steps + last)[..steps.size] == steps
-    prove identical(third.world, moved(second.world, step.move()))
-    prove identical(
-      moved_by(first.world, steps + last),
-      moved(moved_by(first.world, steps), step.move()),
-    )
-  } else {
-    prove steps + last == steps
-  }
 }
 
 fn Game.carry_out_all(edit self, due: [Timed]) {
