@@ -55,8 +55,10 @@ body { background: light-dark(#f4f0e8, #12110f); }
   .toasts { --toasts-inset: 4.75rem auto auto var(--gutter); }
 }
 
-/* Toasts and Stet's own notices are drawn above a dialog, so they're hidden while one is open. */
-:root:has(dialog[open]) :is(.toasts, #notices) { visibility: hidden; }
+/* Toasts and Stet's own notices are drawn above a dialog, so they're hidden while one is open.
+   If the :has() selected them itself, the whole page would be restyled at each frame of Run. */
+:root:has(dialog[open]) { --notices: hidden; }
+.toasts, #notices { visibility: var(--notices, visible); }
 
 .panel {
   display: flex;

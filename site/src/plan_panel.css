@@ -1,4 +1,4 @@
-.plan { display: grid; grid-template-columns: minmax(0, 3fr) minmax(0, 2fr); gap: 1rem 2rem; }
+.plan { contain: content; display: grid; grid-template-columns: minmax(0, 3fr) minmax(0, 2fr); gap: 1rem 2rem; }
 .steps, .rehearsal { display: flex; flex-direction: column; gap: 0.5rem; }
 .steps:only-child { grid-column: 1 / -1; }
 h2 small { margin-left: 0.3rem; color: var(--muted-foreground); font-weight: 400; }
