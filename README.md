@@ -68,14 +68,14 @@ and it holds no mail. It's also proved that:
 - nobody, asking for any name at any provider, would be sent or forwarded to a ready server;
 - retiring is refused exactly when the server isn't ready;
 - a countdown ends in the very minute that the last copy goes, and traffic never puts it back;
-- with no move made, a countdown's last minute is followed by "Ready to retire", unless the lease
-  has ended;
+- with no move or step made, a countdown's last minute is followed by "Ready to retire", unless the
+  lease has ended;
 - Old mail is marked as holding mail, with no countdown, exactly while it's on, no record names it
   and it holds mail. If copies still lead there, the time for the last one is that very minute;
 - the time in "If you repoint now" is that minute too, wherever else you then point the records;
 - the journal gets an entry that a server is ready only when it is, and always gets one in the
-  minute that waiting makes a running server ready;
-- a ready server stays ready as time and traffic pass.
+  minute that waiting makes a running server ready. That minute's steps come after the entry;
+- a ready server stays ready as time and traffic pass, unless a step points a record at it.
 
 The notice that a server is ready follows its card, and goes as soon as the card changes. If you
 point a record back at the server, the journal's entry says that it's needed again. Those two are
@@ -96,7 +96,7 @@ never changes. It's also proved that:
 - the report's goals of retiring both servers and delivering every message are met exactly when
   that's so;
 - when a trip fails, or waiting mail bounces as it's tried again, the journal has an entry for that
-  service and that fault, made since your last move;
+  service and that fault, made since the last move or step;
 - a dry run is clean exactly when the game that it played lost no more visitors, bounced no more
   mail and left none waiting.
 
@@ -109,15 +109,38 @@ tested.
 **Run, +1 hour and Next event never pass a journal entry.** They share one rule, and it's proved that
 it stops at the first minute that gets an entry, and otherwise goes the whole time, or to the end of
 the lease. It's also proved that the journal gets a warning an hour before the lease ends, exactly
-when either old server is still on.
+when either old server is still on before that minute's steps.
+
+**A step is made once, never early, and does what the same move by hand would do.** It's proved
+that a timed step is accepted exactly when it's after the present minute and before the lease ends,
+and that the clock takes it out of the plan in its own minute and no other. It's also proved that:
+
+- after a minute's traffic, the journal gains one entry for each step that left the plan: the timed
+  ones in their order among ties, then Old web's retirement, then Old mail's;
+- the records, copies, servers and mail are then just as those moves would leave them by hand;
+- adding, changing or removing a step changes no other step, and nothing in the world or the journal;
+- a new step goes after every other among ties, including those that were made and may come back;
+- going back asks for a plan of the steps that were in it, those that it made after that minute,
+  and no others. Rebuilding the game from that is only tested.
+
+**The plan never switches off a server that isn't ready, or that one of its steps will point a record
+at.** That's proved of every minute, and so is that a retirement is made exactly when the server is
+on and ready, no step left would point a record at it, and the lease hasn't ended.
+
+**If you do nothing more, the game ends as the rehearsal said.** It's proved that the world which a
+rehearsal's goals are read from is the one that the game reaches at the end of the lease, and that
+running the clock for any length of time doesn't change that end. These are only tested: the lines
+for the old servers and the next loss, that the page rehearses again after each thing that you do,
+and that a reload changes nothing.
 
 ### Where the proofs stop
 
 They're about one game as it goes forward, for any moves and any traffic. These are only tested:
 
 - **What the page draws,** including the words and times on a card, in the journal and in a notice.
-  Page tests read those back, with the beliefs, traces, totals, mail log, map, timeline, dry runs
-  and report. They also check when notices go, and that none covers a dialog.
+  Page tests read those back, with the beliefs, traces, totals, mail log, map, timeline, plan,
+  rehearsal, dry runs and report. They also check when notices go, that none covers a dialog, and
+  that planning works by keyboard and on a phone.
 - **What's fed to the rules:** each scenario's opening records and copies, each provider's overstay,
   the traffic, and that the controls make the moves that they name.
 - **Saving, rewinding, keeping tabs in step and playing a dry run,** which each play a second game
@@ -145,9 +168,17 @@ None of these rules depends on a check at run time.
   moving day, the sender gets no answer, and gives up after 8 hours. The dry run warns of that.
 - A server that's made ready by a move gets a notice, but no journal entry.
 - The journal notes a failed trip or a bounce, and the clock stops, unless the same service has
-  failed in the same way within two hours and since your last move.
+  failed in the same way within two hours and since the last move or step.
 - A `mail.` name stands in for a domain's MX record. "No such name" is remembered like any answer.
 - A game ends with the old servers' lease, and nothing after that is counted.
+- Retire when ready, added to a server that's ready already, is made in the next minute. It stays in
+  the plan if you switch the server off yourself, and is still listed if the lease ends first.
+- A server that becomes ready only in the minute that the lease ends is "Not ready in time". The dry
+  run for pulling a plug has no line for that server, since it would be off.
+- If the plan retires the last server just an hour before the lease ends, the journal has the warning
+  and then the step, as it would by hand, and there's no notice of the warning.
+- Several steps in one minute share one notice.
+- A step that's being changed stays a timed one. To make it now, remove it and make the move.
 
 ## The code
 
@@ -155,12 +186,13 @@ It's all in site/src. The files of the first two rows have no vars or views.
 
 | Part | Files |
 |-|-|
-| The rules, and their claims | dns, lookup, routing, drain, ledger, post, world, outlook |
-| The game round them | cast, clock, scenario, traffic, game, goals, checklist, forecast, recording, survey |
+| The rules, and their claims | dns, lookup, routing, drain, ledger, post, world, outlook, plan |
+| The game round them | cast, clock, scenario, traffic, game, goals, checklist, rehearsal, forecast, recording, survey |
 | The page's state | session, sparks |
 | The views | app, and the files that it imports |
 
 The page uses Stet's look, data_table, dialog, toasts, shortcuts and icons. It leaves out
 extra/undo, since a game is rebuilt from its moves, which is also how it's saved; relative_time,
-since that follows the real clock; menus, since each scenario needs room for its story; and
-zoomable, since the whole map fits on the screen.
+since that follows the real clock; menus, since each scenario needs room for its story;
+sortable, since the plan's order comes from its times; and zoomable, since the whole map fits on
+the screen. The plan is a list of sentences, like the journal, so it isn't a data_table.

@@ -245,6 +245,7 @@ pub fn Game.step(edit self) -> List<Route> {
   spec web_gone = self
   @retire_if_due(:mail)
 
+  // Each of those stages keeps the journal true and makes its own steps, so together they do too.
   prove identical(arrived, after_traffic(old self))
   prove keeps_journal_true(old self, arrived) and stays_ready(old self, arrived)
   proof journal_stays_true(old self, arrived, changed)
