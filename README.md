@@ -26,7 +26,8 @@ Follow the checklist, and press **Run**. The clock stops itself when something n
   dialog to add a timed step, or Retire when ready on a card. **The rehearsal** beside it shows how
   the game would end if you did nothing more.
 - **The journal** can undo any of your moves, by going back to just before it, and any of the plan's
-  steps, by going back to the minute before it.
+  steps, by going back to the minute before it. It can also take back one edit of a record, without
+  going back in time.
 - **A notice** tells of an event, and has a button that leads to the journal or to its card. Going
   back, starting a scenario or catching up with another tab removes the notices of the game that was
   left, though a card's own notice follows its card. Notices are hidden while a dialog is open, and
@@ -47,6 +48,19 @@ Follow the checklist, and press **Run**. The clock stops itself when something n
 - Going back keeps the plan, and returns to it the steps that it made after that minute. A step that
   was removed stays removed, and no step acts on a minute that has been reached already.
 - The plan is saved with the game, and starting a scenario empties it.
+
+## How taking back works
+
+- Until the lease ends, each record's latest edit that still stands has **Take back**, whether you,
+  your plan or your predecessor made it. It asks first, with a dry run.
+- It's a move in the present minute, which gives the record the answer and the lifetime that it had
+  before that edit. The clock, the other records, your other moves and the plan stay as they are.
+- **It doesn't reach a copy that was handed out while the edit stood,** any more than another move
+  does, and it brings back no visitor or message. So a countdown that such a copy has put back stays
+  put back. Only going back in time mends that.
+- The edit's entry stays, struck through, and the record's edit before it is the next that can be
+  taken back. The new entry has Undo, and going back to before it makes the edit stand again.
+- A step that's taken back returns to the plan only if you go back to before it was made.
 
 ## The rules that it keeps
 
