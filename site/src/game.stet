@@ -1,7 +1,7 @@
 // One attempt at a scenario: the world, and the story of what has happened in it.
-import ./cast { Service }
+import ./cast { Name, Service }
 import ./clock { hour }
-import ./dns
+import ./dns { Record }
 import ./drain
 import ./ledger { Fault }
 import ./outlook
@@ -11,10 +11,14 @@ import ./scenario { Scenario }
 import ./traffic
 import ./world { Move, Trip, World }
 
+// An edit of a record: its position in the journal, and what the record said until then.
+pub data Edit { position: Size, name: Name, before: Record }
+
 pub type Event =
   | made(Move)
   | planned(Step)
   | inherited(Move)
+  | took_back(Edit)
   | moving_day
   | drained(Service)
   | ready(Service)
@@ -22,8 +26,19 @@ pub type Event =
   | last_hour
   | lease_ended
 
-// What the administrator can ask for: a move by hand, or a step for the plan.
-pub type Order = now(Move) | later(Step)
+// What was done to the world, if the event is somebody's doing.
+pub fn Event.move(self) -> Move? {
+  match self {
+    :made(move) | :inherited(move) => move
+    :planned(step) => step.move()
+    :took_back(taken) => :set_record(taken.name, taken.before)
+    else => none
+  }
+}
+
+// What the administrator can ask for: a move by hand, a step for the plan, or to have a record's
+// latest edit taken back.
+pub type Order = now(Move) | later(Step) | take_back(Name)
 
 pub data Entry { at: Int, event: Event }
 
@@ -41,6 +56,8 @@ pub type Game {
   pub readonly plan: Plan = Plan(),
   pub readonly journal: List<Entry> = [],
   pub readonly tallies: List<Tally> = [],
+  // The edits that haven't been taken back, oldest first.
+  standing: List<Edit> = [],
   last_failures: Map<(Service, Fault), Int> = Map(),
 }
   claim every spell, _ in @last_failures { tells_of(@journal, spell.0, spell.1) }
@@ -103,17 +120,14 @@ spec fn tells_of(journal: [Entry], service: Service, fault: Fault) -> Bool {
     journal[position].event is :trouble(trip, told)
       and (trip.name.service, told) == (service, fault)
       and every later in position..journal.size {
-        journal[later].event is not :made(_) | :planned(_)
+        journal[later].event is not :made(_) | :planned(_) | :took_back(_)
       }
   }
 }
 
 pub fn Game.new(chosen: Scenario) -> Game {
   var game = Game { scenario: chosen, world: chosen.opening() }
-  for move in chosen.inherited_moves() {
-    if game.world.apply(move) { game.note(:inherited(move)) }
-  }
-
+  for move in chosen.inherited_moves() { _ = game.enact(:inherited(move)) }
   game
 }
 
@@ -132,9 +146,18 @@ pub fn Game.make(edit self, move: Move) -> Bool {
   claim if result { identical(@world, moved(old @world, move)) }
   claim identical(@plan, old @plan)
 
-  if @is_over() or not @world.apply(move) { return false }
-  @note(:made(move))
-  true
+  not @is_over() and @enact(:made(move))
+}
+
+// The record's latest edit that still stands, unless the lease has ended.
+pub fn Game.edit_to_take_back(self, name: Name) -> Edit? {
+  if @is_over() { none } else { @standing.last_where(it => it.name == name) }
+}
+
+// Returns false if the record has no edit to take back.
+pub fn Game.take_back(edit self, name: Name) -> Bool {
+  taken = @edit_to_take_back(name) else return false
+  @enact(:took_back(taken))
 }
 
 // Why a step can't be timed for a minute.
@@ -182,6 +205,7 @@ pub fn Game.give(edit self, order: Order) -> Bool {
   match order {
     :now(move) => @make(move)
     :later(step) => @plan_step(step)
+    :take_back(name) => @take_back(name)
   }
 }
 
@@ -388,7 +412,7 @@ pub fn Game.carry_out(edit self, step: Step) {
 
   claim takes_no_time(old self, self) and stays_ready(old self, self)
 
-  if not @is_over() and @world.apply(step.move()) { @note(:planned(step)) }
+  if not @is_over() { _ = @enact(:planned(step)) }
 }
 
 // The minute's traffic, and what the journal has to say of it.
@@ -600,9 +624,28 @@ fn Game.note_failure(edit self, trip: Trip, fault: Fault) {
 }
 
 fn Game.note(edit self, take event: Event) {
+  proved require event.move() is none
   proved require if event is :ready(service) { @world.can_spare(service) }
 
-  // What still fails after a move is news, since the move may have caused it or failed to mend it.
-  if event is :made(_) | :planned(_) { @last_failures.clear() }
   @journal.push(Entry { at: @now(), event })
+}
+
+// Every move is made and entered here, whoever makes it. Returns false if it was refused.
+fn Game.enact(edit self, take event: Event) -> Bool {
+  proved require event.move() is not none
+
+  move = event.move() else panic("the event has no move")
+  if event is :took_back(taken) {
+    @standing.retain(other => other != taken)
+  } else if move is :set_record(name, _) {
+    @standing.push(Edit { position: @journal.size, name, before: @world.dns.record(name) })
+  }
+
+  // Only a retirement is ever refused, and that has changed nothing above.
+  if not @world.apply(move) { return false }
+
+  // What still fails after a move is news, since the move may have caused it or failed to mend it.
+  @last_failures.clear()
+  @journal.push(Entry { at: @now(), event })
+  true
 }

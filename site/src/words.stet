@@ -31,6 +31,8 @@ pub fn event(event: Event) -> Text {
     :made(move) => "You {deed(move)}."
     :planned(step) => "Your plan {deed(step.move())}."
     :inherited(move) => "Your predecessor {deed(move)}."
+    :took_back(taken) =>
+      "You took back an edit of {taken.name.label}, returning it to {setting(taken.before)}."
     :moving_day =>
       "It's moving day. The new servers are on, and the staff have left the old mailboxes."
     :drained(service) =>
