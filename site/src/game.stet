@@ -14,6 +14,8 @@ import ./world { Move, Trip, World }
 // An edit of a record: its position in the journal, and what the record said until then.
 pub data Edit { position: Size, name: Name, before: Record }
 
+pub fn Edit.reversal(self) -> Move { :set_record(@name, @before) }
+
 pub type Event =
   | made(Move)
   | planned(Step)
@@ -31,7 +33,7 @@ pub fn Event.move(self) -> Move? {
   match self {
     :made(move) | :inherited(move) => move
     :planned(step) => step.move()
-    :took_back(taken) => :set_record(taken.name, taken.before)
+    :took_back(taken) => taken.reversal()
     else => none
   }
 }

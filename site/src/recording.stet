@@ -1,12 +1,14 @@
 // A game can be rebuilt from its moves alone, which is how it's rewound and how it's saved.
 import json { Json }
+import ./cast { Name }
 import ./game { Entry, Game }
 import ./plan { Step }
 import ./scenario { Scenario }
 import ./world { Move }
 
-// `step` is the plan's step that made the move, unless it was made by hand.
-pub data TimedMove { at: Int, move: Move, step: Step? = none }
+// `step` is the plan's step that made the move, unless it was made by hand. `takes_back` is the
+// record whose latest edit the move took back, if that's what it did.
+pub data TimedMove { at: Int, move: Move, step: Step? = none, takes_back: Name? = none }
 
 // `plan` has the steps that are still to come.
 pub data Recording {
@@ -66,6 +68,7 @@ fn moves_in(entries: [Entry]) -> List<TimedMove> {
   entries.filter_map(entry => match entry.event {
     :made(move) => TimedMove { at: entry.at, move }
     :planned(step) => TimedMove { at: entry.at, move: step.move(), step }
+    :took_back(taken) => TimedMove { at: entry.at, move: taken.reversal(), takes_back: taken.name }
     else => none
   })
 }
@@ -75,7 +78,13 @@ pub fn Recording.play(self) -> Game {
   var game = Game(@scenario)
   for timed in @moves {
     game.run_until(timed.at)
-    if timed.step is some(step) { game.carry_out(step) } else { _ = game.make(timed.move) }
+    if timed.step is some(step) {
+      game.carry_out(step)
+    } else if timed.takes_back is some(name) {
+      _ = game.take_back(name)
+    } else {
+      _ = game.make(timed.move)
+    }
   }
 
   // The plan comes last, so that none of its steps acts on a minute that has been reached.

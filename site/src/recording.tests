@@ -1,5 +1,7 @@
 import json
+import ./cast { Name }
 import ./clock { day, hour }
+import ./dns { Record }
 import ./game { Event }
 import ./helpers { plan_at, pointing, tuesday, usual_plan }
 
@@ -67,4 +69,50 @@ test "a forged save can't have the plan retire a server that isn't ready, or act
   moves: List<TimedMove> = [TimedMove { at: 10 * hour, move: :retire(:web), step: :retire(:web) }]
   forged = Recording { scenario: :by_the_book, moves, now: 11 * hour, plan: [early] }
   expect forged.play() == Recording { scenario: :by_the_book, now: 11 * hour }.play()
+}
+
+test "a step that's taken back returns to the plan only on going back to before it was made" {
+  var game = usual_plan_at(tuesday(12))
+  expect game.take_back(:tallow) and game.plan.steps().size == 2
+  taking_back = game.journal[game.journal.size - 1].event
+  game.run_until(tuesday(18))
+  expect of(game).play() == game
+  expect back_to(game, taking_back) == usual_plan_at(tuesday(12))
+  expect back_to(game, :moving_day) == usual_plan_at(tuesday(12))
+  expect back_to(game, :planned(usual_plan().plan.steps()[2])) == usual_plan_at(tuesday(12) - 1)
+}
+
+test "going back to after a take back leaves the edit taken back" {
+  var game = usual_plan_at(tuesday(12) - 1)
+  expect game.take_back(:tallow)
+  before = copy game
+  game.run_until(tuesday(13))
+  expect back_to(game, :planned(usual_plan().plan.steps()[2])) == before
+}
+
+test "among edits, steps and take backs, saving and each Undo give the game as it was" (
+  chosen: Scenario,
+  deeds: [(u8, Bool, Record?); 6],
+) {
+  set_time_limit(2m)
+  var game = Game(chosen), befores = List<Game>()
+  plan_at(edit game, 10 * hour, pointing(:tallow, :new_web))
+  for (halves, is_mail, typed) in deeds {
+    name = if is_mail { Name.mail_tallow } else { Name.tallow }
+    game.run_until(game.now() + 30 * (halves % 2))
+    before = copy game
+    is_made = game.give(
+      if typed is some(record) { :now(:set_record(name, record)) } else { :take_back(name) }
+    )
+    if is_made { befores.push(before) }
+  }
+
+  expect json.decode<Recording>(json.encode(of(game))).play() == game
+  for before in befores { expect up_to(game, before.journal.size).play() == before }
+}
+
+test "a forged save can't take back an edit that was never made" {
+  move = Move.set_record(:tallow, Record { target: :nothing, lifetime: 5 })
+  moves: List<TimedMove> = [TimedMove { at: 9 * hour, move, takes_back: :tallow }]
+  expect Recording { scenario: :by_the_book, moves }.play() == Game(:by_the_book)
 }
