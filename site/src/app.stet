@@ -9,7 +9,7 @@ import ./journal { Journal }
 import ./mail_log { MailLog }
 import ./map { TrafficMap }
 import ./plan_panel { PlanPanel }
-import ./record_editor { RecordEditor }
+import ./record_editor { RecordEditor, TakeBackDialog }
 import ./report { Report }
 import ./scenarios { ScenarioChooser }
 import ./scoreboard { MailTotals, VisitorTotals }
@@ -57,6 +57,7 @@ view OpenSheet(sheet: Sheet) {
       :forward(service, _) => <ForwardingEditor service={service} step={timed} key={timed.id}/>
     }
     :plug(service) => <PlugDialog service={service}/>
+    :take_back(chosen) => <TakeBackDialog chosen={chosen}/>
     :mail_log => <MailLog/>
     :scenarios => <ScenarioChooser/>
     :report => <Report/>

@@ -87,7 +87,7 @@ fn perform(tab: BrowserTab, deed: Deed) {
       if tab.is_visible(button) { tab.click(button) }
     }
     :undo => {
-      newest = css(".journal li:nth-child(1 of :has([aria-label^=Undo])) button")
+      newest = css(".journal li:nth-child(1 of :has([aria-label^=Undo])) [aria-label^=Undo]")
       if tab.count(newest) == 0 { return }
       tab.click(newest)
       tab.click("Go back")

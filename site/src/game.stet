@@ -156,6 +156,11 @@ pub fn Game.edit_to_take_back(self, name: Name) -> Edit? {
   if @is_over() { none } else { @standing.last_where(it => it.name == name) }
 }
 
+// The positions in the journal of the edits that have been taken back.
+pub fn Game.taken_back(self) -> List<Size> {
+  @journal.filter_map(entry => if entry.event is :took_back(taken) { taken.position } else { none })
+}
+
 // Returns false if the record has no edit to take back.
 pub fn Game.take_back(edit self, name: Name) -> Bool {
   taken = @edit_to_take_back(name) else return false

@@ -43,6 +43,16 @@ pub fn pull_plug(tab: BrowserTab, server: Str) {
   tab.click(css("dialog button.danger"))
 }
 
+// The journal's button for the record's latest edit that stands.
+pub fn take_back_button(name: Str) -> Text {
+  css(".journal [aria-label^='Take back'][aria-label*=' set {name} ']")
+}
+
+pub fn take_back(tab: BrowserTab, name: Str) {
+  tab.click(take_back_button(name))
+  tab.click(css("dialog button.primary"))
+}
+
 pub fn start_scenario(tab: BrowserTab, title: Str) {
   tab.click("Scenarios")
   tab.click("Start {title}")

@@ -1,9 +1,10 @@
-// The dialog that edits one record, or a step that will.
+// The dialogs that edit one record, or a step that will, and that take an edit back.
 import ./cast { Name }
 import ./change_dialog { ChangeDialog }
 import ./clock { day, hour }
 import ./dns { Dns, Lifetime, Record, Target }
-import ./move_dialog { Choice }
+import ./game { Edit, Order }
+import ./move_dialog { Choice, MoveDialog }
 import ./plan { Change, Timed }
 import ./session
 import ./words
@@ -46,6 +47,21 @@ pub view RecordEditor(name: Name, step: Timed? = none) {
     </fieldset>
     <p class="copies">{copies_out(session.world.dns, name)}</p>
   </ChangeDialog>
+}
+
+pub view TakeBackDialog(chosen: Edit) {
+  <MoveDialog
+    title="Take back the edit of {chosen.name.label}?"
+    order={Order.take_back(chosen.name)}
+    accept="Take back"
+  >
+    <p class="restored">
+      "The record will say "
+      <strong>{words.setting(chosen.before)}</strong>
+      ". The clock, your other moves and your plan stay as they are."
+    </p>
+    <p class="copies">{copies_out(session.world.dns, chosen.name)}</p>
+  </MoveDialog>
 }
 
 fn targets(name: Name) -> List<Target> {

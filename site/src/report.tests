@@ -59,7 +59,8 @@ test "starting a scenario stops the clock, and a predecessor's moves can't be un
   start_scenario(tab, "The handover")
   test_tabs.wait(1s)
   expect tab.texts(css(".clock > *")) == ["Mon 09:00", "Lease ends in 2d 9h"]
-  expect tab.count(css(".journal li")) == 5 and tab.count(css(".journal button")) == 0
+  expect tab.count(css(".journal li")) == 5
+  expect tab.texts(css(".journal button")) == ["Take back", "Take back", "Take back"]
 }
 
 fn retire_both_and_wait_for_the_last_hour() -> BrowserTab {

@@ -4,7 +4,7 @@ import widgets/dialog
 import widgets/toasts
 import ./cast { Name, Provider, Service }
 import ./clock { hour }
-import ./game { Entry, Game, Order }
+import ./game { Edit, Entry, Game, Order }
 import ./plan { Step, Timed }
 import ./recording { Recording }
 import ./rehearsal { Rehearsal }
@@ -25,6 +25,7 @@ pub type Sheet =
   | forwarding(Service)
   | step(Timed)
   | plug(Service)
+  | take_back(Edit)
   | mail_log
   | scenarios
   | report

@@ -24,7 +24,7 @@ test "a move is saved at once, and so is undoing it" {
   tab = open_tab("/")
   edit_record(tab, "tallow.example", ["5m"])
   tab.reload()
-  tab.click(css(".journal button"))
+  tab.click(css(".journal [aria-label^=Undo]"))
   tab.click("Go back")
   tab.reload()
   expect tab.texts(css(".record small"))[0] == "lifetime 1d"
@@ -86,7 +86,13 @@ test "if the clock is started in two tabs, it goes on in just one" {
 test "a dialog or a question goes when another tab replaces its game" {
   (asking, other) = (open_tab("/"), open_tab("/"))
   edit_record(asking, "tallow.example", ["5m"])
-  asking.click(each(css(".journal button"), css(".card-web .forwarding")))
+  asking.click(
+    each(
+      css(".journal [aria-label^=Undo]"),
+      css(".journal [aria-label^=Take]"),
+      css(".card-web .forwarding"),
+    )
+  )
   expect asking.count(css("dialog")) == 1
   start_scenario(other, "The parked name")
   expect asking.count(css("dialog")) == 0

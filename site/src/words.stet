@@ -67,7 +67,7 @@ pub fn step(step: Step) -> Text {
   }
 }
 
-fn setting(record: Record) -> Text {
+pub fn setting(record: Record) -> Text {
   "“{target(record.target)}”, with a lifetime of {clock.span(record.lifetime)}"
 }
 
