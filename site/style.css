@@ -111,6 +111,7 @@ dialog { width: min(34rem, 100vw - 2rem); }
   dialog form { gap: 0.6rem; }
   dialog form p, .help p { margin: 0; }
   .help { --gap: 0.6rem; }
+  .help p { line-height: 1.3; }
   .choices { gap: 0.3rem; }
   .choices.two { grid-template-columns: repeat(auto-fit, minmax(10rem, 1fr)); }
 }

@@ -213,6 +213,7 @@ test "no kind of notice covers any dialog, in a window of any shape" {
     "Scenarios",
     "How it works",
     "Rewind: Old web is ready to retire.",
+    helpers.take_back_button("tallow.example"),
   ]
   for opener in openers {
     tab.press_in(opener, "enter")

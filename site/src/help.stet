@@ -53,6 +53,12 @@ pub view Help() {
         "to your plan. The rehearsal shows how the game would end if you did nothing more. Each step "
         "is made after its minute's traffic, and stops the clock. Undo gives it back to be changed."
       </p>
+      <p>
+        <strong>"Take back, "</strong>
+        "in the journal, puts one record back as it was before its latest edit. The clock and your "
+        "other moves stay, and so does any copy that a provider took. Undo goes back in time, and "
+        "drops your later moves too."
+      </p>
       <shortcuts.Sheet commands={commands}/>
     </div>
     <footer><button on.click={session.close()}>"Close"</button></footer>

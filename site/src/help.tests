@@ -27,3 +27,15 @@ test "the help explains planning" {
     expect tab.has_text(css("dialog"), words)
   }
 }
+
+test "the help says how Take back differs from Undo, and its button stays in view on a phone" {
+  tab = open_tab("/")
+  tab.resize(390, 800)
+  tab.click("How it works")
+  for words in ["Take back", "The clock and your other moves stay", "Undo goes back in time"] {
+    expect tab.has_text(css("dialog"), words)
+  }
+
+  (frame, button) = (tab.bounding_box(css("dialog")), tab.bounding_box("Close"))
+  expect button.y + button.height < frame.y + frame.height
+}

@@ -157,3 +157,50 @@ test "the edits of a game that was saved before this can be taken back" {
     expect clock_on(tab) == "Mon 11:40"
   }
 }
+
+test "an edit is taken back by keyboard, and the focus stays in the journal" {
+  tab = open_tab("/")
+  edit_record(tab, "tallow.example", ["5m"])
+  button = take_back_button("tallow.example")
+  tab.press_in(button, "enter")
+  expect tab.is_focused("Cancel")
+  tab.press("escape")
+  expect tab.is_focused(button) and struck(tab) == []
+
+  for key in ["enter", "tab", "enter"] { tab.press(key) }
+  expect record_on(tab, "tallow.example") == ["Old web", "lifetime 1d"]
+  expect tab.is_focused(css(".journal"))
+  tab.press("tab")
+  expect tab.is_focused(css(".journal [aria-label^='Undo: You took back']"))
+}
+
+fn expect_within(tab: BrowserTab, frame: Str, parts: Str) {
+  outer = tab.bounding_box(css(frame))
+  expect outer.x >= 0.0 and outer.x + outer.width <= 390.0
+  expect not tab.overflows_horizontally(css("html")) and not tab.overflows_horizontally(css(frame))
+  for box in tab.bounding_boxes(css("{frame} :is({parts})")) {
+    expect box.x >= outer.x and box.x + box.width <= outer.x + outer.width
+    expect box.y >= outer.y and box.y + box.height <= outer.y + outer.height
+  }
+}
+
+test "on a phone, a predecessor's edit is taken back, and nothing is cut off" {
+  set_time_limit(2m)
+  tab = open_tab("/")
+  tab.resize(390, 800)
+  start_scenario(tab, "The handover")
+  expect tab.count(css(".journal li")) == 5
+    and offers(tab) == [
+      "Your predecessor set mail.tallow.example to “Old mail”, with a lifetime of 5m.",
+      "Your predecessor set www.tallow.example to “No such name”, with a lifetime of 5m.",
+      "Your predecessor set tallow.example to “Alias of lumen.example”, with a lifetime of 5m.",
+    ]
+  expect rehearsal_on(tab)[2].ends_with(" 2,405 lost")
+
+  tab.click(take_back_button("www.tallow.example"))
+  expect_within(tab, "dialog", "h2, p, .dry-run, button")
+  tab.click(css("dialog button.primary"))
+  expect record_on(tab, "www.tallow.example") == ["→ tallow", "lifetime 2d"]
+  expect rehearsal_on(tab)[2].ends_with(" 1,486 lost")
+  expect_within(tab, ".journal ol", "time, span, small, button")
+}
