@@ -1,5 +1,5 @@
 // One attempt at a scenario: the world, and the story of what has happened in it.
-import ./cast { Name, Service }
+import ./cast { Name, Provider, Service }
 import ./clock { hour }
 import ./dns { Record }
 import ./drain
@@ -65,10 +65,58 @@ pub type Game {
   claim every spell, _ in @last_failures { tells_of(@journal, spell.0, spell.1) }
   // No step is left behind by the clock, or timed for when nothing can be done.
   claim every timed in @plan.timed { @world.dns.now < timed.at < @scenario.lease_ends_at }
+  // The journal tells what each record says, and what it said before each edit that stands.
+  claim every name: Name {
+    @world.dns.record(name) == last_said(@scenario, @journal, name)
+  }
+  claim every it in @standing {
+    it.position < @journal.size
+      and stands(@journal, it.position, it.name)
+      and it.before == last_said(@scenario, @journal[..it.position], it.name)
+  }
+  // No edit that stands is missing from the list, or out of its place.
+  claim every position in 0..@journal.size {
+    if edited_name(@journal[position].event) is not none and not is_taken_back(@journal, position) {
+      @standing.any(it => it.position == position)
+    }
+  }
+  claim every later in 0..@standing.size {
+    every earlier in 0..later { @standing[earlier].position < @standing[later].position }
+  }
+  claim every entry in @journal {
+    if entry.event is :took_back(taken) { taken.position < @journal.size }
+  }
   // However a game is played, it never cuts a copy short or rewrites the ledger.
   claim every method { dns.keeps_answers((old self).world.dns, @world.dns) }
   claim every method { ledger.keeps_history((old self).world.ledger, @world.ledger) }
   claim every method { keeps_journal_true(old self, self) }
+
+// What the record says once these entries have been made.
+spec fn last_said(chosen: Scenario, entries: [Entry], name: Name) -> Record {
+  last = entries.last() else return chosen.zone()[Int(name)]
+  if last.event.move() is some(:set_record(it, record)) and it == name { return record }
+  last_said(chosen, entries[..entries.size - 1], name)
+}
+
+// Taking an edit back isn't itself an edit.
+spec fn edited_name(event: Event) -> Name? {
+  match event {
+    :made(:set_record(name, _)) | :inherited(:set_record(name, _)) => name
+    :planned(:timed(Timed { change: :set_record(name, _), .. })) => name
+    else => none
+  }
+}
+
+spec fn is_taken_back(journal: [Entry], position: Int) -> Bool {
+  any entry in journal {
+    entry.event is :took_back(taken) and taken.position == position
+  }
+}
+
+// The entry is an edit of this record, and hasn't been taken back.
+spec fn stands(journal: [Entry], position: Int, name: Name) -> Bool {
+  edited_name(journal[position].event) == name and not is_taken_back(journal, position)
+}
 
 // The journal only grows, and a new entry calls a server ready only if it is, or if a later one
 // says that the plan has pointed a record back at it.
@@ -153,16 +201,52 @@ pub fn Game.make(edit self, move: Move) -> Bool {
 
 // The record's latest edit that still stands, unless the lease has ended.
 pub fn Game.edit_to_take_back(self, name: Name) -> Edit? {
+  spec has_any = any position in 0..@journal.size { stands(@journal, position, name) }
+  claim (result is not none) == (has_any and @world.dns.now < @scenario.lease_ends_at)
+  claim if result is some(latest) {
+    latest.name == name
+      and latest.position < @journal.size
+      and stands(@journal, latest.position, name)
+      and latest.before == last_said(@scenario, @journal[..latest.position], name)
+      and every later in latest.position + 1..@journal.size { not stands(@journal, later, name) }
+  }
+
   if @is_over() { none } else { @standing.last_where(it => it.name == name) }
 }
 
 // The positions in the journal of the edits that have been taken back.
 pub fn Game.taken_back(self) -> List<Size> {
+  claim every position: Size { result.has(position) == is_taken_back(@journal, position) }
+
   @journal.filter_map(entry => if entry.event is :took_back(taken) { taken.position } else { none })
 }
 
 // Returns false if the record has no edit to take back.
 pub fn Game.take_back(edit self, name: Name) -> Bool {
+  spec offered = (old self).edit_to_take_back(name)
+  claim result == (offered is not none)
+  claim result or identical(self, old self)
+
+  // The record says what it did before the edit, and the journal gains one entry, in this minute.
+  claim if offered is some(latest) {
+    @world.dns.record(name) == last_said(@scenario, old @journal[..latest.position], name)
+      and @journal == old @journal + [Entry { at: @world.dns.now, event: :took_back(latest) }]
+  }
+
+  // The harm that must never happen: something else is lost with the slip, or the past is changed.
+  claim @world.dns.now == old @world.dns.now and identical(@plan, old @plan)
+  claim every other: Name {
+    other == name or @world.dns.record(other) == old @world.dns.record(other)
+  }
+
+  claim @world.fleet == old @world.fleet and @world.ledger == old @world.ledger
+  claim @world.visitors == old @world.visitors
+  claim every provider: Provider {
+    every asked: Name {
+      @world.dns.held(provider, asked) == old @world.dns.held(provider, asked)
+    }
+  }
+
   taken = @edit_to_take_back(name) else return false
   @enact(:took_back(taken))
 }
@@ -640,6 +724,7 @@ fn Game.note(edit self, take event: Event) {
 // Every move is made and entered here, whoever makes it. Returns false if it was refused.
 fn Game.enact(edit self, take event: Event) -> Bool {
   proved require event.move() is not none
+  proved require if event is :took_back(taken) { @standing.has(taken) }
 
   move = event.move() else panic("the event has no move")
   if event is :took_back(taken) {
@@ -653,6 +738,6 @@ fn Game.enact(edit self, take event: Event) -> Bool {
 
   // What still fails after a move is news, since the move may have caused it or failed to mend it.
   @last_failures.clear()
-  @journal.push(Entry { at: @now(), event })
+  @journal.push(Entry { at: @world.now(), event })
   true
 }

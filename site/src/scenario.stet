@@ -22,7 +22,7 @@ pub table Scenario.story(self) -> Str {
 }
 
 // The records as they've stood for the past week.
-fn Scenario.zone(self) -> Zone {
+pub fn Scenario.zone(self) -> Zone {
   match self {
     :by_the_book => with_new_names_ready(day)
     :handover => with_new_names_ready(2 * day)
@@ -68,6 +68,8 @@ pub fn Scenario.is_in_use(self, name: Name, minute: Int) -> Bool {
 
 // The world at the start, where each provider is partway through an answer for each name in use.
 pub fn Scenario.opening(self) -> World {
+  claim every name: Name { result.dns.record(name) == @zone()[Int(name)] }
+
   zone = @zone()
   var rng = random.new(Int(self) + 1), lookups = List<(Int, Provider, Name)>()
   for provider in Provider.all {
