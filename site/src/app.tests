@@ -57,7 +57,15 @@ test "clicking at random never breaks the page" {
   tab.run_random_steps(120)
 }
 
-type Deed = next_event | skip_an_hour | repoint(Service) | forward_mail | retire | undo | restart
+type Deed =
+  | next_event
+  | skip_an_hour
+  | repoint(Service)
+  | forward_mail
+  | retire
+  | take_back
+  | undo
+  | restart
 
 const every_deed: List<Deed> = [
   :next_event,
@@ -66,6 +74,7 @@ const every_deed: List<Deed> = [
   :repoint(:mail),
   :forward_mail,
   :retire,
+  :take_back,
   :undo,
   :restart,
 ]
@@ -85,6 +94,9 @@ fn perform(tab: BrowserTab, deed: Deed) {
     }
     :retire => for button in ["Retire Old web", "Retire Old mail"] {
       if tab.is_visible(button) { tab.click(button) }
+    }
+    :take_back => for name in ["tallow.example", "mail.tallow.example"] {
+      if tab.count(helpers.take_back_button(name)) > 0 { helpers.take_back(tab, name) }
     }
     :undo => {
       newest = css(".journal li:nth-child(1 of :has([aria-label^=Undo])) [aria-label^=Undo]")

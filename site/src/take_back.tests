@@ -1,4 +1,4 @@
-import test_tabs { BrowserTab, css, open_tab }
+import test_tabs { BrowserTab, css, open_tab, wait }
 import ./clock { day }
 import ./dns { Record }
 import ./helpers {
@@ -68,6 +68,7 @@ fn open_mended() -> BrowserTab {
 }
 
 test "taking back mends a countdown, in every tab, and the game goes on to a clean report" {
+  set_time_limit(2m)
   other = open_tab("/")
   tab = open_mended()
   expect record_on(tab, "www.tallow.example") == ["→ tallow", "lifetime 1d"]
@@ -203,4 +204,39 @@ test "on a phone, a predecessor's edit is taken back, and nothing is cut off" {
   expect record_on(tab, "www.tallow.example") == ["→ tallow", "lifetime 2d"]
   expect rehearsal_on(tab)[2].ends_with(" 1,486 lost")
   expect_within(tab, ".journal ol", "time, span, small, button")
+}
+
+test "taking back can point a record at a retired server, and the dry run warns of it" {
+  var game = usual_plan()
+  game.run_until(tuesday(17))
+  tab = open_game(game)
+  tab.click(take_back_button("tallow.example"))
+  expect tab.count(css(".dry-run.tone-failed")) == 1
+  tab.click(css("dialog button.primary"))
+  expect tab.texts(css(".card-web .headline")) == ["Off too soon"]
+  expect tab.is_visible("Old web was ready then, but is needed again.")
+}
+
+test "a running clock waits for the answer, and then goes on" {
+  tab = open_tab("/")
+  edit_record(tab, "tallow.example", ["5m"])
+  tab.click("Run")
+  wait(500ms)
+  tab.click(take_back_button("tallow.example"))
+  asked_at = clock_on(tab)
+  wait(2s)
+  tab.click(css("dialog button.primary"))
+  wait(500ms)
+  expect tab.texts(css(".journal time"))[0] == asked_at and clock_on(tab) != asked_at
+}
+
+test "if two tabs ask about the same edit, it's taken back once" {
+  (first, second) = (open_tab("/"), open_tab("/"))
+  for lifetime in ["4h", "5m"] { edit_record(first, "tallow.example", [lifetime]) }
+  second.click(take_back_button("tallow.example"))
+  take_back(first, "tallow.example")
+  for tab in [first, second] {
+    expect tab.count(css("dialog")) == 0
+    expect record_on(tab, "tallow.example") == ["Old web", "lifetime 4h"]
+  }
 }
