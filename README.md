@@ -147,6 +147,18 @@ running the clock for any length of time doesn't change that end. These are only
 for the old servers and the next loss, that the page rehearses again after each thing that you do,
 and that a reload changes nothing.
 
+**Taking back an edit changes that record, and nothing else.** It's proved that the edit on offer is
+the record's latest that hasn't been taken back, whoever made it, and that there's one exactly when
+such an edit exists and the lease hasn't ended. It's also proved that:
+
+- the record gets the answer and the lifetime that it had just before that edit;
+- the journal keeps every entry and gains one, in the present minute;
+- the clock, the other records, the servers, the plan, every copy, the mail and the counts of
+  visitors stay as they are.
+
+These are only tested: that Undo makes the edit stand again, that a reload or a second tab shows the
+same game, and that the page rehearses again after each Take back and each Undo.
+
 ### Where the proofs stop
 
 They're about one game as it goes forward, for any moves and any traffic. These are only tested:
@@ -154,7 +166,7 @@ They're about one game as it goes forward, for any moves and any traffic. These 
 - **What the page draws,** including the words and times on a card, in the journal and in a notice.
   Page tests read those back, with the beliefs, traces, totals, mail log, map, timeline, plan,
   rehearsal, dry runs and report. They also check when notices go, that none covers a dialog, and
-  that planning works by keyboard and on a phone.
+  that planning and taking back work by keyboard and on a phone.
 - **What's fed to the rules:** each scenario's opening records and copies, each provider's overstay,
   the traffic, and that the controls make the moves that they name.
 - **Saving, rewinding, keeping tabs in step and playing a dry run,** which each play a second game
@@ -193,6 +205,10 @@ None of these rules depends on a check at run time.
   and then the step, as it would by hand, and there's no notice of the warning.
 - Several steps in one minute share one notice.
 - A step that's being changed stays a timed one. To make it now, remove it and make the move.
+- A step that set a record to what it said already is still an edit, and taking it back leaves the
+  record as it is. A "You took back" entry isn't an edit, so it has only Undo.
+- Taking back can point a record at a server that's been retired, as an edit can. The server stays
+  off, and the dry run shows what that would cost.
 
 ## The code
 
