@@ -157,6 +157,14 @@ spec fn is_noted(before: Game, after: Game, event: Event) -> Bool {
   any position in before.journal.size..after.journal.size { after.journal[position].event == event }
 }
 
+proof fn noted_in_turn(first: Game, second: Game, third: Game) {
+  require second.journal.starts_with(first.journal) and third.journal.starts_with(second.journal)
+  claim every event: Event {
+    is_noted(first, third, event)
+      == (is_noted(first, second, event) or is_noted(second, third, event))
+  }
+}
+
 // The clock is still in the minute of each new entry.
 spec fn are_new_entries_current(before: Game, after: Game) -> Bool {
   every position in before.journal.size..after.journal.size {
@@ -575,12 +583,22 @@ fn Game.pass_minute(edit self) -> List<Route> {
   if @now() == @scenario.moving_day { @note(:moving_day) }
   @note_bounces(waiting)
   @count(routes)
+  spec counted = self
   @note_progress(:web, web_before)
+  spec web_noted = self
   @note_progress(:mail, mail_before)
+  spec both_noted = self
 
   is_any_on = @world.fleet.web.is_on or @world.fleet.mail.is_on
   if is_any_on and @now() == @scenario.lease_ends_at - hour { @note(:last_hour) }
   if @is_over() { @note(:lease_ended) }
+
+  // Only the notes of progress can have called a server ready.
+  prove every service: Service { not is_noted(old self, counted, :ready(service)) }
+  prove every service: Service { not is_noted(both_noted, self, :ready(service)) }
+  proof noted_in_turn(old self, counted, web_noted)
+  proof noted_in_turn(old self, web_noted, both_noted)
+  proof noted_in_turn(old self, both_noted, self)
 
   // Each failure began a spell or kept one going, and every spell has its entry.
   prove every route in routes {
