@@ -598,7 +598,6 @@ fn Game.pass_minute(edit self) -> List<Route> {
   prove every service: Service { not is_noted(both_noted, self, :ready(service)) }
   proof noted_in_turn(old self, counted, web_noted)
   proof noted_in_turn(old self, web_noted, both_noted)
-  proof noted_in_turn(old self, both_noted, self)
 
   // Each failure began a spell or kept one going, and every spell has its entry.
   prove every route in routes {
