@@ -72,7 +72,7 @@ also proved that:
 
 - a lookup takes each alias that its provider believes in, and ends at a server, a missing name or
   a name that it has already passed;
-- each visit, message, retry and forward leaves its provider with a copy of each link that it used;
+- each visit, message, retry and forward leaves its provider with a copy of each name it looked up;
 - a move changes just what it names, so a server that's switched on again keeps its forwarding.
 
 **A server is never marked ready to retire while an unexpired answer leads to it.** It's proved
@@ -81,12 +81,13 @@ and it holds no mail. It's also proved that:
 
 - nobody, asking for any name at any provider, would be sent or forwarded to a ready server;
 - retiring is refused exactly when the server isn't ready;
-- a countdown ends in the very minute that the last copy goes, and traffic never puts it back;
+- a countdown ends in the very minute that the last copy goes, and traffic never makes that later;
 - with no move or step made, a countdown's last minute is followed by "Ready to retire", unless the
   lease has ended;
-- Old mail is marked as holding mail, with no countdown, exactly while it's on, no record names it
-  and it holds mail. If copies still lead there, the time for the last one is that very minute;
-- the time in "If you repoint now" is that minute too, wherever else you then point the records;
+- Old mail says "Holding mail", with no countdown, exactly while it's on, no record names it and it
+  holds mail. So a message that arrives can interrupt its countdown;
+- the time given for the last copy is exact under "Holding mail" too, and in "If you repoint now",
+  wherever else you then point the records;
 - the journal gets an entry that a server is ready only when it is, and always gets one in the
   minute that waiting makes a running server ready. That minute's steps come after the entry;
 - a ready server stays ready as time and traffic pass, unless a step points a record at it.
@@ -101,24 +102,27 @@ sent adds one entry to the ledger, that each total is the number of entries in t
 the three add up to all that were sent. No entry is dropped, and one that's delivered or bounced
 never changes. It's also proved that:
 
-- a message gets the state that the rules in the next section give it, when it's sent, at each
-  retry and when the old server passes it on, always by what its own provider believes;
+- a message follows the rules for mail in "What the brief left open" when it's sent, retried or
+  passed on by the old server, and always goes by what its own provider believes;
 - a message is counted as delivered only if it's led to the mailboxes that the staff are reading in
   that minute;
 - pulling the plug bounces just the mail that the old server holds, and no other move touches mail;
 - each visitor is counted once too, as at the new site, at the old site or lost;
 - the report's goals of retiring both servers and delivering every message are met exactly when
   that's so;
-- when a trip fails, or waiting mail bounces as it's tried again, the journal has an entry for that
-  service and that fault, made since the last move or step;
+- when a visit or a message fails, or waiting mail bounces as it's tried again, the journal has told
+  of that kind of failure since the last move or step. One entry can stand for many failures;
 - a dry run is clean exactly when the game that it played lost no more visitors, bounced no more
   mail and left none waiting.
 
+So a dry run can be clean though the report would miss its goal for the servers or the names. Only
+the rehearsal shows all four goals.
+
 **The report is clean only if every name would still lead to its new server once all copies have run
-out.** A name counts only if it leads there at every provider, and also by the records alone,
-following their aliases. It's proved that the goal is met exactly when all six names do, and the new
-servers are on. The count beside a missed goal, and that a missed goal spoils the verdict, are only
-tested.
+out.** It's proved that the goal for names is met exactly when the new servers are on, and all six
+names lead there both at every provider as the lease ends, and by the records alone. A name can
+still fail in between, while some copies have run out and others haven't. The count beside a missed
+goal, and that a missed goal spoils the verdict, are only tested.
 
 **Run, +1 hour and Next event never pass a journal entry.** They share one rule, and it's proved that
 it stops at the first minute that gets an entry, and otherwise goes the whole time, or to the end of
@@ -134,18 +138,17 @@ and that the clock takes it out of the plan in its own minute and no other. It's
 - the records, copies, servers and mail are then just as those moves would leave them by hand;
 - adding, changing or removing a step changes no other step, and nothing in the world or the journal;
 - a new step goes after every other among ties, including those that were made and may come back;
-- going back asks for a plan of the steps that were in it, those that it made after that minute,
-  and no others. Rebuilding the game from that is only tested.
+- when you go back, the steps chosen for the plan are just those that were in it and those that it
+  made after the minute you go back to.
 
 **The plan never switches off a server that isn't ready, or that one of its steps will point a record
-at.** That's proved of every minute, and so is that a retirement is made exactly when the server is
-on and ready, no step left would point a record at it, and the lease hasn't ended.
+at.** It's proved that a planned retirement is made exactly when the server is on and ready, no step
+then in the plan would point a record at it, and the lease hasn't ended. A step or a move that you
+add afterward can still point a record at the retired server.
 
-**If you do nothing more, the game ends as the rehearsal said.** It's proved that the world which a
-rehearsal's goals are read from is the one that the game reaches at the end of the lease, and that
-running the clock for any length of time doesn't change that end. These are only tested: the lines
-for the old servers and the next loss, that the page rehearses again after each thing that you do,
-and that a reload changes nothing.
+**If you do nothing more, the game ends as the rehearsal said.** It's proved that the rehearsal's four
+goals are judged on the very ending that the game reaches, however you run the clock. Its lines for
+the old servers and the next loss are only tested.
 
 **Taking back an edit changes that record, and nothing else.** It's proved that the edit on offer is
 the record's latest that hasn't been taken back, whoever made it, and that there's one exactly when
@@ -155,9 +158,6 @@ such an edit exists and the lease hasn't ended. It's also proved that:
 - the journal keeps every entry and gains one, in the present minute;
 - the clock, the other records, the servers, the plan, every copy, the mail and the counts of
   visitors stay as they are.
-
-These are only tested: that Undo makes the edit stand again, that a reload or a second tab shows the
-same game, and that the page rehearses again after each Take back and each Undo.
 
 ### Where the proofs stop
 
@@ -169,8 +169,11 @@ They're about one game as it goes forward, for any moves and any traffic. These 
   that planning and taking back work by keyboard and on a phone.
 - **What's fed to the rules:** each scenario's opening records and copies, each provider's overstay,
   the traffic, and that the controls make the moves that they name.
-- **Saving, rewinding, keeping tabs in step and playing a dry run,** which each play a second game
-  by the same rules.
+- **Saving and going back:** that a reload or a second tab shows the same game, and that Undo and
+  Rewind rebuild the right one, with its moves, its plan and the edits that stand. A running clock is
+  saved only on the hour, so a reload or a second tab can be up to an hour behind it.
+- **Playing the right game ahead:** that the page rehearses again after each thing that you do, and
+  that a dry run plays the change that its dialog shows.
 - **The checklist, the goal for visitors,** the journal's other entries, how long each of the clock's
   controls asks it to run, and that Run stays stopped after an entry.
 
