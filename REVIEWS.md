@@ -55,3 +55,68 @@ Each of these looks deliberate, but could hurt a player. I saw each one happen.
    www.lumen.example to New web, and make lumen.example an alias of it. The report says "Nobody noticed
    a thing". With the same traffic run on past the lease in a test, 2 visitors are then lost, the first
    at Wed 00:08.
+
+## 2027-01-09, a second look, at commit dfc320c
+
+No code has changed since the review above, so its bug and its questions stand. I looked where it
+didn't, driving the released page in Chromium with a mouse, keys and an emulated touch screen:
+
+- 12 games with random plans, in all three scenarios, played with Run at Fast. In each of some 11,000
+  frames I checked SPEC.md's three rules and the countdowns against what the page drew. None broke.
+  Run always stopped in the minute of the newest entry, and each report matched the first rehearsal.
+- Leaving the site and coming Back after another tab had played, with the clock stopped and running.
+  A frozen tab, and storage that's cleared or forbidden. No move was lost without a warning.
+- Double taps on Take back and Undo, a half-typed time, and the mail log's pages, search and filter
+  counts. Dry runs that leave up to 2,200 messages waiting took under a tenth of a second.
+- The handover played as a newcomer would, each notice's button, Tab and Shift+Tab through the whole
+  page, and phones held either way.
+
+### Bugs
+
+Both are small, and neither loses data or gets a count wrong.
+
+**1. A failed report says that the journal can go back to before the loss, when it can't.**
+
+- Input: start The handover, and press Next event. It's Mon 09:01, with 3 visitors lost. Switch on Old
+  web, make www.tallow.example an alias of tallow.example, set mail.tallow.example to New mail, and
+  forward Old mail to mail.lumen.example. Press Retire when ready on both cards, and run to the end.
+  Those 3 visitors are all that spoils the report.
+- Right answer: the report says "The journal shows what happened, and can take you back to before it
+  did." So either the journal leads back to Mon 09:00, or the report doesn't say that it does.
+- What it did: the earliest Undo, of "You switched on Old web", goes to Mon 09:01, with the 3 still
+  lost. No entry from before that has Undo or Rewind, so the player has undone the whole game and
+  still can't win it. If The handover is left alone to the end, the report says the same of a journal
+  that has ten entries and no button at all.
+
+**2. On a phone, a notice's See journal doesn't show the entry that it tells of.**
+
+- Input: on a touch screen 390 wide and 800 high, run the usual plan to Tue 16:42. Set tallow.example
+  to No such name, and press Next event. Tap See journal on the notice "Someone at Harbor couldn't
+  reach tallow.example: no such name."
+- Right answer: that entry is in view, since it's what the button is for. So is the edit just before
+  it, whose Take back is the cure.
+- What it did: it shows the middle of the journal's 12 entries. The failure is off the top of the
+  screen, and the edit is behind the clock's bar. The first line in view is "Your plan retired Old
+  mail.", which looks like the latest news. The usual plan alone is enough: the entry for the notice
+  at Tue 16:42 is wholly behind the bar, and at 360 by 640 so is the one at Tue 12:00.
+
+### For the owner to decide
+
+I saw each one happen.
+
+1. **Should Retire ask first when a step in the plan will point a record at the server?** Retire when
+   ready waits for such a step, but Retire has no dry run. At Tue 15:02, with Old web ready and its
+   retirement not in the plan, have steps that set tallow.example to Old web at 17:00 and to New web
+   at 17:30, each for 5m. The card says "Nothing leads here any more", and one press of Retire takes
+   the rehearsal from 0 visitors lost to 32. README.md names only a step that's added afterward.
+2. **Should the checklist lead through The handover?** README.md says "Follow the checklist, and press
+   Run". Repoint mail.tallow.example and forward Old mail, as it asks. Four steps are then ticked, and
+   it says "Run the clock until the countdowns end", which loses 2,405 visitors. The story and the
+   outages above it do warn, but no step mentions Old web's plug or the missing www.tallow.example.
+3. **Should the dialogs' buttons stay in view on a touch screen?** The phone tests use a narrow window
+   with a mouse, and the text and controls are larger by touch. At 390 by 800, a record's dialog with
+   Later has to be scrolled to reach Add to plan, and the help to reach Close. At 360 by 640, the
+   clock's bar covers a third of the screen. The ticket's case 6 works at both sizes.
+4. **Should the keyboard's focus stay clear of the clock's bar?** In a new game at 1400 by 800, Tab to
+   the last belief, scroll to the foot of the page, and go up with Shift+Tab. All three of Old mail's
+   buttons take the focus while they're wholly behind the bar, and Retire when ready doesn't ask first.
