@@ -117,6 +117,12 @@ pub fn usual_plan(shortened_at: Int = 12 * hour) -> Game {
   game
 }
 
+pub fn usual_plan_at(minute: Int) -> Game {
+  var game = usual_plan()
+  game.run_until(minute)
+  game
+}
+
 pub fn open_game(game: Game) -> BrowserTab { open_saved(recording.of(game)) }
 
 // The figures of the four goals, and then the lines for the old servers and the next loss.

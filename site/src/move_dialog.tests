@@ -1,11 +1,15 @@
-import test_tabs { BrowserTab, css }
-import ./helpers { open_game, usual_plan }
+import test_tabs { BrowserTab, css, open_tab }
+import ./helpers {
+  edit_record, forward, open_game, take_back_button, tuesday, usual_plan, usual_plan_at,
+}
 
 with test_tabs
 
 const clean = "No visitor is lost and no message bounces."
+const same = "That's the same as without this change."
+const same_losses = "The losses are the same as without this change."
 
-// The losses, how they compare, and the lines for the old servers.
+// The losses, how they compare, and the lines for the report and the old servers.
 fn dry_run(tab: BrowserTab) -> List<Text> {
   tab.texts(css(".dry-run :is(strong, strong + small, li)"))
 }
@@ -16,18 +20,13 @@ test "a dry run plays the plan, and its color goes by losses alone" {
   retired: List<Text> = ["Old web: Retired at Tue 15:02", "Old mail: Retired at Tue 16:42"]
   expect dry_run(tab) == [clean, "That's as things stand."] + retired
   tab.click("Old web")
-  expect dry_run(tab) == [
-    clean,
-    "The losses are the same as without this change.",
-    "Old web: Not ready in time",
-    retired[1],
-  ]
+  expect dry_run(tab) == [clean, same_losses, "Old web: Not ready in time", retired[1]]
   expect tab.count(css(".dry-run.tone-new")) == 1
 
   tab.click("Cancel")
   tab.click("Edit lumen.example")
   tab.click("1h")
-  expect dry_run(tab) == [clean, "That's the same as without this change."] + retired
+  expect dry_run(tab) == [clean, same] + retired
 }
 
 test "the dry run for pulling a plug has a line for just the other server" {
@@ -35,4 +34,48 @@ test "the dry run for pulling a plug has a line for just the other server" {
   tab.click("Pull the plug on Old web")
   expect dry_run(tab)[1..]
     == ["Without this change: {clean.lower_ascii()}", "Old mail: Retired at Tue 16:42"]
+}
+
+test "a take back that loses nobody, but leaves a server off too soon, says what the report will" {
+  tab = open_tab("/")
+  for name in ["tallow.example", "mail.tallow.example"] { edit_record(tab, name, ["5m"]) }
+  for server in ["Old web", "Old mail"] { tab.click("Retire {server} when ready") }
+  tab.click("Next event")
+  edit_record(tab, "tallow.example", ["New web", "1d"])
+  edit_record(tab, "mail.tallow.example", ["New mail", "1d"])
+  forward(tab, "Old mail", "mail.lumen.example")
+  for _ in 0..2 { tab.click("Next event") }
+  expect tab.texts(css(".clock strong")) == ["Tue 16:42"]
+
+  tab.click(take_back_button("tallow.example"))
+  expect dry_run(tab) == [
+    clean,
+    same_losses,
+    "The report would have 1 of 2 servers and 4 of 6 names, against 2 of 2 and 6 of 6 without it.",
+    "Old web would be off too soon.",
+  ]
+  expect tab.count(css(".dry-run.tone-new")) == 1
+
+  tab.click(css("dialog button.primary"))
+  tab.click("Next event")
+  expect tab.texts(css("dialog .goals small"))[..2] == ["1 of 2", "4 of 6"]
+}
+
+test "a change too late to lose anybody gives just the figures that it alters" {
+  tab = open_game(usual_plan_at(tuesday(23)))
+  tab.click("Edit lumen.example")
+  tab.click("No such name")
+  expect dry_run(tab)
+    == [clean, same_losses, "The report would have 4 of 6 names, against 6 of 6 without it."]
+  for choice in ["New web", "1h"] { tab.click(choice) }
+  expect dry_run(tab) == [clean, same]
+
+  helpers.jump_to(tab, tuesday(23, minutes: 58))
+  tab.click(take_back_button("mail.tallow.example"))
+  expect dry_run(tab) == [
+    clean,
+    same_losses,
+    "The report would have 1 of 2 servers and 5 of 6 names, against 2 of 2 and 6 of 6 without it.",
+    "Old mail would be off too soon.",
+  ]
 }

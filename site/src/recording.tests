@@ -3,17 +3,11 @@ import ./cast { Name }
 import ./clock { day, hour }
 import ./dns { Record }
 import ./game { Event }
-import ./helpers { plan_at, pointing, tuesday, usual_plan }
+import ./helpers { plan_at, pointing, tuesday, usual_plan, usual_plan_at }
 
 fn back_to(game: Game, event: Event) -> Game {
   position = game.journal.find_last_where(entry => entry.event == event) else panic("no such entry")
   up_to(game, position).play()
-}
-
-fn usual_plan_at(minute: Int) -> Game {
-  var game = usual_plan()
-  game.run_until(minute)
-  game
 }
 
 test "a game with a plan is saved and read back as it was" {
