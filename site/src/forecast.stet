@@ -1,4 +1,5 @@
 // Dry runs, which play a copy of the game and its plan to the end of the lease.
+import ./cast { Service }
 import ./game { Game, Order }
 import ./goals { Goal }
 import ./rehearsal { Rehearsal }
@@ -36,6 +37,22 @@ pub fn between(today: World, end: World) -> Losses {
     bounced: end.ledger.bounced - today.ledger.bounced,
     waiting: end.ledger.waiting,
   }
+}
+
+// How the ending with a change compares with the ending without it.
+pub type Likeness = same | same_losses | other_losses
+
+pub fn compare(today: World, changed: Rehearsal, unchanged: Rehearsal) -> Likeness {
+  claim (result == :other_losses) == (between(today, changed.end) != between(today, unchanged.end))
+
+  // The harm that must never happen: a change is called the same, and the report then differs.
+  claim if result == :same { goals.figures(changed.end) == goals.figures(unchanged.end) }
+
+  if between(today, changed.end) != between(today, unchanged.end) { return :other_losses }
+  do_servers_end_alike = Service.all.all(
+    service => changed.farewell(service, today.now()) == unchanged.farewell(service, today.now())
+  )
+  if do_servers_end_alike { :same } else { :same_losses }
 }
 
 test "a dry run gives what then happens, and leaves out what was lost already" {

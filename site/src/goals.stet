@@ -53,6 +53,20 @@ pub fn Goal.is_met(self, world: World) -> Bool {
   }
 }
 
+// Every number that the report gives.
+pub data Figures { servers: Int, names: Int, served: Int, lost: Int, delivered: Int, sent: Int }
+
+pub fn figures(world: World) -> Figures {
+  Figures {
+    servers: Service.all.count(service => outlook.of(world, service) == :retired),
+    names: names_moved(world),
+    served: world.visitors.new_site + world.visitors.old_site,
+    lost: world.visitors.lost,
+    delivered: world.ledger.delivered,
+    sent: world.ledger.messages.size,
+  }
+}
+
 // The records are the same, and no provider holds a copy any more.
 spec fn has_run_out(today: Dns, later: Dns) -> Bool {
   every name: Name {

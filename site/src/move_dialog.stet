@@ -1,7 +1,6 @@
 // The frame of every dialog that makes a move. It shows a dry run before anything is done.
 import icons { Icon }
 import widgets/dialog
-import ./cast { Service }
 import ./forecast { Losses }
 import ./game { Order }
 import ./plan_panel { Farewells }
@@ -45,10 +44,6 @@ view DryRun(order: Order?) {
 
   live as_it_is = forecast.between(session.world, session.rehearsed.end)
   live changed = forecast.between(session.world, @trial.end)
-  live do_servers_end_alike = Service.all.all(
-    service => @trial.farewell(service, session.now)
-      == session.rehearsed.farewell(service, session.now)
-  )
 
   <div class="dry-run {tone(@changed)}" role="status">
     <Icon name={icons.flask_conical}/>
@@ -58,12 +53,12 @@ view DryRun(order: Order?) {
       <small>
         if order is none {
           "That's as things stand."
-        } else if @changed != @as_it_is {
-          "Without this change: {describe(@as_it_is).lower_ascii()}"
-        } else if @do_servers_end_alike {
-          "That's the same as without this change."
         } else {
-          "The losses are the same as without this change."
+          match forecast.compare(session.world, @trial, session.rehearsed) {
+            :same => "That's the same as without this change."
+            :same_losses => "The losses are the same as without this change."
+            :other_losses => "Without this change: {describe(@as_it_is).lower_ascii()}"
+          }
         }
       </small>
       <Farewells rehearsed={@trial}/>

@@ -1,6 +1,7 @@
 import test_tabs { BrowserTab, css, open_tab }
 import ./helpers {
-  edit_record, forward, open_game, take_back_button, tuesday, usual_plan, usual_plan_at,
+  edit_record, forward, open_game, plan_at, pointing, rehearsal_on, take_back_button, tuesday,
+  usual_plan, usual_plan_at,
 }
 
 with test_tabs
@@ -78,4 +79,44 @@ test "a change too late to lose anybody gives just the figures that it alters" {
     "The report would have 1 of 2 servers and 5 of 6 names, against 2 of 2 and 6 of 6 without it.",
     "Old mail would be off too soon.",
   ]
+}
+
+// Each kind of dialog that has a dry run, with what to choose in it.
+const changes: List<(Text, List<Text>)> = [
+  ("Edit tallow.example", ["Old web"]),
+  ("Edit www.lumen.example", ["New web"]),
+  ("Edit www.lumen.example", ["No such name", "Later"]),
+  ("Edit mail.lumen.example", ["Alias of mail.tallow.example"]),
+  ("Edit mail.tallow.example", ["No such name"]),
+  ("Forwarding for Old mail", ["mail.tallow.example"]),
+  ("Pull the plug on Old mail", []),
+  (take_back_button("tallow.example"), []),
+]
+
+// The judge is the rehearsal, as it stands before the change is made and after.
+test "whatever the change, a dry run tells of just the figures that then differ" {
+  set_time_limit(2m)
+  var game = usual_plan()
+  game.remove_step(:retire(:mail))
+  game.run_until(tuesday(23, minutes: 40))
+
+  // Old web is retired, and Old mail is needed again for a few minutes.
+  expect game.make(pointing(:mail_tallow, :old_mail).move())
+  plan_at(edit game, tuesday(23, minutes: 50), pointing(:mail_tallow, :new_mail))
+  tab = open_game(game)
+  (opener, choices) = changes[each(0..changes.size)]
+  before = rehearsal_on(tab)[..4]
+  tab.click(opener)
+  for choice in choices { tab.click(choice) }
+  told = dry_run(tab).join(" ")
+  tab.click(css("dialog footer button:last-child"))
+  after = rehearsal_on(tab)[..4]
+
+  expect after == before or not told.contains(same)
+  for i, noun in ["servers", "names"] {
+    expect told.contains(" {noun}") == (after[i] != before[i])
+    if after[i] != before[i] {
+      expect told.contains("{after[i]} {noun}") and told.contains(before[i])
+    }
+  }
 }

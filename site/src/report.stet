@@ -1,9 +1,7 @@
 // The verdict, once the lease has ended.
 import icons { Icon }
 import widgets/dialog
-import ./cast { Service }
-import ./goals { Goal }
-import ./outlook
+import ./goals { Figures, Goal }
 import ./scenario { Scenario }
 import ./session
 import ./world { World }
@@ -45,31 +43,29 @@ pub view Report() {
 }
 
 pub view Goals(world: World) {
+  live figures = goals.figures(world)
+
   <ul class="goals">
-    for goal in Goal.all { <GoalLine goal={goal} world={world}/> }
+    for goal in Goal.all { <GoalLine goal={goal} is_met={goal.is_met(world)} figures={@figures}/> }
   </ul>
 }
 
-view GoalLine(goal: Goal, world: World) {
-  live is_met = goal.is_met(world)
-
-  <li class.tone-new={@is_met} class.tone-failed={not @is_met}>
-    <Icon name={if @is_met { icons.circle_check } else { icons.circle_x }}/>
+view GoalLine(goal: Goal, is_met: Bool, figures: Figures) {
+  <li class.tone-new={is_met} class.tone-failed={not is_met}>
+    <Icon name={if is_met { icons.circle_check } else { icons.circle_x }}/>
     <span class="sr-only">
-      if @is_met { "Met: " } else { "Missed: " }
+      if is_met { "Met: " } else { "Missed: " }
     </span>
     <strong>{goal.label}</strong>
-    <small>{evidence(goal, world)}</small>
+    <small>{evidence(goal, figures)}</small>
   </li>
 }
 
-fn evidence(goal: Goal, world: World) -> Text {
-  (visitors, ledger) = (world.visitors, world.ledger)
+fn evidence(goal: Goal, figures: Figures) -> Text {
   match goal {
-    :servers_retired =>
-      "{Service.all.count(service => outlook.of(world, service) == :retired)} of 2"
-    :names_moved => "{goals.names_moved(world)} of 6"
-    :no_visitor_lost => "{(visitors.new_site + visitors.old_site).with_commas()} served, {visitors.lost.with_commas()} lost"
-    :mail_delivered => "{ledger.delivered.with_commas()} of {ledger.messages.size.with_commas()}"
+    :servers_retired => "{figures.servers} of 2"
+    :names_moved => "{figures.names} of 6"
+    :no_visitor_lost => "{figures.served.with_commas()} served, {figures.lost.with_commas()} lost"
+    :mail_delivered => "{figures.delivered.with_commas()} of {figures.sent.with_commas()}"
   }
 }
