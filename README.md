@@ -21,7 +21,9 @@ Follow the checklist, and press **Run**. The clock stops itself when something n
   off switch. While it says "Holding mail", it also says what has to happen to that mail.
 - **A dry run** in each editing dialog shows what the change would cost before you make it. That
   includes the mail that would still be waiting when the lease ends. It plays the plan too, and says
-  how each old server would end.
+  how each old server would end. If the change alters the report's figure for servers or for names,
+  it gives that figure with and without the change, and names any server that would end off too
+  soon. It also names one that only the change leaves so. Its color goes by losses alone.
 - **The plan** lists the steps that will be made for you. Choose Later in a record or forwarding
   dialog to add a timed step, or Retire when ready on a card. **The rehearsal** beside it shows how
   the game would end if you did nothing more.
@@ -115,8 +117,10 @@ never changes. It's also proved that:
 - a dry run is clean exactly when the game that it played lost no more visitors, bounced no more
   mail and left none waiting.
 
-So a dry run can be clean though the report would miss its goal for the servers or the names. Only
-the rehearsal shows all four goals.
+**A dry run never says that a change ends the same if any of the report's four figures would
+differ.** That's proved of the two endings that it compares. Its words for the figures that differ,
+and for a server that would be off too soon, are only tested. It can still be clean, and green,
+though the report would miss its goal for the servers or the names.
 
 **The report is clean only if every name would still lead to its new server once all copies have run
 out.** It's proved that the goal for names is met exactly when the new servers are on, and all six

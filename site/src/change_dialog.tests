@@ -138,7 +138,7 @@ test "on a phone, the usual plan can be entered, read, changed and removed" {
     expect box.x >= 0.0 and box.x + box.width <= 390.0
   }
 
-  // These have the longest choices, the longest dry run and the longest refusal.
+  // These have the longest choices, the longest list of losses and the longest refusal.
   tab.click("Edit tallow.example")
   for choice in ["No such name", "Later"] { tab.click(choice) }
   for moment in ["Tue 13:00", "Wed 00:00"] {

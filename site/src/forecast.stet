@@ -2,6 +2,7 @@
 import ./cast { Service }
 import ./game { Game, Order }
 import ./goals { Goal }
+import ./outlook
 import ./rehearsal { Rehearsal }
 import ./world { World }
 
@@ -49,10 +50,22 @@ pub fn compare(today: World, changed: Rehearsal, unchanged: Rehearsal) -> Likene
   claim if result == :same { goals.figures(changed.end) == goals.figures(unchanged.end) }
 
   if between(today, changed.end) != between(today, unchanged.end) { return :other_losses }
+  if goals.figures(changed.end) != goals.figures(unchanged.end) { return :same_losses }
   do_servers_end_alike = Service.all.all(
     service => changed.farewell(service, today.now()) == unchanged.farewell(service, today.now())
   )
   if do_servers_end_alike { :same } else { :same_losses }
+}
+
+// The old servers that would end off too soon. They're news only if the change brings that about,
+// or alters the report's figure for servers or for names.
+pub fn left_off_too_soon(changed: World, unchanged: World) -> List<Service> {
+  (with_it, without_it) = (goals.figures(changed), goals.figures(unchanged))
+  is_altered = with_it.servers != without_it.servers or with_it.names != without_it.names
+  Service.all.filter(service => {
+    outlook.of(changed, service) == :off_too_soon
+      and (is_altered or outlook.of(unchanged, service) != :off_too_soon)
+  })
 }
 
 test "a dry run gives what then happens, and leaves out what was lost already" {

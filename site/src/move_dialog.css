@@ -10,6 +10,7 @@
 
 .dry-run div { display: grid; }
 .dry-run :global(.farewells) { margin-top: 0.2rem; color: var(--foreground); }
+.dry-run p { margin: 0.2rem 0 0; color: var(--foreground); font-size: 0.9rem; font-weight: 600; line-height: 1.3; }
 .dry-run small { color: var(--muted-foreground); }
 
 .choice {

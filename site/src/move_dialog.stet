@@ -1,8 +1,10 @@
 // The frame of every dialog that makes a move. It shows a dry run before anything is done.
 import icons { Icon }
 import widgets/dialog
+import ./cast
 import ./forecast { Losses }
 import ./game { Order }
+import ./goals { Figures }
 import ./plan_panel { Farewells }
 import ./session
 
@@ -44,6 +46,7 @@ view DryRun(order: Order?) {
 
   live as_it_is = forecast.between(session.world, session.rehearsed.end)
   live changed = forecast.between(session.world, @trial.end)
+  live altered = altered_figures(goals.figures(@trial.end), goals.figures(session.rehearsed.end))
 
   <div class="dry-run {tone(@changed)}" role="status">
     <Icon name={icons.flask_conical}/>
@@ -61,9 +64,30 @@ view DryRun(order: Order?) {
           }
         }
       </small>
+      if @altered is some(altered) { <p>{altered}</p> }
+      for service in forecast.left_off_too_soon(@trial.end, session.rehearsed.end) {
+        <p>"{cast.old_server(service).label} would be off too soon."</p>
+      }
       <Farewells rehearsed={@trial}/>
     </div>
   </div>
+}
+
+// The losses tell of the report's other two figures.
+fn altered_figures(changed: Figures, unchanged: Figures) -> Text? {
+  var with_it = List<Text>(), without_it = List<Text>()
+  if changed.servers != unchanged.servers {
+    with_it.push("{changed.servers} of 2 servers")
+    without_it.push("{unchanged.servers} of 2")
+  }
+
+  if changed.names != unchanged.names {
+    with_it.push("{changed.names} of 6 names")
+    without_it.push("{unchanged.names} of 6")
+  }
+
+  if with_it.is_empty() { return none }
+  "The report would have {with_it.join(" and ")}, against {without_it.join(" and ")} without it."
 }
 
 // The colors are those of the totals, where waiting mail is amber.

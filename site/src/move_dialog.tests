@@ -12,7 +12,7 @@ const same_losses = "The losses are the same as without this change."
 
 // The losses, how they compare, and the lines for the report and the old servers.
 fn dry_run(tab: BrowserTab) -> List<Text> {
-  tab.texts(css(".dry-run :is(strong, strong + small, li)"))
+  tab.texts(css(".dry-run :is(strong, strong + small, p, li)"))
 }
 
 test "a dry run plays the plan, and its color goes by losses alone" {
@@ -21,7 +21,13 @@ test "a dry run plays the plan, and its color goes by losses alone" {
   retired: List<Text> = ["Old web: Retired at Tue 15:02", "Old mail: Retired at Tue 16:42"]
   expect dry_run(tab) == [clean, "That's as things stand."] + retired
   tab.click("Old web")
-  expect dry_run(tab) == [clean, same_losses, "Old web: Not ready in time", retired[1]]
+  expect dry_run(tab) == [
+    clean,
+    same_losses,
+    "The report would have 1 of 2 servers and 5 of 6 names, against 2 of 2 and 6 of 6 without it.",
+    "Old web: Not ready in time",
+    retired[1],
+  ]
   expect tab.count(css(".dry-run.tone-new")) == 1
 
   tab.click("Cancel")
@@ -119,4 +125,30 @@ test "whatever the change, a dry run tells of just the figures that then differ"
       expect told.contains("{after[i]} {noun}") and told.contains(before[i])
     }
   }
+}
+
+test "a server is named if the change leaves it off too soon, though no figure differs" {
+  tab = open_tab("/")
+  tab.click("Pull the plug on Old web")
+  expect tab.texts(css(".dry-run p")) == ["Old web would be off too soon."]
+  tab.click(css("dialog button.danger"))
+
+  // From then on, it's named only beside a figure.
+  tab.click("Edit mail.tallow.example")
+  tab.click("1h")
+  expect tab.texts(css(".dry-run p")) == []
+  tab.click("New mail")
+  expect tab.texts(css(".dry-run p")) == [
+    "The report would have 4 of 6 names, against 3 of 6 without it.",
+    "Old web would be off too soon.",
+  ]
+}
+
+test "on a phone, the buttons stay in view below a dry run that has every kind of line" {
+  tab = open_game(usual_plan_at(tuesday(15, minutes: 30)))
+  tab.resize(390, 800)
+  for target in ["Edit tallow.example", "Old web", "Later"] { tab.click(target) }
+  expect dry_run(tab).size == 5
+  (frame, button) = (tab.bounding_box(css("dialog")), tab.bounding_box("Add to plan"))
+  expect button.y + button.height < frame.y + frame.height and frame.y + frame.height <= 800.0
 }

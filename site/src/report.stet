@@ -46,7 +46,9 @@ pub view Goals(world: World) {
   live figures = goals.figures(world)
 
   <ul class="goals">
-    for goal in Goal.all { <GoalLine goal={goal} is_met={goal.is_met(world)} figures={@figures}/> }
+    for goal in Goal.all {
+      <GoalLine goal={goal} is_met={goal.is_met(world)} figures={@figures}/>
+    }
   </ul>
 }
 
