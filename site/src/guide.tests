@@ -1,5 +1,5 @@
 import test_tabs { BrowserTab, css, open_tab }
-import ./helpers { forward, start_scenario }
+import ./helpers { edit_record, forward, start_scenario }
 
 with test_tabs
 
@@ -58,4 +58,38 @@ test "outages are listed until they're mended, and a circle doesn't count as for
   forward(tab, "Old mail", "mail.lumen.example")
   expect tab.count(css(".outages")) == 0
   expect tab.texts(css(".guide .done strong")).has("Forward the old mail")
+}
+
+fn repairs(tab: BrowserTab) -> List<Text> { tab.texts(css(".guide .repair > *")) }
+
+test "following the checklist through The handover loses nobody" {
+  tab = open_tab("/")
+  start_scenario(tab, "The handover")
+  both: List<Text> = [
+    "Old web is off too soon.",
+    "Switch Old web on",
+    "www.tallow.example leads to no server.",
+    "Edit www.tallow",
+  ]
+  expect repairs(tab) == both and current(tab) == ["Mend what's broken"]
+
+  edit_record(tab, "mail.tallow.example", ["New mail"])
+  forward(tab, "Old mail", "mail.lumen.example")
+  expect repairs(tab) == both and not tab.has_text(css(".guide"), "Run the clock")
+  tab.click("Switch Old web on")
+  expect repairs(tab) == both[2..] and not tab.has_text(css(".guide"), "Run the clock")
+  save(tab, "Edit www.tallow", "Alias of tallow.example")
+  expect repairs(tab) == []
+  expect tab.has_text(css(".guide .current"), "Run the clock until the countdowns end")
+
+  for server in ["Old web", "Old mail"] { tab.click("Retire {server} when ready") }
+  while not tab.is_visible("Look back") { tab.click("Next event") }
+  expect tab.is_visible("Nobody noticed a thing")
+  expect tab.texts(css(".goals small"))[2..] == ["6,829 served, 0 lost", "2,332 of 2,332"]
+
+  for title in ["By the book", "The parked name"] {
+    if tab.is_visible("Look back") { tab.click("Look back") }
+    start_scenario(tab, title)
+    expect current(tab) == ["Shorten the lifetimes"]
+  }
 }
