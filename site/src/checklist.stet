@@ -1,8 +1,9 @@
 // The usual order of a move. Each step is ticked by the state of the world, however it got there.
-import ./cast { Name, Provider }
+import ./cast { Name, Provider, Server, Service }
 import ./clock { hour }
 import ./game { Game }
 import ./goals { Goal }
+import ./lookup
 import ./routing
 import ./world { World }
 
@@ -27,10 +28,29 @@ pub fn Step.is_done(self, game: Game) -> Bool {
 
 // The first step that's left, if the game isn't over. From moving day on, it's too late to prepare.
 pub fn current(game: Game) -> Step? {
+  // The harm that must never happen: it gives the usual advice while something is broken.
+  claim (result is not none)
+    == (game.world.dns.now < game.scenario.lease_ends_at
+      and (every service: Service { not is_off_too_soon(game.world, service) })
+      and every name: Name { leads_somewhere(game.world, name) })
+
   if game.is_over() { return none }
   Step.all.first_where(
     step => not step.is_done(game) and not (step == :shorten and Step.wait.is_done(game))
   )
+}
+
+spec fn is_off_too_soon(world: World, service: Service) -> Bool {
+  not world.fleet.old_one(service).is_on and not world.can_spare(service)
+}
+
+// By the records alone, the name leads to a server, though that may not be on.
+spec fn leads_somewhere(world: World, name: Name) -> Bool {
+  every provider: Provider {
+    any server: Server {
+      lookup.leads_to(world.dns.without_copies(), provider, name, server)
+    }
+  }
 }
 
 // The records that stand between the administrator and this step.
