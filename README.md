@@ -15,6 +15,10 @@ have been tried mostly in Chromium.
 
 Follow the checklist, and press **Run**. The clock stops itself when something needs you.
 
+- **The checklist** puts repairs first, until the lease ends: a server that's off too soon, and a
+  name that the records alone lead to no server. It names each, with a button to switch the server on
+  or to edit the record, and gives no other advice until they're mended. An alias of a missing name is
+  listed too.
 - **Who believes what** puts each record beside every provider's copy of it. Click a record to edit
   it, or a belief to trace it link by link.
 - **Each old server's card** counts down to when its last copy goes, and has its forwarding and its
@@ -163,6 +167,11 @@ such an edit exists and the lease hasn't ended. It's also proved that:
 - the clock, the other records, the servers, the plan, every copy, the mail and the counts of
   visitors stay as they are.
 
+**The checklist puts repairs before its other advice.** It's proved that until the lease ends, its
+repairs are exactly the old servers that are off though they aren't ready, and the names that the
+records alone lead to no server. It has a next step to advise exactly when there are none of those.
+It doesn't look for other trouble, such as a new server that isn't on yet.
+
 ### Where the proofs stop
 
 They're about one game as it goes forward, for any moves and any traffic. These are only tested:
@@ -178,8 +187,9 @@ They're about one game as it goes forward, for any moves and any traffic. These 
   saved only on the hour, so a reload or a second tab can be up to an hour behind it.
 - **Playing the right game ahead:** that the page rehearses again after each thing that you do, and
   that a dry run plays the change that its dialog shows.
-- **The checklist, the goal for visitors,** the journal's other entries, how long each of the clock's
-  controls asks it to run, and that Run stays stopped after an entry.
+- **The checklist's ticks and which step it advises, the goal for visitors,** the journal's other
+  entries, how long each of the clock's controls asks it to run, and that Run stays stopped after an
+  entry.
 
 None of these rules depends on a check at run time.
 

@@ -1,9 +1,12 @@
 // The usual order of a move. Each step is ticked by the state of the world, however it got there.
+// Whatever is broken comes before them all.
 import ./cast { Name, Provider, Server, Service }
 import ./clock { hour }
+import ./dns { Dns }
 import ./game { Game }
 import ./goals { Goal }
 import ./lookup
+import ./outlook
 import ./routing
 import ./world { World }
 
@@ -26,15 +29,51 @@ pub fn Step.is_done(self, game: Game) -> Bool {
   }
 }
 
-// The first step that's left, if the game isn't over. From moving day on, it's too late to prepare.
+pub type Repair = switch_on(Service) | edit_record(Name)
+
+// What has to be mended before the clock is run.
+pub fn repairs(game: Game) -> List<Repair> {
+  spec is_running = game.world.dns.now < game.scenario.lease_ends_at
+  claim every service: Service {
+    result.has(:switch_on(service)) == (is_running and is_off_too_soon(game.world, service))
+  }
+
+  claim every name: Name {
+    result.has(:edit_record(name)) == (is_running and not leads_somewhere(game.world.dns.without_copies(), name))
+  }
+
+  if game.is_over() { return [] }
+  records_alone = game.world.dns.without_copies()
+  servers = Service.all.filter(service => outlook.of(game.world, service) == :off_too_soon)
+  names = Name.all.filter(name => not finds_a_server(records_alone, name))
+  servers.map(service => Repair.switch_on(service)) + names.map(name => Repair.edit_record(name))
+}
+
+fn finds_a_server(dns: Dns, name: Name) -> Bool {
+  claim result == leads_somewhere(dns, name)
+
+  prove every provider: Provider {
+    every server: Server {
+      lookup.leads_to(dns, provider, name, server)
+        == (lookup.follow(dns, provider, name).destination == :server(server))
+    }
+  } by {
+    lookup.same_beliefs_lead_alike(dns, dns, provider, name)
+  }
+
+  Provider.all.all(provider => lookup.follow(dns, provider, name).destination is :server(_))
+}
+
+// The first step that's left, unless the game is over or needs repairs. From moving day on, it's too
+// late to prepare.
 pub fn current(game: Game) -> Step? {
   // The harm that must never happen: it gives the usual advice while something is broken.
   claim (result is not none)
     == (game.world.dns.now < game.scenario.lease_ends_at
       and (every service: Service { not is_off_too_soon(game.world, service) })
-      and every name: Name { leads_somewhere(game.world, name) })
+      and every name: Name { leads_somewhere(game.world.dns.without_copies(), name) })
 
-  if game.is_over() { return none }
+  if game.is_over() or not repairs(game).is_empty() { return none }
   Step.all.first_where(
     step => not step.is_done(game) and not (step == :shorten and Step.wait.is_done(game))
   )
@@ -44,12 +83,10 @@ spec fn is_off_too_soon(world: World, service: Service) -> Bool {
   not world.fleet.old_one(service).is_on and not world.can_spare(service)
 }
 
-// By the records alone, the name leads to a server, though that may not be on.
-spec fn leads_somewhere(world: World, name: Name) -> Bool {
+// The name leads to a server at every provider, though that server may not be on.
+spec fn leads_somewhere(dns: Dns, name: Name) -> Bool {
   every provider: Provider {
-    any server: Server {
-      lookup.leads_to(world.dns.without_copies(), provider, name, server)
-    }
+    any server: Server { lookup.leads_to(dns, provider, name, server) }
   }
 }
 

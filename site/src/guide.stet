@@ -1,12 +1,14 @@
 // The panel that says what's going on and what to do next.
 import icons { Icon }
-import ./checklist { Step }
+import ./cast
+import ./checklist { Repair, Step }
 import ./scenario
 import ./session
 import ./survey
 
 pub view Guide() {
   live current = checklist.current(session.game)
+  live repairs = checklist.repairs(session.game)
   live outages = survey.outages(survey.routes(session.game))
 
   <section class="panel guide" aria-label="Guide" tabindex="-1">
@@ -25,12 +27,41 @@ pub view Guide() {
       </ul>
     }
     <ol>
+      if not @repairs.is_empty() {
+        <li class="current">
+          <Icon name={icons.wrench}/>
+          <div>
+            <strong>"Mend what's broken"</strong>
+            for repair in @repairs key repair { <RepairLine repair={repair}/> }
+          </div>
+        </li>
+      }
       for step in Step.all { <StepLine step={step} is_current={@current == step}/> }
     </ol>
     if session.is_over {
       <button class="primary" on.click={session.open(:report)}>"See the report"</button>
     }
   </section>
+}
+
+view RepairLine(repair: Repair) {
+  <div class="repair step-buttons">
+    match repair {
+      :switch_on(service) => {
+        label = cast.old_server(service).label
+        <p>"{label} is off too soon."</p>
+        <button class="small" on.click={session.give(:now(:switch_on(service)))}>
+          <Icon name={icons.plug}/>"Switch {label} on"
+        </button>
+      }
+      :edit_record(name) => {
+        <p>"{name.label} leads to no server."</p>
+        <button class="small" on.click={session.open(:record(name))}>
+          <Icon name={icons.pencil}/>"Edit {name.short}"
+        </button>
+      }
+    }
+  </div>
 }
 
 view StepLine(step: Step, is_current: Bool) {

@@ -1,5 +1,7 @@
 import test_tabs { BrowserTab, css, open_tab }
-import ./helpers { edit_record, forward, start_scenario }
+import ./helpers {
+  edit_record, forward, jump_to, open_game, start_scenario, tuesday, usual_plan_at,
+}
 
 with test_tabs
 
@@ -92,4 +94,34 @@ test "following the checklist through The handover loses nobody" {
     start_scenario(tab, title)
     expect current(tab) == ["Shorten the lifetimes"]
   }
+}
+
+test "a server that's switched off is a repair only while something leads to it" {
+  tab = open_game(usual_plan_at(tuesday(17)))
+  expect repairs(tab) == [] and current(tab) == ["See out the lease"]
+  edit_record(tab, "mail.tallow.example", ["Old mail"])
+  expect repairs(tab) == ["Old mail is off too soon.", "Switch Old mail on"]
+  expect not tab.has_text(css(".guide"), "Press Next event")
+
+  tab.press_in("Switch Old mail on", "enter")
+  expect tab.texts(css(".card-mail .headline")) == ["Still needed"]
+  expect current(tab) == ["Point away from the old servers"] and tab.is_focused(css(".guide"))
+}
+
+test "each name in a circle is a repair, though no provider has seen it, until the lease ends" {
+  tab = open_tab("/")
+  edit_record(tab, "lumen.example", ["Alias of www.lumen.example"])
+  expect tab.count(css(".outages")) == 0
+    and repairs(tab) == [
+      "lumen.example leads to no server.",
+      "Edit lumen",
+      "www.lumen.example leads to no server.",
+      "Edit www.lumen",
+    ]
+
+  jump_to(tab, tuesday(23, minutes: 59))
+  expect current(tab) == ["Mend what's broken"]
+  tab.click("Next event")
+  tab.click("Look back")
+  expect current(tab) == []
 }
