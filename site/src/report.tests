@@ -1,6 +1,7 @@
 import test_tabs { BrowserTab, css, open_tab }
 import ./helpers {
-  edit_record, forward, forward_at_noon, open_saved, start_scenario, tuesday, usual_start,
+  edit_record, forward, forward_at_noon, open_game, open_saved, start_scenario, tuesday, usual_plan,
+  usual_start,
 }
 
 with test_tabs
@@ -84,4 +85,41 @@ test "a deleted name spoils the report, though every provider still remembers it
 
   missed: List<Text> = if is_deleted { ["Every name leads to a new server"] } else { [] }
   expect tab.texts(css(".goals .tone-failed strong")) == missed
+}
+
+fn run_to_the_end(tab: BrowserTab) {
+  while not tab.is_visible("Look back") { tab.click("Next event") }
+}
+
+// The report of the usual plan without its forwarding.
+fn open_lost_game() -> BrowserTab {
+  var game = usual_plan()
+  game.remove_step(game.plan.steps()[4])
+  game.run_until(tuesday(23, minutes: 59))
+  tab = open_game(game)
+  run_to_the_end(tab)
+  tab
+}
+
+test "Try again asks first, and the journal and the plan go only on a yes" {
+  tab = open_lost_game()
+  figures: List<Text> = ["1 of 2", "6 of 6", "4,786 served, 0 lost", "1,600 of 1,637"]
+  expect tab.texts(css(".goals small")) == figures
+  saved = tab.stored(:local, "game")
+  tab.click("Try again")
+  expect tab.stored(:local, "game") == saved
+  expect tab.screen().contains("Your journal and your plan will both go")
+  tab.click("Cancel")
+  expect tab.texts(css(".goals small")) == figures and tab.is_enabled("Try again")
+  tab.reload()
+  expect tab.count(css(".journal li")) == 10
+
+  tab.click(css(".journal li:last-child [aria-label^=Undo]"))
+  tab.click("Go back")
+  expect tab.texts(css(".clock strong")) == ["Mon 11:59"] and tab.count(css(".steps li")) == 6
+  run_to_the_end(tab)
+  tab.click("Try again")
+  tab.click("Start afresh")
+  expect tab.texts(css(".clock strong")) == ["Mon 09:00"]
+  expect tab.count(css(".journal li, .steps li, dialog")) == 0
 }
