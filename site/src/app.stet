@@ -23,6 +23,11 @@ import ./trace { TraceDialog }
 // A plain toast can't be taken back, so it could outlive the game that it's about.
 claim before toasts.show(_, _, _) { false }
 
+// A game is never thrown away unasked. The list of scenarios is a question itself, and a game that
+// has been won leaves nothing to mend.
+claim before session.restart() { dialog.confirm returned true }
+claim never uses session.start except [session.restart, ScenarioChooser, report.MoveOn]
+
 view Page() {
   var keys = shortcuts.Listener()
 

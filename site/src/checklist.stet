@@ -39,7 +39,8 @@ pub fn repairs(game: Game) -> List<Repair> {
   }
 
   claim every name: Name {
-    result.has(:edit_record(name)) == (is_running and not leads_somewhere(game.world.dns.without_copies(), name))
+    result.has(:edit_record(name))
+      == (is_running and not leads_somewhere(game.world.dns.without_copies(), name))
   }
 
   if game.is_over() { return [] }
@@ -64,8 +65,8 @@ fn finds_a_server(dns: Dns, name: Name) -> Bool {
   Provider.all.all(provider => lookup.follow(dns, provider, name).destination is :server(_))
 }
 
-// The first step that's left, unless the game is over or needs repairs. From moving day on, it's too
-// late to prepare.
+// The first step that's left, unless the game is over or needs repairs. From moving day on, it's
+// too late to prepare.
 pub fn current(game: Game) -> Step? {
   // The harm that must never happen: it gives the usual advice while something is broken.
   claim (result is not none)

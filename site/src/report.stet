@@ -8,7 +8,6 @@ import ./world { World }
 
 pub view Report() {
   live is_clean = Goal.all.all(goal => goal.is_met(session.world))
-  live next = Scenario.all.get(Int(session.game.scenario) + 1)
 
   <dialog.Dialog aria-label="Report" on.close={session.close()}>
     <div class="verdict" class.tone-new={@is_clean} class.tone-failed={not @is_clean}>
@@ -31,15 +30,22 @@ pub view Report() {
     <Goals world={session.world}/>
     <footer>
       <button on.click={session.close()}>"Look back"</button>
-      if @is_clean and @next is some(next) {
-        <button class="primary" on.click={session.start(next)}>"Next: {next.title}"</button>
-      } else if @is_clean {
-        <button class="primary" on.click={session.open(:scenarios)}>"Choose a scenario"</button>
+      if @is_clean {
+        <MoveOn/>
       } else {
-        <button class="primary" on.click={session.start(session.game.scenario)}>"Try again"</button>
+        <button class="primary" on.click={session.restart()}>"Try again"</button>
       }
     </footer>
   </dialog.Dialog>
+}
+
+// The main button after a win.
+pub view MoveOn() {
+  if Scenario.all.get(Int(session.game.scenario) + 1) is some(next) {
+    <button class="primary" on.click={session.start(next)}>"Next: {next.title}"</button>
+  } else {
+    <button class="primary" on.click={session.open(:scenarios)}>"Choose a scenario"</button>
+  }
 }
 
 pub view Goals(world: World) {

@@ -169,6 +169,8 @@ pub action ask_to_rewind(position: Size) {
   pause()
 }
 
+pub fn restart() { start(@game.scenario) }
+
 pub fn start(scenario: Scenario) {
   replace_game(Game(scenario))
   @sheet = none
