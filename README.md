@@ -38,6 +38,7 @@ Follow the checklist, and press **Run**. The clock stops itself when something n
   back, starting a scenario or catching up with another tab removes the notices of the game that was
   left, though a card's own notice follows its card. Notices are hidden while a dialog is open, and
   their few seconds go on running out.
+- **Try again,** in the report of a lost game, asks first, since the journal and the plan both go.
 - There are three scenarios, and each can be finished with no loss. The game is saved in the
   browser. Tabs share that one game: when one plays, the others stop and catch up.
 
@@ -171,6 +172,9 @@ such an edit exists and the lease hasn't ended. It's also proved that:
 repairs are exactly the old servers that are off though they aren't ready, and the names that the
 records alone lead to no server. It has a next step to advise exactly when there are none of those.
 It doesn't look for other trouble, such as a new server that isn't on yet.
+
+**Try again never throws a game away unasked.** It's proved that it starts afresh only after a yes.
+Only the list of scenarios, which warns of it, and the report of a win start a game in another way.
 
 ### Where the proofs stop
 

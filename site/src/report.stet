@@ -33,7 +33,7 @@ pub view Report() {
       if @is_clean {
         <MoveOn/>
       } else {
-        <button class="primary" on.click={session.restart()}>"Try again"</button>
+        <button class="primary" on.click={session.ask_to_restart()}>"Try again"</button>
       }
     </footer>
   </dialog.Dialog>

@@ -51,6 +51,7 @@ test "the report says which goals were missed, and by how much" {
   ]
 
   tab.click("Try again")
+  tab.click("Start afresh")
   expect tab.texts(css(".clock strong")) == ["Mon 09:00"] and tab.count(css(".journal li")) == 0
 }
 
@@ -122,4 +123,25 @@ test "Try again asks first, and the journal and the plan go only on a yes" {
   tab.click("Start afresh")
   expect tab.texts(css(".clock strong")) == ["Mon 09:00"]
   expect tab.count(css(".journal li, .steps li, dialog")) == 0
+}
+
+test "a second Enter or an Escape declines to try again, and leaves the report open" {
+  tab = open_lost_game()
+  saved = tab.stored(:local, "game")
+  for key in ["enter", "escape"] {
+    tab.press_in("Try again", "enter")
+    expect tab.is_visible("Start afresh")
+    tab.press(key)
+    expect tab.count(css("dialog")) == 1 and tab.is_focused("Try again")
+    expect tab.stored(:local, "game") == saved
+  }
+}
+
+test "the question goes when another tab goes back to mend the game" {
+  asking = open_lost_game()
+  other = open_tab("/")
+  asking.click("Try again")
+  other.click(css(".journal li:last-child [aria-label^=Undo]"))
+  other.click("Go back")
+  expect asking.count(css("dialog")) == 0 and asking.count(css(".steps li")) == 6
 }

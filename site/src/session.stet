@@ -117,6 +117,7 @@ fn catch_up() {
   @is_playing = false
   @sheet = none
   ask_to_rewind.stop()
+  ask_to_restart.stop()
 }
 
 fn pause() {
@@ -167,6 +168,18 @@ pub action ask_to_rewind(position: Size) {
   if not await dialog.confirm(question, detail: detail, accept: "Go back") { return }
   replace_game(recording.up_to(@game, position).play())
   pause()
+}
+
+pub action ask_to_restart() {
+  skip if running
+
+  is_sure = await dialog.confirm(
+    "Try again from the start?",
+    detail: "Your journal and your plan will both go, and nothing can bring them back. To keep your plan, choose Look back, and go back from the journal instead.",
+    accept: "Start afresh",
+    is_destructive: true,
+  )
+  if is_sure { restart() }
 }
 
 pub fn restart() { start(@game.scenario) }

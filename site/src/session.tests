@@ -170,6 +170,7 @@ test "however a game is left, the only notices are those that its cards call for
     :try_again => {
       tab.click("Next event")
       tab.click("Try again")
+      tab.click("Start afresh")
     }
     :other_tab => open_tab("/").click("Retire Old web")
   }
