@@ -1,5 +1,8 @@
-import test_tabs { css, open_tab }
-import ./helpers { edit_record, forward, open_saved, tuesday, usual_start }
+import test_tabs { BrowserTab, css, open_tab }
+import ./helpers {
+  edit_record, forward, open_game, open_saved, rehearsal_on, start_scenario, take_back, tuesday,
+  usual_plan_at, usual_start,
+}
 
 with test_tabs
 
@@ -132,4 +135,53 @@ test "the clock stops an hour before the end for someone who has forgotten Old m
   expect tab.texts(css(".clock strong")) == ["Tue 23:00"]
   expect tab.texts(css(".journal li > span"))[0]
     == "The lease ends in an hour, and an old server is still on."
+}
+
+// The clock, and the visitors who have been lost.
+fn clock_and_lost(tab: BrowserTab) -> List<Text> {
+  [tab.texts(css(".clock strong"))[0], tab.texts(css(".totals dd"))[2]]
+}
+
+fn mend_the_handover(tab: BrowserTab) {
+  tab.click("Switch on Old web")
+  edit_record(tab, "www.tallow.example", ["Alias of tallow.example"])
+  edit_record(tab, "mail.tallow.example", ["New mail"])
+  forward(tab, "Old mail", "mail.lumen.example")
+}
+
+test "a loss that came before the first move can be rewound" {
+  set_time_limit(2m)
+  tab = open_tab("/")
+  start_scenario(tab, "The handover")
+  inherited = tab.texts(css(".journal li > span"))
+  tab.click("Next event")
+  mend_the_handover(tab)
+  for server in ["Old web", "Old mail"] { tab.click("Retire {server} when ready") }
+  while not tab.is_visible("Look back") { tab.click("Next event") }
+  expect tab.texts(css(".goals small"))[2] == "6,826 served, 3 lost"
+
+  tab.click("Look back")
+  tab.click("Rewind: Someone at Kestrel couldn't reach tallow.example: no server answered.")
+  expect tab.is_visible("Go back to Mon 09:00?")
+  tab.click("Go back")
+  expect clock_and_lost(tab) == ["Mon 09:00", "0"]
+  expect tab.texts(css(".journal li > span")) == inherited and inherited.size == 5
+  expect tab.texts(css(".steps li span")) == ["Retire Old web.", "Retire Old mail."]
+  mend_the_handover(tab)
+  expect rehearsal_on(tab)[2] == "6,829 served, 0 lost"
+}
+
+test "rewinding a failure keeps the moves and the steps of the minute before it" {
+  tab = open_game(usual_plan_at(tuesday(16, minutes: 42)))
+  edit_record(tab, "tallow.example", ["No such name"])
+  tab.click("Next event")
+  expect clock_and_lost(tab) == ["Tue 16:43", "2"]
+
+  tab.click("Rewind: Someone at Harbor couldn't reach tallow.example: no such name.")
+  tab.click("Go back")
+  expect clock_and_lost(tab) == ["Tue 16:42", "0"]
+  expect tab.texts(css(".headline")) == ["Retired", "Retired"]
+  expect tab.texts(css(".record span"))[0] == "No such name"
+  take_back(tab, "tallow.example")
+  expect rehearsal_on(tab)[..4] == ["2 of 2", "6 of 6", "4,786 served, 0 lost", "1,637 of 1,637"]
 }
