@@ -1,8 +1,14 @@
 import test_tabs { BrowserTab, css, open_tab }
+import ./cast { Server }
+import ./game { Game }
 import ./helpers {
-  edit_record, forward, open_game, open_saved, rehearsal_on, start_scenario, take_back, tuesday,
-  usual_plan_at, usual_start,
+  edit_record, forward, open_game, open_saved, plan_at, pointing, rehearsal_on, start_scenario,
+  take_back, tuesday, usual_plan_at, usual_start,
 }
+import ./recording
+import ./scenario { Scenario }
+import ./world { Move }
+import ./dns
 
 with test_tabs
 
@@ -184,4 +190,71 @@ test "rewinding a failure keeps the moves and the steps of the minute before it"
   expect tab.texts(css(".record span"))[0] == "No such name"
   take_back(tab, "tallow.example")
   expect rehearsal_on(tab)[..4] == ["2 of 2", "6 of 6", "4,786 served, 0 lost", "1,637 of 1,637"]
+}
+
+fn losses(game: Game) -> Int { game.world.visitors.lost + game.world.ledger.bounced }
+
+fn moves_made(game: Game) -> Int { game.journal.count(entry => entry.event.move() is not none) }
+
+// Plays for some minutes after each move, and gives the game as it was just before each loss.
+fn play_noting_losses(edit game: Game, deeds: [(Move, Int)]) -> List<Game> {
+  var befores = List<Game>()
+  for (move, minutes) in deeds {
+    for turn in 0..=minutes {
+      before = copy game
+      if turn == 0 { _ = game.make(move) } else { _ = game.step() }
+      if losses(game) > losses(before) { befores.push(before) }
+    }
+  }
+
+  befores
+}
+
+fn expect_ways_back(game: Game, befores: [Game]) {
+  var returns = List<Game>()
+  for position, entry in game.journal {
+    if rewind_label(entry.event) is none { continue }
+    returns.push(recording.up_to(game, position).play())
+  }
+
+  // Some button leads to before the loss, and gives up no move or step that came before it.
+  for before in befores {
+    expect returns.any(it => losses(it) <= losses(before) and moves_made(it) == moves_made(before))
+  }
+}
+
+test "whatever is lost, a button in the journal leads back to before it" (
+  chosen: Scenario,
+  deeds: [(Move, u8); 3],
+  steps: [(u8, Name, Server); 2],
+) {
+  set_time_limit(2m)
+  var game = Game(chosen)
+  for (minutes, name, server) in steps {
+    plan_at(edit game, game.now() + 1 + minutes, pointing(name, server))
+  }
+
+  befores = play_noting_losses(edit game, deeds.map(((move, minutes)) => (move, Int(minutes))))
+  expect_ways_back(game, befores)
+}
+
+test "so does one for held mail, for mail whose sender gives up, and in the lease's last minute" {
+  set_time_limit(2m)
+
+  // Old mail has been holding mail since moving day.
+  held = usual_start(tuesday(15)).play()
+  (start, move, minutes): (Game, Move, Int) = each(
+    (held, :pull_plug(:mail), 0),
+    (held, :forward(:mail, :mail_tallow), 10),
+    (Game(:by_the_book), :pull_plug(:mail), 9 * 60),
+    (
+      usual_plan_at(tuesday(23, minutes: 59)),
+      :set_record(:tallow, dns.Record { target: :nothing, lifetime: 5 }),
+      1,
+    ),
+  )
+  var game = start
+  befores = play_noting_losses(edit game, [(move, minutes)])
+  expect not befores.is_empty()
+  expect_ways_back(game, befores)
 }
