@@ -32,8 +32,9 @@ Follow the checklist, and press **Run**. The clock stops itself when something n
   dialog to add a timed step, or Retire when ready on a card. **The rehearsal** beside it shows how
   the game would end if you did nothing more.
 - **The journal** can undo any of your moves, by going back to just before it, and any of the plan's
-  steps, by going back to the minute before it. It can also take back one edit of a record, without
-  going back in time.
+  steps, by going back to the minute before it. Rewind, on a visit or a message that failed, goes
+  back to the end of the minute before, and keeps the moves and steps made up to then. The journal can
+  also take back one edit of a record, without going back in time.
 - **A notice** tells of an event, and has a button that leads to the journal or to its card. Going
   back, starting a scenario or catching up with another tab removes the notices of the game that was
   left, though a card's own notice follows its card. Notices are hidden while a dialog is open, and
@@ -187,7 +188,10 @@ They're about one game as it goes forward, for any moves and any traffic. These 
 - **What's fed to the rules:** each scenario's opening records and copies, each provider's overstay,
   the traffic, and that the controls make the moves that they name.
 - **Saving and going back:** that a reload or a second tab shows the same game, and that Undo and
-  Rewind rebuild the right one, with its moves, its plan and the edits that stand. A running clock is
+  Rewind rebuild the right one, with its moves, its plan and the edits that stand. That includes the
+  rule that **for every lost visitor and every bounced message, the journal can go back to before
+  it,** which is tried on generated games. For mail that a pulled plug bounced, that's the move's
+  Undo. A running clock is
   saved only on the hour, so a reload or a second tab can be up to an hour behind it.
 - **Playing the right game ahead:** that the page rehearses again after each thing that you do, and
   that a dry run plays the change that its dialog shows.

@@ -73,5 +73,6 @@ table tone(event: Event) -> Literal {
 table rewind_label(event: Event) -> Str? {
   :made(_) or :planned(_) or :took_back(_) => "Undo"
   :moving_day or :drained(_) or :ready(_)  => "Rewind"
+  :trouble(_, _)                           => "Rewind"
   else                                     => none
 }

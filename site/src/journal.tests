@@ -5,10 +5,9 @@ import ./helpers {
   edit_record, forward, open_game, open_saved, plan_at, pointing, rehearsal_on, start_scenario,
   take_back, tuesday, usual_plan_at, usual_start,
 }
-import ./recording
+import ./recording { Recording }
 import ./scenario { Scenario }
 import ./world { Move }
-import ./dns
 
 with test_tabs
 
@@ -247,11 +246,7 @@ test "so does one for held mail, for mail whose sender gives up, and in the leas
     (held, :pull_plug(:mail), 0),
     (held, :forward(:mail, :mail_tallow), 10),
     (Game(:by_the_book), :pull_plug(:mail), 9 * 60),
-    (
-      usual_plan_at(tuesday(23, minutes: 59)),
-      :set_record(:tallow, dns.Record { target: :nothing, lifetime: 5 }),
-      1,
-    ),
+    (Recording { scenario: :parked_name, now: tuesday(19) - 1 }.play(), :pull_plug(:web), 1),
   )
   var game = start
   befores = play_noting_losses(edit game, [(move, minutes)])

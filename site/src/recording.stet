@@ -29,17 +29,18 @@ pub fn of(game: Game) -> Recording {
   }
 }
 
-// The minute that going back to an entry leads to. A step is made as its minute arrives, so it can
-// only be changed in the one before.
+// The minute that going back to an entry leads to. A step is made, and a trip fails, as its minute
+// arrives, so each can only be prevented in the one before.
 pub fn return_time(entry: Entry) -> Int {
-  if entry.event is :planned(_) { entry.at - 1 } else { entry.at }
+  if entry.event is :planned(_) | :trouble(_, _) { entry.at - 1 } else { entry.at }
 }
 
 // The game up to a journal entry. If that's a move, it hasn't been made yet. The plan is kept, and
 // gets back the steps that it made in later minutes.
 pub fn up_to(game: Game, position: Size) -> Recording {
   spec chosen = game.journal[position]
-  claim result.now == if chosen.event is :planned(_) { chosen.at - 1 } else { chosen.at }
+  claim result.now
+    == if chosen.event is :planned(_) | :trouble(_, _) { chosen.at - 1 } else { chosen.at }
 
   // The plan has what it had, and the steps that were made after that minute, and nothing else.
   claim every step: Step {

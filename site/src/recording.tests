@@ -110,3 +110,24 @@ test "a forged save can't take back an edit that was never made" {
   moves: List<TimedMove> = [TimedMove { at: 9 * hour, move, takes_back: :tallow }]
   expect Recording { scenario: :by_the_book, moves }.play() == Game(:by_the_book)
 }
+
+test "rewinding a failure gives the game at the end of the minute before, with its plan" {
+  var game = Game(:handover), befores = List<(Size, Game)>()
+
+  // A step in each minute comes right after one minute's failures, and right before the next's.
+  for minute in 1..=12 {
+    plan_at(edit game, game.now() + minute, pointing(:lumen, :new_web))
+  }
+
+  for _ in 0..12 {
+    expect game.make(:forward(:web, none))
+    before = copy game
+    _ = game.step()
+    for position in before.journal.size..game.journal.size {
+      if game.journal[position].event is :trouble(_, _) { befores.push((position, copy before)) }
+    }
+  }
+
+  expect befores.size > 6
+  for (position, before) in befores { expect up_to(game, position).play() == before }
+}
