@@ -35,10 +35,11 @@ Follow the checklist, and press **Run**. The clock stops itself when something n
   steps, by going back to the minute before it. Rewind, on a visit or a message that failed, goes
   back to the end of the minute before, and keeps the moves and steps made up to then. The journal can
   also take back one edit of a record, without going back in time.
-- **A notice** tells of an event, and has a button that leads to the journal or to its card. Going
-  back, starting a scenario or catching up with another tab removes the notices of the game that was
-  left, though a card's own notice follows its card. Notices are hidden while a dialog is open, and
-  their few seconds go on running out.
+- **A notice** tells of an event, and has a button that leads to its entry in the journal or to its
+  card, clear of the clock's bar. For several steps, that's the newest one's entry. In a window too
+  short for both, the bar scrolls away. Going back, starting a scenario or catching up with another
+  tab removes the notices of the game that was left, though a card's own notice follows its card.
+  Notices are hidden while a dialog is open, and their few seconds go on running out.
 - **Try again,** in the report of a lost game, asks first, since the journal and the plan both go.
 - There are three scenarios, and each can be finished with no loss. The game is saved in the
   browser. Tabs share that one game: when one plays, the others stop and catch up.
@@ -183,8 +184,9 @@ They're about one game as it goes forward, for any moves and any traffic. These 
 
 - **What the page draws,** including the words and times on a card, in the journal and in a notice.
   Page tests read those back, with the beliefs, traces, totals, mail log, map, timeline, plan,
-  rehearsal, dry runs and report. They also check when notices go, that none covers a dialog, and
-  that planning and taking back work by keyboard and on a phone.
+  rehearsal, dry runs and report. They also check when notices go, that none covers a dialog, that
+  their buttons bring the right thing into view in windows of many shapes, and that planning and
+  taking back work by keyboard and on a phone.
 - **What's fed to the rules:** each scenario's opening records and copies, each provider's overstay,
   the traffic, and that the controls make the moves that they name.
 - **Saving and going back:** that a reload or a second tab shows the same game, and that Undo and
@@ -243,7 +245,7 @@ It's all in site/src. The files of the first two rows have no vars or views.
 |-|-|
 | The rules, and their claims | dns, lookup, routing, drain, ledger, post, world, outlook, plan |
 | The game round them | cast, clock, scenario, traffic, game, goals, checklist, rehearsal, forecast, recording, survey |
-| The page's state | session, sparks |
+| The page's state | session, sparks, scrolling |
 | The views | app, and the files that it imports |
 
 The page uses Stet's look, data_table, dialog, toasts, shortcuts and icons. It leaves out

@@ -35,7 +35,10 @@ view Line(position: Size, entry: Entry, offer: Edit?, is_taken_back: Bool) {
   live correction = words.correction(entry.event, session.world)
   live text = @correction else words.event(entry.event)
 
-  <li class={if @correction is none { tone(entry.event) } else { "tone-old" }}>
+  <li
+    id="entry-{position}"
+    class={if @correction is none { tone(entry.event) } else { "tone-old" }}
+  >
     <time>{clock.moment(entry.at)}</time>
     if is_taken_back {
       <span><s>{@text}</s></span>

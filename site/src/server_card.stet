@@ -7,6 +7,7 @@ import ./drain
 import ./game { Event }
 import ./outlook { Outlook }
 import ./post
+import ./scrolling
 import ./session
 import ./words
 
@@ -27,6 +28,7 @@ pub view ServerCard(service: Service) {
     event = @news else return
     if await toasts.show_with_button(words.event(event), "Show") {
       Window.focus("card-{service.name}")
+      await scrolling.clear_the_bar("card-{service.name}")
     }
   }
 

@@ -43,3 +43,8 @@ hgroup p { margin: 0; color: var(--muted-foreground); font-size: 0.85rem; }
   .time > button { flex: 1; padding-inline: 0.4rem; }
   .segmented button { padding-inline: 0.5rem; }
 }
+
+/* Where the bar would leave no room for an entry of the journal, all of it scrolls away. */
+@media (height < 15rem), (width < 30rem) and (height < 24rem) {
+  .top-bar { position: static; }
+}
