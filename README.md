@@ -65,11 +65,19 @@ Follow the checklist, and press **Run**. The clock stops itself when something n
 - It's a move in the present minute, which gives the record the answer and the lifetime that it had
   before that edit. The clock, the other records, your other moves and the plan stay as they are.
 - **It doesn't reach a copy that was handed out while the edit stood,** any more than another move
-  does, and it brings back no visitor or message. So a countdown that such a copy has put back stays
-  put back. Only going back in time mends that.
+  does, and it brings back no visitor or message.
 - The edit's entry stays, struck through, and the record's edit before it is the next that can be
   taken back. The new entry has Undo, and going back to before it makes the edit stand again.
 - A step that's taken back returns to the plan only if you go back to before it was made.
+
+## Limits
+
+- Take back doesn't mend a countdown that a copy of the slip has put back. Only going back does.
+- A running clock is saved on the hour, so a reload or a second tab can be up to an hour behind it.
+- The report judges names as the lease ends and once every copy has gone, and not in between. So it
+  can be clean though a name would fail while some copies have run out and others haven't.
+- Retire doesn't ask first, even if a step in the plan will point a record at that server. The
+  rehearsal shows the cost. Retire when ready does wait for such a step.
 
 ## The rules that it keeps
 
@@ -131,9 +139,8 @@ though the report would miss its goal for the servers or the names.
 
 **The report is clean only if every name would still lead to its new server once all copies have run
 out.** It's proved that the goal for names is met exactly when the new servers are on, and all six
-names lead there both at every provider as the lease ends, and by the records alone. A name can
-still fail in between, while some copies have run out and others haven't. The count beside a missed
-goal, and that a missed goal spoils the verdict, are only tested.
+names lead there both at every provider as the lease ends, and by the records alone. The count
+beside a missed goal, and that a missed goal spoils the verdict, are only tested.
 
 **Run, +1 hour and Next event never pass a journal entry.** They share one rule, and it's proved that
 it stops at the first minute that gets an entry, and otherwise goes the whole time, or to the end of
@@ -193,8 +200,7 @@ They're about one game as it goes forward, for any moves and any traffic. These 
   Rewind rebuild the right one, with its moves, its plan and the edits that stand. That includes the
   rule that **for every lost visitor and every bounced message, the journal can go back to before
   it,** which is tried on generated games. For mail that a pulled plug bounced, that's the move's
-  Undo. A running clock is
-  saved only on the hour, so a reload or a second tab can be up to an hour behind it.
+  Undo.
 - **Playing the right game ahead:** that the page rehearses again after each thing that you do, and
   that a dry run plays the change that its dialog shows.
 - **The checklist's ticks and which step it advises, the goal for visitors,** the journal's other
@@ -227,10 +233,11 @@ None of these rules depends on a check at run time.
 - Retire when ready, added to a server that's ready already, is made in the next minute. It stays in
   the plan if you switch the server off yourself, and is still listed if the lease ends first.
 - A server that becomes ready only in the minute that the lease ends is "Not ready in time". The dry
-  run for pulling a plug has no line for that server, since it would be off.
+  run for pulling a plug has no line for that server, unless it would end off too soon.
 - If the plan retires the last server just an hour before the lease ends, the journal has the warning
   and then the step, as it would by hand, and there's no notice of the warning.
 - Several steps in one minute share one notice.
+- Rewind on a failure that one entry tells of for many goes back to before the first of them.
 - A step that's being changed stays a timed one. To make it now, remove it and make the move.
 - A step that set a record to what it said already is still an edit, and taking it back leaves the
   record as it is. A "You took back" entry isn't an edit, so it has only Undo.
