@@ -183,7 +183,8 @@ records alone lead to no server. It has a next step to advise exactly when there
 It doesn't look for other trouble, such as a new server that isn't on yet.
 
 **Try again never throws a game away unasked.** It's proved that it starts afresh only after a yes.
-Only the list of scenarios, which warns of it, and the report of a win start a game in another way.
+Only the list of scenarios, which warns of it, and the report's Next button start a game in another
+way. That Next is offered only after a win, and the words of the question, are only tested.
 
 ### Where the proofs stop
 
