@@ -3,7 +3,7 @@ import test_tabs { BrowserTab, css, open_tab, wait }
 import ./cast { Name }
 import ./clock { day, hour }
 import ./dns { Record }
-import ./helpers { open_saved, start_scenario }
+import ./helpers { clock_on, open_saved, start_scenario }
 import ./recording { Recording, TimedMove }
 
 with test_tabs
@@ -20,7 +20,7 @@ test "the clock waits to be started, runs at its speed, and pauses" {
   expect tab.count(css(".spark")) > 0
   tab.click("Pause")
   wait(2s)
-  expect tab.texts(css(".clock strong")) == ["Mon 09:30"]
+  expect clock_on(tab) == "Mon 09:30"
   expect tab.count(css(".spark")) == 0
 }
 
@@ -28,13 +28,13 @@ test "the clock stops itself on moving day, in the last hour, and for good at th
   tab = open_tab("/")
   tab.set_frame_rate(4)
   tab.click("+1 hour")
-  expect tab.texts(css(".clock strong")) == ["Mon 10:00"]
+  expect clock_on(tab) == "Mon 10:00"
   tab.click("Fast")
   tab.click("Run")
   wait(15s)
   expect tab.texts(css(".clock > *")) == ["Tue 12:00", "Lease ends in 12h"]
   tab.click("Next event")
-  expect tab.texts(css(".clock strong")) == ["Tue 23:00"]
+  expect clock_on(tab) == "Tue 23:00"
   expect tab.is_visible("The lease ends in an hour, and an old server is still on.")
   tab.click("Next event")
   tab.click("Look back")

@@ -1,5 +1,5 @@
 import test_tabs { css, open_tab }
-import ./helpers { edit_record, open_saved }
+import ./helpers { clock_on, edit_record, open_saved }
 import ./recording { Recording }
 
 with test_tabs
@@ -43,9 +43,9 @@ test "the clock waits while a dialog is open, and goes on afterward" {
   tab.click(molasses)
   test_tabs.wait(2s)
   tab.press("escape")
-  expect tab.texts(css(".clock strong")) == ["Mon 09:00"]
+  expect clock_on(tab) == "Mon 09:00"
   test_tabs.wait(1s)
-  expect tab.texts(css(".clock strong")) != ["Mon 09:00"]
+  expect clock_on(tab) != "Mon 09:00"
 }
 
 test "an overstay begins in the very minute that the answer expires" {

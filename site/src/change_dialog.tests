@@ -1,7 +1,7 @@
 import test_tabs { css, open_tab }
 import ./helpers {
-  edit_record, enter_usual_plan, move_step, open_game, plan_change, rehearsal_on, set_time,
-  start_scenario, usual_plan,
+  clock_on, edit_record, enter_usual_plan, move_step, open_game, plan_change, rehearsal_on,
+  set_time, start_scenario, usual_plan,
 }
 
 with test_tabs
@@ -90,7 +90,7 @@ test "a step that matches today's setting is added, and sets both answer and lif
   plan_change(tab, "Edit lumen.example", [], "Mon 09:30")
   edit_record(tab, "lumen.example", ["Old web", "5m"])
   tab.click("+1 hour")
-  expect tab.texts(css(".clock strong")) == ["Mon 09:30"]
+  expect clock_on(tab) == "Mon 09:30"
   expect tab.texts(css(".record :is(span, small)"))[6..8] == ["New web", "lifetime 4h"]
 }
 

@@ -1,6 +1,6 @@
 import test_tabs { BrowserTab, css, open_tab }
 import ./helpers {
-  edit_record, forward, jump_to, open_game, start_scenario, tuesday, usual_plan_at,
+  edit_record, forward, jump_to, open_game, run_to_report, start_scenario, tuesday, usual_plan_at,
 }
 
 with test_tabs
@@ -85,7 +85,7 @@ test "following the checklist through The handover loses nobody" {
   expect tab.has_text(css(".guide .current"), "Run the clock until the countdowns end")
 
   for server in ["Old web", "Old mail"] { tab.click("Retire {server} when ready") }
-  while not tab.is_visible("Look back") { tab.click("Next event") }
+  run_to_report(tab)
   expect tab.is_visible("Nobody noticed a thing")
   expect tab.texts(css(".goals small"))[2..] == ["6,829 served, 0 lost", "2,332 of 2,332"]
 

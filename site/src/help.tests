@@ -1,18 +1,19 @@
 import test_tabs { css, open_tab, wait }
+import ./helpers { clock_on }
 
 with test_tabs
 
 test "the keys drive the clock, but not from inside a dialog" {
   tab = open_tab("/")
   tab.press("h")
-  expect tab.texts(css(".clock strong")) == ["Mon 10:00"]
+  expect clock_on(tab) == "Mon 10:00"
   tab.press("?")
   expect tab.is_visible("Skip to the next event")
   tab.press("n")
   tab.click("Close")
-  expect tab.texts(css(".clock strong")) == ["Mon 10:00"]
+  expect clock_on(tab) == "Mon 10:00"
   tab.press("n")
-  expect tab.texts(css(".clock strong")) == ["Tue 12:00"]
+  expect clock_on(tab) == "Tue 12:00"
   tab.press("r")
   wait(100ms)
   expect tab.is_visible("Pause")

@@ -58,6 +58,27 @@ pub fn start_scenario(tab: BrowserTab, title: Str) {
   tab.click("Start {title}")
 }
 
+pub fn clock_on(tab: BrowserTab) -> Text {
+  [time] = tab.texts(css(".clock strong")) else panic("the page should have one clock")
+  time
+}
+
+// The numbers in a panel of totals, such as ".visitors" or ".mail".
+pub fn totals_on(tab: BrowserTab, panel: Str) -> List<Int> {
+  tab.texts(css("{panel} dd")).map(text => text.replace(",", "").to_int() else -1)
+}
+
+// Presses Next event until the page shows this button or these words.
+pub fn run_until_shown(tab: BrowserTab, target: Str) {
+  while not tab.is_visible(target) { tab.click("Next event") }
+}
+
+pub fn repeat_until_report(tab: BrowserTab, turn: fn()) {
+  while not tab.is_visible("Look back") { turn() }
+}
+
+pub fn run_to_report(tab: BrowserTab) { repeat_until_report(tab, () => tab.click("Next event")) }
+
 // Opens the page on a saved game, which is the way to reach an exact minute.
 pub fn open_saved(saved: Recording) -> BrowserTab {
   tab = open_tab("/")

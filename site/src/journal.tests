@@ -2,8 +2,9 @@ import test_tabs { BrowserTab, css, open_tab }
 import ./cast { Server }
 import ./game { Game }
 import ./helpers {
-  edit_record, forward, open_game, open_saved, plan_at, pointing, rehearsal_on, start_scenario,
-  take_back, tuesday, usual_plan_at, usual_start,
+  clock_on, edit_record, forward, open_game, open_saved, plan_at, pointing, rehearsal_on,
+  run_to_report, run_until_shown, start_scenario, take_back, totals_on, tuesday, usual_plan_at,
+  usual_start,
 }
 import ./recording { Recording }
 import ./scenario { Scenario }
@@ -81,7 +82,7 @@ test "neither the journal nor a notice calls a server ready while it holds mail"
 test "a notice that a server is ready goes as soon as it isn't" {
   tab = open_tab("/")
   edit_record(tab, "tallow.example", ["New web"])
-  while not tab.is_visible("Retire Old web") { tab.click("Next event") }
+  run_until_shown(tab, "Retire Old web")
   expect tab.has_text(css(".toasts"), "Old web is ready to retire.")
 
   tab.click("Undo: You set tallow.example to “New web”, with a lifetime of 1d.")
@@ -93,7 +94,7 @@ test "a notice that a server is ready goes as soon as it isn't" {
 test "the journal stops calling a server ready once a record names it again" {
   tab = open_tab("/")
   edit_record(tab, "tallow.example", ["New web"])
-  while not tab.is_visible("Retire Old web") { tab.click("Next event") }
+  run_until_shown(tab, "Retire Old web")
   expect tab.texts(css(".journal li > span"))[0] == "Old web is ready to retire."
 
   edit_record(tab, "tallow.example", ["Old web"])
@@ -137,14 +138,9 @@ test "the clock stops an hour before the end for someone who has forgotten Old m
   tab = open_saved(usual_start(tuesday(19)))
   tab.click("Retire Old web")
   tab.click("Next event")
-  expect tab.texts(css(".clock strong")) == ["Tue 23:00"]
+  expect clock_on(tab) == "Tue 23:00"
   expect tab.texts(css(".journal li > span"))[0]
     == "The lease ends in an hour, and an old server is still on."
-}
-
-// The clock, and the visitors who have been lost.
-fn clock_and_lost(tab: BrowserTab) -> List<Text> {
-  [tab.texts(css(".clock strong"))[0], tab.texts(css(".totals dd"))[2]]
 }
 
 fn mend_the_handover(tab: BrowserTab) {
@@ -162,14 +158,14 @@ test "a loss that came before the first move can be rewound" {
   tab.click("Next event")
   mend_the_handover(tab)
   for server in ["Old web", "Old mail"] { tab.click("Retire {server} when ready") }
-  while not tab.is_visible("Look back") { tab.click("Next event") }
+  run_to_report(tab)
   expect tab.texts(css(".goals small"))[2] == "6,826 served, 3 lost"
 
   tab.click("Look back")
   tab.click("Rewind: Someone at Kestrel couldn't reach tallow.example: no server answered.")
   expect tab.is_visible("Go back to Mon 09:00?")
   tab.click("Go back")
-  expect clock_and_lost(tab) == ["Mon 09:00", "0"]
+  expect clock_on(tab) == "Mon 09:00" and totals_on(tab, ".visitors")[2] == 0
   expect tab.texts(css(".journal li > span")) == inherited and inherited.size == 5
   expect tab.texts(css(".steps li span")) == ["Retire Old web.", "Retire Old mail."]
   mend_the_handover(tab)
@@ -180,11 +176,11 @@ test "rewinding a failure keeps the moves and the steps of the minute before it"
   tab = open_game(usual_plan_at(tuesday(16, minutes: 42)))
   edit_record(tab, "tallow.example", ["No such name"])
   tab.click("Next event")
-  expect clock_and_lost(tab) == ["Tue 16:43", "2"]
+  expect clock_on(tab) == "Tue 16:43" and totals_on(tab, ".visitors")[2] == 2
 
   tab.click("Rewind: Someone at Harbor couldn't reach tallow.example: no such name.")
   tab.click("Go back")
-  expect clock_and_lost(tab) == ["Tue 16:42", "0"]
+  expect clock_on(tab) == "Tue 16:42" and totals_on(tab, ".visitors")[2] == 0
   expect tab.texts(css(".headline")) == ["Retired", "Retired"]
   expect tab.texts(css(".record span"))[0] == "No such name"
   take_back(tab, "tallow.example")

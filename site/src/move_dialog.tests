@@ -1,7 +1,7 @@
 import test_tabs { BrowserTab, css, open_tab }
 import ./helpers {
-  edit_record, forward, open_game, plan_at, pointing, rehearsal_on, take_back_button, tuesday,
-  usual_plan, usual_plan_at,
+  clock_on, edit_record, forward, open_game, plan_at, pointing, rehearsal_on, take_back_button,
+  tuesday, usual_plan, usual_plan_at,
 }
 
 with test_tabs
@@ -52,7 +52,7 @@ test "a take back that loses nobody, but leaves a server off too soon, says what
   edit_record(tab, "mail.tallow.example", ["New mail", "1d"])
   forward(tab, "Old mail", "mail.lumen.example")
   for _ in 0..2 { tab.click("Next event") }
-  expect tab.texts(css(".clock strong")) == ["Tue 16:42"]
+  expect clock_on(tab) == "Tue 16:42"
 
   tab.click(take_back_button("tallow.example"))
   expect dry_run(tab) == [

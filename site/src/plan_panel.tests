@@ -1,7 +1,10 @@
 import test_tabs { BrowserTab, css, open_tab, wait }
 import ./clock { day }
 import ./dns { Record }
-import ./helpers { open_game, plan_at, pointing, rehearsal_on, start_scenario, tuesday, usual_plan }
+import ./helpers {
+  clock_on, open_game, plan_at, pointing, rehearsal_on, repeat_until_report, run_to_report,
+  run_until_shown, start_scenario, tuesday, usual_plan,
+}
 import ./recording { Recording }
 
 with test_tabs
@@ -13,7 +16,7 @@ const forwarding = "Tue 12:00, Forward Old mail to mail.lumen.example."
 fn times(tab: BrowserTab) -> List<Text> { tab.texts(css(".plan time")) }
 
 fn expect_clean_report(tab: BrowserTab) {
-  while not tab.is_visible("Look back") { tab.click("Next event") }
+  run_to_report(tab)
   expect tab.is_visible("Nobody noticed a thing") and tab.texts(css(".goals small")) == clean
   expect times(tab) == [] and tab.count(css(".rehearsal")) == 0
 }
@@ -56,7 +59,7 @@ test "the usual plan is listed, rehearsed and carried out" {
   expect rehearsal_on(tab) == clean + lines and tab.count(css(".rehearsal .tone-new")) == 4
   for (stop, retired) in [("Mon 12:00", 0), ("Tue 12:00", 0), ("Tue 15:02", 1), ("Tue 16:42", 2)] {
     tab.click("Next event")
-    expect tab.texts(css(".clock strong")) == [stop]
+    expect clock_on(tab) == stop
     expect rehearsal_on(tab) == clean + lines[retired..]
   }
 
@@ -70,7 +73,7 @@ test "Run stops once for a minute's steps, which share a notice" {
   tab.click("Fast")
   tab.click("Run")
   wait(3s)
-  expect tab.texts(css(".clock strong")) == ["Mon 12:00"] and tab.is_visible("Run")
+  expect clock_on(tab) == "Mon 12:00" and tab.is_visible("Run")
   expect tab.count(css(".toast")) == 1 and tab.has_text(css(".toast"), "Your plan made 2 steps.")
 }
 
@@ -114,8 +117,8 @@ test "a ready server stays on while a step will point a record at it" {
   expect tab.texts(css(".clock strong, .card-web .headline")) == ["Tue 15:02", "Ready to retire"]
   expect tab.is_visible("Waiting, since the step at Tue 17:00 will point a record at it.")
 
-  while not tab.is_visible("Your plan retired Old web.") { tab.click("Next event") }
-  expect tab.texts(css(".clock strong")) == ["Tue 17:15"]
+  run_until_shown(tab, "Your plan retired Old web.")
+  expect clock_on(tab) == "Tue 17:15"
   expect_clean_report(tab)
 }
 
@@ -131,14 +134,14 @@ test "going back returns steps to the plan, and a reload or another tab shows th
   for _ in 0..4 { tab.click("Next event") }
   tab.click("Rewind: {words.event(:moving_day)}")
   tab.click("Go back")
-  expect tab.texts(css(".clock strong")) == ["Tue 12:00"]
+  expect clock_on(tab) == "Tue 12:00"
   expect times(tab) == ["When ready", "When ready"] and tab.is_visible("Forwards to mail.lumen")
   expect tab.texts(css(".farewells li")).size == 2
 
   tab.click("Undo: Your plan forwarded Old mail to mail.lumen.example.")
   expect tab.is_visible("Go back to Tue 11:59?")
   tab.click("Go back")
-  expect tab.texts(css(".clock strong")) == ["Tue 11:59"] and times(tab).size == 5
+  expect clock_on(tab) == "Tue 11:59" and times(tab).size == 5
   expect tab.texts(css(".record :is(span, small)"))[..2] == ["Old web", "lifetime 5m"]
 
   shown = tab.texts(css(".plan"))
@@ -181,7 +184,7 @@ test "a losing game ends as it was rehearsed, however the clock is run and acros
     and first[6].ends_with("no such name.")
 
   var lines = Set<Text>(), turn = 0
-  while not tab.is_visible("Look back") {
+  repeat_until_report(tab, () => {
     shown = rehearsal_on(tab)
     tab.reload()
     expect rehearsal_on(tab) == shown and shown[..4] == first[..4]
@@ -197,7 +200,7 @@ test "a losing game ends as it was rehearsed, however the clock is run and acros
     }
 
     turn += 1
-  }
+  })
 
   expect tab.texts(css(".goals small")) == first[..4]
   expect lines.size == 2 and lines.has("Old web: Ready from now on, but left on")

@@ -1,19 +1,19 @@
 import test_tabs { BrowserTab, css, open_tab }
 import ./helpers {
-  edit_record, forward, forward_at_noon, open_game, open_saved, start_scenario, tuesday, usual_plan,
-  usual_start,
+  clock_on, edit_record, forward, forward_at_noon, open_game, open_saved, repeat_until_report,
+  run_to_report, start_scenario, totals_on, tuesday, usual_plan, usual_start,
 }
 
 with test_tabs
 
 fn retire_both_and_finish(tab: BrowserTab) {
-  while not tab.is_visible("Look back") {
+  repeat_until_report(tab, () => {
     for button in ["Retire Old web", "Retire Old mail"] {
       if tab.is_visible(button) { tab.click(button) }
     }
 
     tab.click("Next event")
-  }
+  })
 }
 
 test "a move by the book is clean, and leads on to the next scenario" {
@@ -42,7 +42,7 @@ test "the report says which goals were missed, and by how much" {
   expect tab.is_visible("Something was left behind")
   expect tab.texts(css(".goals .tone-new strong")) == ["No visitor was lost"]
 
-  totals = tab.texts(css(".totals dd")).map(text => text.replace(",", "").to_int() else -1)
+  totals = totals_on(tab, ".totals")
   expect tab.texts(css(".goals small")) == [
     "1 of 2",
     "5 of 6",
@@ -52,7 +52,7 @@ test "the report says which goals were missed, and by how much" {
 
   tab.click("Try again")
   tab.click("Start afresh")
-  expect tab.texts(css(".clock strong")) == ["Mon 09:00"] and tab.count(css(".journal li")) == 0
+  expect clock_on(tab) == "Mon 09:00" and tab.count(css(".journal li")) == 0
 }
 
 test "starting a scenario stops the clock, and a predecessor's moves can't be undone" {
@@ -70,7 +70,7 @@ fn retire_both_and_wait_for_the_last_hour() -> BrowserTab {
   tab.click("Retire Old web")
   tab.click("Retire Old mail")
   for _ in 0..4 { tab.click("+1 hour") }
-  expect tab.texts(css(".clock strong")) == ["Tue 23:00"]
+  expect clock_on(tab) == "Tue 23:00"
   tab
 }
 
@@ -88,17 +88,13 @@ test "a deleted name spoils the report, though every provider still remembers it
   expect tab.texts(css(".goals .tone-failed strong")) == missed
 }
 
-fn run_to_the_end(tab: BrowserTab) {
-  while not tab.is_visible("Look back") { tab.click("Next event") }
-}
-
 // The report of the usual plan without its forwarding.
 fn open_lost_game() -> BrowserTab {
   var game = usual_plan()
   game.remove_step(game.plan.steps()[4])
   game.run_until(tuesday(23, minutes: 59))
   tab = open_game(game)
-  run_to_the_end(tab)
+  run_to_report(tab)
   tab
 }
 
@@ -117,11 +113,11 @@ test "Try again asks first, and the journal and the plan go only on a yes" {
 
   tab.click(css(".journal li:last-child [aria-label^=Undo]"))
   tab.click("Go back")
-  expect tab.texts(css(".clock strong")) == ["Mon 11:59"] and tab.count(css(".steps li")) == 6
-  run_to_the_end(tab)
+  expect clock_on(tab) == "Mon 11:59" and tab.count(css(".steps li")) == 6
+  run_to_report(tab)
   tab.click("Try again")
   tab.click("Start afresh")
-  expect tab.texts(css(".clock strong")) == ["Mon 09:00"]
+  expect clock_on(tab) == "Mon 09:00"
   expect tab.count(css(".journal li, .steps li, dialog")) == 0
 }
 

@@ -1,7 +1,7 @@
 import test_tabs { BrowserTab, css, open_tab }
 import ./cast { Service }
 import ./clock { day, hour }
-import ./helpers { jump_to, pull_plug }
+import ./helpers { jump_to, pull_plug, totals_on }
 import ./traffic
 
 with test_tabs
@@ -17,17 +17,13 @@ fn trips(service: Service, from: Int, to: Int, is_old: Bool = true) -> Int {
   count
 }
 
-fn totals(tab: BrowserTab, panel: Str) -> List<Int> {
-  tab.texts(css("{panel} dd")).map(text => text.replace(",", "").to_int() else -1)
-}
-
 test "the totals put each visitor and message under the right heading" {
   tab = open_tab("/")
   (start, noon) = (9 * hour, day + 12 * hour)
   tab.click("Next event")
   pull_plug(tab, "Old web")
   jump_to(tab, noon + hour)
-  expect totals(tab, ".visitors") == [
+  expect totals_on(tab, ".visitors") == [
     trips(:web, start, noon + hour, is_old: false),
     trips(:web, start, noon),
     trips(:web, noon, noon + hour),
@@ -36,14 +32,14 @@ test "the totals put each visitor and message under the right heading" {
   // Mail for the old name is delivered until moving day, and is held from that minute on.
   delivered = trips(:mail, start, noon - 1) + trips(:mail, start, noon + hour, is_old: false)
   held = trips(:mail, noon - 1, noon + hour)
-  expect held > 0 and totals(tab, ".mail") == [delivered, held, 0]
+  expect held > 0 and totals_on(tab, ".mail") == [delivered, held, 0]
   expect tab.is_visible("See all {(delivered + held).with_commas()} sent")
   expect tab.texts(css(".card-mail li"))[3] == "{held} mail held"
 
   tab.click("Pull the plug on Old mail")
   expect tab.has_text(css("dialog"), "The {held} messages that it holds will bounce at once.")
   tab.click(css("dialog button.danger"))
-  expect totals(tab, ".mail") == [delivered, 0, held]
+  expect totals_on(tab, ".mail") == [delivered, 0, held]
 
   tab.click(css(".mail .link"))
   tab.type(css("dialog input[type=search]"), "switched")

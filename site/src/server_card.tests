@@ -1,7 +1,10 @@
 import test_tabs { BrowserTab, css, open_tab }
 import ./clock { day, hour }
 import ./dns { Record }
-import ./helpers { edit_record, forward, jump_to, open_saved, pull_plug, tuesday, usual_start }
+import ./helpers {
+  clock_on, edit_record, forward, jump_to, open_saved, pull_plug, run_until_shown, tuesday,
+  usual_start,
+}
 import ./recording { Recording, TimedMove }
 import ./world { Move }
 
@@ -12,8 +15,6 @@ fn web_card(tab: BrowserTab) -> List<Text> {
 }
 
 fn mail_card(tab: BrowserTab) -> List<Text> { tab.texts(css(".card-mail :is(.headline, .detail)")) }
-
-fn time(tab: BrowserTab) -> Text { tab.texts(css(".clock strong"))[0] }
 
 test "the countdown follows the last answer, and shortening the lifetime doesn't move it" {
   tab = open_tab("/")
@@ -42,14 +43,14 @@ test "the countdown follows the last answer, and shortening the lifetime doesn't
   ]
   expect not tab.is_visible("Retire Old web")
 
-  while not tab.is_visible("Retire Old web") { tab.click("Next event") }
-  expect time(tab) == "Tue 07:20" and web_card(tab)[0] == "Ready to retire"
+  run_until_shown(tab, "Retire Old web")
+  expect clock_on(tab) == "Tue 07:20" and web_card(tab)[0] == "Ready to retire"
 }
 
 test "a ready server stops being ready when a record names it again" {
   tab = open_tab("/")
   edit_record(tab, "tallow.example", ["New web"])
-  while not tab.is_visible("Retire Old web") { tab.click("Next event") }
+  run_until_shown(tab, "Retire Old web")
   edit_record(tab, "www.lumen.example", ["Old web"])
   expect web_card(tab)[0] == "Still needed" and not tab.is_visible("Retire Old web")
 }
@@ -57,7 +58,7 @@ test "a ready server stops being ready when a record names it again" {
 test "a second click on Retire doesn't switch the server on again" {
   tab = open_tab("/")
   edit_record(tab, "tallow.example", ["New web"])
-  while not tab.is_visible("Retire Old web") { tab.click("Next event") }
+  run_until_shown(tab, "Retire Old web")
   tab.double_click("Retire Old web")
   expect web_card(tab)[0] == "Retired"
 }
@@ -138,7 +139,7 @@ test "a server isn't offered for retirement until its countdown's last minute ha
 test "a server that's made ready by a move is announced too, and the notice leads to its card" {
   tab = open_tab("/")
   edit_record(tab, "tallow.example", ["New web"])
-  while not tab.is_visible("Retire Old web") { tab.click("Next event") }
+  run_until_shown(tab, "Retire Old web")
   edit_record(tab, "tallow.example", ["Old web"])
   expect not tab.has_text(css(".toasts"), "Old web is ready to retire.")
 
@@ -151,7 +152,7 @@ test "a server that's made ready by a move is announced too, and the notice lead
 test "Old mail shows no countdown while it holds mail, though copies still lead there" {
   tab = open_saved(usual_start(tuesday(12)))
   tab.click("+1 hour")
-  expect time(tab) == "Tue 13:00" and tab.texts(css(".card-mail li"))[3] == "10 mail held"
+  expect clock_on(tab) == "Tue 13:00" and tab.texts(css(".card-mail li"))[3] == "10 mail held"
   expect mail_card(tab) == [
     "Holding mail",
     "Its mail has to be forwarded. The last copy that leads here goes at Tue 16:42.",
@@ -159,7 +160,7 @@ test "Old mail shows no countdown while it holds mail, though copies still lead 
   expect not tab.screen().lower_ascii().contains("nothing leads")
 
   for _ in 0..2 { tab.click("Next event") }
-  expect time(tab) == "Tue 16:42"
+  expect clock_on(tab) == "Tue 16:42"
   expect mail_card(tab) == ["Holding mail", "Nothing leads here, but its mail has to be forwarded."]
   for place in [css(".toasts"), css(".journal")] {
     expect tab.has_text(place, "Nothing leads to Old mail now, but it still holds mail.")

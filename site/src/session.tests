@@ -1,6 +1,6 @@
 import test_tabs { css, open_tab, wait }
 import ./helpers {
-  edit_record, forward, forward_at_noon, open_saved, start_scenario, tuesday, usual_start,
+  clock_on, edit_record, forward, forward_at_noon, open_saved, start_scenario, tuesday, usual_start,
 }
 
 with test_tabs
@@ -58,7 +58,7 @@ test "a tab that was left open doesn't erase what was played in another" {
   left_open.click("+1 hour")
   left_open.reload()
   expect left_open.texts(css(".record small"))[0] == "lifetime 5m"
-  expect left_open.texts(css(".clock strong")) == ["Tue 13:00"]
+  expect clock_on(left_open) == "Tue 13:00"
 }
 
 test "a move is kept while the clock is running in another tab" {
@@ -105,14 +105,14 @@ test "a game in progress outlasts a save that's spoiled from outside" {
   tab.store(:local, "game", "?")
   tab.click("+1 hour")
   tab.reload()
-  expect tab.texts(css(".clock strong")) == ["Mon 11:00"]
+  expect clock_on(tab) == "Mon 11:00"
 }
 
 test "+1 hour and its key stop for the last chance to retire a server" {
   tab = open_saved(usual_start(tuesday(23), [forward_at_noon], shortened_at: 21 * hour))
   expect tab.texts(css(".card-web .headline")) == ["40m to go"]
   if each(true, false) { tab.press("h") } else { tab.click("+1 hour") }
-  expect tab.texts(css(".clock strong")) == ["Tue 23:40"]
+  expect clock_on(tab) == "Tue 23:40"
   tab.click("Retire Old web")
   expect tab.texts(css(".card-web .headline")) == ["Retired"]
 }
@@ -121,7 +121,7 @@ test "+1 hour goes the whole hour, unless something happens in it" {
   (minute, stop) = each((9 * hour, "Mon 10:00"), (tuesday(11, minutes: 30), "Tue 12:00"))
   tab = open_saved(Recording { scenario: :by_the_book, now: minute })
   tab.click("+1 hour")
-  expect tab.texts(css(".clock strong")) == [stop]
+  expect clock_on(tab) == stop
 }
 
 test "going back removes the notices of what was undone" {

@@ -2,8 +2,8 @@ import test_tabs { BrowserTab, css, open_tab, wait }
 import ./clock { day }
 import ./dns { Record }
 import ./helpers {
-  edit_record, open_game, rehearsal_on, start_scenario, take_back, take_back_button, tuesday,
-  usual_plan,
+  clock_on, edit_record, open_game, rehearsal_on, run_to_report, start_scenario, take_back,
+  take_back_button, tuesday, usual_plan,
 }
 
 with test_tabs
@@ -11,8 +11,6 @@ with test_tabs
 const clean: List<Text> = ["2 of 2", "6 of 6", "4,786 served, 0 lost", "1,637 of 1,637"]
 const slip = "You set www.tallow.example to “Old web”, with a lifetime of 1d."
 const mended = "You took back an edit of www.tallow.example, returning it to “Alias of tallow.example”, with a lifetime of 1d."
-
-fn clock_on(tab: BrowserTab) -> Text { tab.texts(css(".clock strong"))[0] }
 
 fn record_on(tab: BrowserTab, name: Str) -> List<Text> {
   tab.texts(css(".record[aria-label='Edit {name}'] :is(span, small)"))
@@ -80,7 +78,7 @@ test "taking back mends a countdown, in every tab, and the game goes on to a cle
   for it in [tab, other, open_tab("/")] { expect it.texts(css("main, .clock")) == shown }
 
   expect offers(tab).size == 2
-  while not tab.is_visible("Look back") { tab.click("Next event") }
+  run_to_report(tab)
   expect tab.is_visible("Nobody noticed a thing")
   tab.click("Look back")
   expect offers(tab) == [] and struck(tab) == [slip]
