@@ -1,14 +1,8 @@
 import random
 import test_tabs { BrowserTab, css, open_tab, wait }
-import ./cast { Name }
-import ./clock { day, hour }
-import ./dns { Record }
-import ./helpers { clock_on, open_saved, start_scenario }
-import ./recording { Recording, TimedMove }
+import ./helpers { clock_on, open_saved, start_scenario, tuesday, usual_start }
 
 with test_tabs
-
-const noon = day + 12 * hour
 
 test "the clock waits to be started, runs at its speed, and pauses" {
   tab = open_tab("/")
@@ -133,16 +127,7 @@ test "whatever is done, no part of the page says that a needed server can go" {
   rng.shuffle(edit deeds)
   deeds.insert(0, every_deed[first])
 
-  var moves = List<TimedMove>()
-  for (name, service) in [(Name.tallow, Service.web), (Name.mail_tallow, Service.mail)] {
-    for (at, server) in [(9 * hour, cast.old_server(service)), (noon, cast.new_server(service))] {
-      record = Record { target: :server(server), lifetime: 5 }
-      moves.push(TimedMove { at, move: :set_record(name, record) })
-    }
-  }
-
-  moves.sort_by(timed => timed.at)
-  tab = open_saved(Recording { scenario: :by_the_book, moves, now: noon })
+  tab = open_saved(usual_start(tuesday(12)))
 
   // The last copies go now, and the page announces it of each server.
   for _ in 0..2 { tab.click("Next event") }
@@ -205,7 +190,7 @@ test "a failure's notices don't cover the dialog that mends it, or the help" {
 test "no kind of notice covers any dialog, in a window of any shape" {
   set_time_limit(2m)
   (width, height) = each((320, 560), (800, 400), (1280, 800))
-  tab = open_saved(helpers.usual_start(helpers.tuesday(22)))
+  tab = open_saved(usual_start(tuesday(22)))
   tab.resize(width, height)
   tab.set_storage_full(true)
 

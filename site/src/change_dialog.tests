@@ -1,12 +1,10 @@
 import test_tabs { css, open_tab }
 import ./helpers {
-  clock_on, edit_record, enter_usual_plan, move_step, open_game, plan_change, rehearsal_on,
-  set_time, start_scenario, usual_plan,
+  clock_on, edit_record, enter_usual_plan, move_step, no_loss, open_game, plan_change, rehearsal_on,
+  set_time, start_scenario, usual_plan, winning_figures,
 }
 
 with test_tabs
-
-const no_loss = "From here on, no visitor is lost and no message bounces."
 
 test "the usual plan can be entered, and that changes nothing else" {
   tab = open_tab("/")
@@ -21,19 +19,13 @@ test "the usual plan can be entered, and that changes nothing else" {
 test "the rehearsal shows how late the lifetimes can be shortened" {
   tab = open_game(usual_plan())
   for words in ["Old web”", "Old mail”"] { move_step(tab, words, "Mon 21:00") }
-  expect rehearsal_on(tab) == [
-    "2 of 2",
-    "6 of 6",
-    "4,786 served, 0 lost",
-    "1,637 of 1,637",
-    "Old web: Retired at Tue 23:40",
-    "Old mail: Retired at Tue 19:48",
-    no_loss,
-  ]
+  expect rehearsal_on(tab)
+    == winning_figures
+      + ["Old web: Retired at Tue 23:40", "Old mail: Retired at Tue 19:48", no_loss]
 
   for words in ["Old web”", "Old mail”"] { move_step(tab, words, "Mon 22:00") }
   shown = rehearsal_on(tab)
-  expect shown[..4] == ["1 of 2", "5 of 6", "4,786 served, 0 lost", "1,637 of 1,637"]
+  expect shown[..4] == ["1 of 2", "5 of 6"] + winning_figures[2..]
   expect shown[5..] == ["Old mail: Not ready in time", no_loss]
 }
 
@@ -133,7 +125,7 @@ test "on a phone, the usual plan can be entered, read, changed and removed" {
   tab = open_tab("/")
   tab.resize(390, 800)
   enter_usual_plan(tab)
-  expect not tab.overflows_horizontally(css("html")) and rehearsal_on(tab)[3] == "1,637 of 1,637"
+  expect not tab.overflows_horizontally(css("html")) and rehearsal_on(tab)[3] == winning_figures[3]
   for box in tab.bounding_boxes(css(".plan :is(time, span, small, button, li, p)")) {
     expect box.x >= 0.0 and box.x + box.width <= 390.0
   }

@@ -82,16 +82,21 @@ pub fn run_to_report(tab: BrowserTab) { repeat_until_report(tab, () => tab.click
 // Opens the page on a saved game, which is the way to reach an exact minute.
 pub fn open_saved(saved: Recording) -> BrowserTab {
   tab = open_tab("/")
-  tab.store(:local, "game", json.encode(saved))
-  tab.reload()
+  load(tab, saved)
   tab
 }
 
+pub fn load(tab: BrowserTab, saved: Recording) {
+  tab.store(:local, "game", json.encode(saved))
+  tab.reload()
+}
+
 // Takes the tab's game on to an exact minute, past any entries that would stop the clock.
+// It skips the plan's steps: none is made on the way, and those timed up to that minute are lost.
+// To have them made, run a Game to that minute and use `open_game`.
 pub fn jump_to(tab: BrowserTab, minute: Int) {
   text = tab.stored(:local, "game") else panic("no game has been saved")
-  tab.store(:local, "game", json.encode(Recording { ..json.decode<Recording>(text), now: minute }))
-  tab.reload()
+  load(tab, Recording { ..json.decode<Recording>(text), now: minute })
 }
 
 pub fn tuesday(hours: Int, minutes: Int = 0) -> Int { day + hours * hour + minutes }
@@ -103,20 +108,18 @@ pub fn usual_start(
   shortened_at: Int = 9 * hour,
 ) -> Recording {
   var moves: List<TimedMove> = [
-    point(shortened_at, :tallow, :old_web),
-    point(shortened_at, :mail_tallow, :old_mail),
-    point(tuesday(12), :tallow, :new_web),
-    point(tuesday(12), :mail_tallow, :new_mail),
+    made_at(shortened_at, pointing(:tallow, :old_web)),
+    made_at(shortened_at, pointing(:mail_tallow, :old_mail)),
+    made_at(tuesday(12), pointing(:tallow, :new_web)),
+    made_at(tuesday(12), pointing(:mail_tallow, :new_mail)),
   ]
   moves.extend(later_moves)
   Recording { scenario: :by_the_book, moves, now }
 }
 
-fn point(at: Int, name: Name, server: Server) -> TimedMove {
-  TimedMove { at, move: :set_record(name, Record { target: :server(server), lifetime: 5 }) }
-}
+pub fn made_at(at: Int, change: Change) -> TimedMove { TimedMove { at, move: change.move() } }
 
-pub const forward_at_noon = TimedMove { at: tuesday(12), move: :forward(:mail, :mail_lumen) }
+pub const forward_at_noon = made_at(tuesday(12), :forward(:mail, :mail_lumen))
 
 pub fn pointing(name: Name, server: Server) -> Change {
   :set_record(name, Record { target: :server(server), lifetime: 5 })
@@ -145,6 +148,16 @@ pub fn usual_plan_at(minute: Int) -> Game {
 }
 
 pub fn open_game(game: Game) -> BrowserTab { open_saved(recording.of(game)) }
+
+// The figures of the four goals when By the book is won.
+pub const winning_figures: List<Text> = [
+  "2 of 2",
+  "6 of 6",
+  "4,786 served, 0 lost",
+  "1,637 of 1,637",
+]
+
+pub const no_loss = "From here on, no visitor is lost and no message bounces."
 
 // The figures of the four goals, and then the lines for the old servers and the next loss.
 pub fn rehearsal_on(tab: BrowserTab) -> List<Text> {

@@ -4,7 +4,7 @@ import ./game { Game }
 import ./helpers {
   clock_on, edit_record, forward, open_game, open_saved, plan_at, pointing, rehearsal_on,
   run_to_report, run_until_shown, start_scenario, take_back, totals_on, tuesday, usual_plan_at,
-  usual_start,
+  usual_start, winning_figures,
 }
 import ./recording { Recording }
 import ./scenario { Scenario }
@@ -184,7 +184,7 @@ test "rewinding a failure keeps the moves and the steps of the minute before it"
   expect tab.texts(css(".headline")) == ["Retired", "Retired"]
   expect tab.texts(css(".record span"))[0] == "No such name"
   take_back(tab, "tallow.example")
-  expect rehearsal_on(tab)[..4] == ["2 of 2", "6 of 6", "4,786 served, 0 lost", "1,637 of 1,637"]
+  expect rehearsal_on(tab)[..4] == winning_figures
 }
 
 fn losses(game: Game) -> Int { game.world.visitors.lost + game.world.ledger.bounced }

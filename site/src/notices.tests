@@ -1,8 +1,7 @@
-import json
 import test_tabs { BrowserTab, css, open_blank_tab }
 import ./dns { Record }
 import ./game { Game }
-import ./helpers { plan_at, pointing, tuesday, usual_plan_at, usual_start }
+import ./helpers { load, plan_at, pointing, tuesday, usual_plan_at, usual_start }
 import ./recording
 
 with test_tabs
@@ -14,8 +13,7 @@ fn open_on(screen: Screen, game: Game) -> BrowserTab {
   if screen.is_touch { tab.add_touch_screen() }
   tab.resize(screen.width, screen.height)
   tab.visit("/")
-  tab.store(:local, "game", json.encode(recording.of(game)))
-  tab.reload()
+  load(tab, recording.of(game))
   tab
 }
 

@@ -2,22 +2,21 @@ import test_tabs { BrowserTab, css, open_tab, wait }
 import ./clock { day }
 import ./dns { Record }
 import ./helpers {
-  clock_on, open_game, plan_at, pointing, rehearsal_on, repeat_until_report, run_to_report,
-  run_until_shown, start_scenario, tuesday, usual_plan,
+  clock_on, no_loss, open_game, plan_at, pointing, rehearsal_on, repeat_until_report, run_to_report,
+  run_until_shown, start_scenario, tuesday, usual_plan, winning_figures,
 }
 import ./recording { Recording }
 
 with test_tabs
 
-const no_loss = "From here on, no visitor is lost and no message bounces."
-const clean: List<Text> = ["2 of 2", "6 of 6", "4,786 served, 0 lost", "1,637 of 1,637"]
 const forwarding = "Tue 12:00, Forward Old mail to mail.lumen.example."
 
 fn times(tab: BrowserTab) -> List<Text> { tab.texts(css(".plan time")) }
 
 fn expect_clean_report(tab: BrowserTab) {
   run_to_report(tab)
-  expect tab.is_visible("Nobody noticed a thing") and tab.texts(css(".goals small")) == clean
+  expect tab.is_visible("Nobody noticed a thing")
+    and tab.texts(css(".goals small")) == winning_figures
   expect times(tab) == [] and tab.count(css(".rehearsal")) == 0
 }
 
@@ -27,7 +26,7 @@ test "an empty plan says how to begin, and its rehearsal misses three goals" {
   expect rehearsal_on(tab) == [
     "0 of 2",
     "3 of 6",
-    "4,786 served, 0 lost",
+    winning_figures[2],
     "1,376 of 1,637",
     "Old web: Not ready in time",
     "Old mail: Not ready in time",
@@ -56,11 +55,12 @@ test "the usual plan is listed, rehearsed and carried out" {
   ]
 
   lines: List<Text> = ["Old web: Retired at Tue 15:02", "Old mail: Retired at Tue 16:42", no_loss]
-  expect rehearsal_on(tab) == clean + lines and tab.count(css(".rehearsal .tone-new")) == 4
+  expect rehearsal_on(tab) == winning_figures + lines
+    and tab.count(css(".rehearsal .tone-new")) == 4
   for (stop, retired) in [("Mon 12:00", 0), ("Tue 12:00", 0), ("Tue 15:02", 1), ("Tue 16:42", 2)] {
     tab.click("Next event")
     expect clock_on(tab) == stop
-    expect rehearsal_on(tab) == clean + lines[retired..]
+    expect rehearsal_on(tab) == winning_figures + lines[retired..]
   }
 
   expect tab.texts(css(".journal li > span")).count(text => text.starts_with("Your plan")) == 7

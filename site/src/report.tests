@@ -1,7 +1,7 @@
 import test_tabs { BrowserTab, css, open_tab }
 import ./helpers {
   clock_on, edit_record, forward, forward_at_noon, open_game, open_saved, repeat_until_report,
-  run_to_report, start_scenario, totals_on, tuesday, usual_plan, usual_start,
+  run_to_report, start_scenario, totals_on, tuesday, usual_plan, usual_start, winning_figures,
 }
 
 with test_tabs
@@ -81,8 +81,7 @@ test "a deleted name spoils the report, though every provider still remembers it
   if is_deleted { edit_record(tab, "lumen.example", ["No such name"]) }
   tab.click("Next event")
   expect tab.texts(css(".verdict h2")) == [verdict]
-  expect tab.texts(css(".goals small"))
-    == ["2 of 2", names, "4,786 served, 0 lost", "1,637 of 1,637"]
+  expect tab.texts(css(".goals small")) == ["2 of 2", names] + winning_figures[2..]
 
   missed: List<Text> = if is_deleted { ["Every name leads to a new server"] } else { [] }
   expect tab.texts(css(".goals .tone-failed strong")) == missed
@@ -100,7 +99,7 @@ fn open_lost_game() -> BrowserTab {
 
 test "Try again asks first, and the journal and the plan go only on a yes" {
   tab = open_lost_game()
-  figures: List<Text> = ["1 of 2", "6 of 6", "4,786 served, 0 lost", "1,600 of 1,637"]
+  figures: List<Text> = ["1 of 2", "6 of 6", winning_figures[2], "1,600 of 1,637"]
   expect tab.texts(css(".goals small")) == figures
   saved = tab.stored(:local, "game")
   tab.click("Try again")

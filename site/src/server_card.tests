@@ -1,12 +1,10 @@
 import test_tabs { BrowserTab, css, open_tab }
 import ./clock { day, hour }
-import ./dns { Record }
 import ./helpers {
-  clock_on, edit_record, forward, jump_to, open_saved, pull_plug, run_until_shown, tuesday,
-  usual_start,
+  clock_on, edit_record, forward, jump_to, made_at, open_saved, pointing, pull_plug,
+  run_until_shown, tuesday, usual_start,
 }
-import ./recording { Recording, TimedMove }
-import ./world { Move }
+import ./recording { Recording }
 
 with test_tabs
 
@@ -122,12 +120,11 @@ test "a countdown that ends after moving day, but within the lease, isn't called
 }
 
 test "a server isn't offered for retirement until its countdown's last minute has passed" {
-  repoint = Move.set_record(:tallow, Record { target: :server(:new_web), lifetime: 5 })
   (now, headline) =
     each((day + 7 * hour + 19, "1m to go"), (day + 7 * hour + 20, "Ready to retire"))
   tab = open_saved(Recording {
     scenario: :by_the_book,
-    moves: [TimedMove { at: 9 * hour, move: repoint }],
+    moves: [made_at(9 * hour, pointing(:tallow, :new_web))],
     now,
   })
 
@@ -179,7 +176,7 @@ test "Old mail's countdown returns once its mail has been passed on" {
     (tuesday(16, minutes: 41), "1m to go", "{last_copy}"),
     (tuesday(16, minutes: 42), "Ready to retire", "Nothing leads here any more."),
   )
-  forwarding = TimedMove { at: tuesday(13), move: :forward(:mail, :mail_lumen) }
+  forwarding = made_at(tuesday(13), :forward(:mail, :mail_lumen))
   expect mail_card(open_saved(usual_start(now, [forwarding]))) == [headline, beneath]
 }
 

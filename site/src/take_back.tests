@@ -3,12 +3,11 @@ import ./clock { day }
 import ./dns { Record }
 import ./helpers {
   clock_on, edit_record, open_game, rehearsal_on, run_to_report, start_scenario, take_back,
-  take_back_button, tuesday, usual_plan,
+  take_back_button, tuesday, usual_plan, winning_figures,
 }
 
 with test_tabs
 
-const clean: List<Text> = ["2 of 2", "6 of 6", "4,786 served, 0 lost", "1,637 of 1,637"]
 const slip = "You set www.tallow.example to “Old web”, with a lifetime of 1d."
 const mended = "You took back an edit of www.tallow.example, returning it to “Alias of tallow.example”, with a lifetime of 1d."
 
@@ -42,7 +41,7 @@ test "a slip is taken back an hour later, and the clock and the other edit stay"
   expect tab.screen() == shown and tab.stored(:local, "game") == saved
 
   take_back(tab, "tallow.example")
-  expect clock_on(tab) == "Mon 10:00" and rehearsal_on(tab)[2] == "4,786 served, 0 lost"
+  expect clock_on(tab) == "Mon 10:00" and rehearsal_on(tab)[2] == winning_figures[2]
   expect record_on(tab, "tallow.example") == ["Old web", "lifetime 1d"]
   expect record_on(tab, "mail.tallow.example") == ["Old mail", "lifetime 5m"]
   expect tab.texts(css(".journal li")) == [
@@ -71,7 +70,7 @@ test "taking back mends a countdown, in every tab, and the game goes on to a cle
   tab = open_mended()
   expect record_on(tab, "www.tallow.example") == ["→ tallow", "lifetime 1d"]
   expect tab.texts(css(".card-web .headline")) == ["2h 2m to go"]
-  expect rehearsal_on(tab)[..5] == clean + ["Old web: Retired at Tue 15:02"]
+  expect rehearsal_on(tab)[..5] == winning_figures + ["Old web: Retired at Tue 15:02"]
 
   shown = tab.texts(css("main, .clock"))
   tab.reload()
@@ -121,7 +120,7 @@ test "a step that's taken back stays out of the plan, until its own entry is und
   tab.click("Undo: Your plan set mail.tallow.example to “Old mail”, with a lifetime of 5m.")
   tab.click("Go back")
   expect clock_on(tab) == "Mon 11:59" and tab.count(css(".steps li")) == 7
-  expect rehearsal_on(tab)[..4] == clean
+  expect rehearsal_on(tab)[..4] == winning_figures
 }
 
 test "a copy that was taken while the slip stood still holds the server back" {
@@ -140,7 +139,7 @@ test "a copy that was taken while the slip stood still holds the server back" {
   expect tab.has_text(css(".card-web"), "too late for the lease")
 }
 
-test "the edits of a game that was saved before this can be taken back" {
+test "the edits of a game that was saved before the page had Take back can be taken back" {
   tab = open_tab("/")
   change = `{"set_record":["tallow",{"target":{"server":"old_web"},"lifetime":5}]}`
   step = `{"timed":{"id":1,"at":600,"change":` + change + `}}`
