@@ -1,8 +1,9 @@
 import test_tabs { css, open_tab }
 import ./helpers {
-  clock_on, edit_record, enter_usual_plan, move_step, no_loss, open_game, plan_change, rehearsal_on,
-  set_time, start_scenario, usual_plan, winning_figures,
+  clock_on, edit_record, enter_usual_plan, move_step, no_loss, open_game, open_saved, plan_change,
+  rehearsal_on, set_time, start_scenario, tuesday, usual_plan, winning_figures,
 }
+import ./recording { Recording }
 
 with test_tabs
 
@@ -152,4 +153,21 @@ test "on a phone, the usual plan can be entered, read, changed and removed" {
   tab.scroll_by(css(".steps"), 0.0, -5000.0)
   start_scenario(tab, "The handover")
   expect tab.count(css(".steps li")) == 0 and not tab.overflows_horizontally(css("html"))
+}
+
+test "the time on offer is the next whole hour, or the next minute once that's too late" {
+  too_late = "That's too late. It must be before the lease ends, at Wed 00:00."
+  (now, offered, refusal) = each(
+    (tuesday(22, minutes: 30), "Tue 23:00", ""),
+    (tuesday(23, minutes: 30), "Tue 23:31", ""),
+    (tuesday(23, minutes: 59), "Wed 00:00", too_late),
+  )
+  tab = open_saved(Recording { scenario: :by_the_book, now })
+  for target in ["Edit lumen.example", "Later"] { tab.click(target) }
+  expect tab.texts(css("#refusal")).join("") == refusal
+  expect tab.value("Time") == offered[4..]
+
+  tab.press_in("Time", "enter")
+  planned: List<Text> = if refusal == "" { [offered] } else { [] }
+  expect tab.texts(css(".steps time")) == planned
 }

@@ -2,9 +2,9 @@ import test_tabs { BrowserTab, css, open_tab }
 import ./cast { Server }
 import ./game { Game }
 import ./helpers {
-  clock_on, edit_record, forward, open_game, open_saved, plan_at, pointing, rehearsal_on,
-  run_to_report, run_until_shown, start_scenario, take_back, totals_on, tuesday, usual_plan_at,
-  usual_start, winning_figures,
+  clock_on, edit_record, forward, jump_to, open_game, open_saved, plan_at, plan_change, pointing,
+  rehearsal_on, run_to_report, run_until_shown, start_scenario, take_back, totals_on, tuesday,
+  usual_plan_at, usual_start, winning_figures,
 }
 import ./recording { Recording }
 import ./scenario { Scenario }
@@ -248,4 +248,41 @@ test "so does one for held mail, for mail whose sender gives up, and in the leas
   befores = play_noting_losses(edit game, [(move, minutes)])
   expect not befores.is_empty()
   expect_ways_back(game, befores)
+}
+
+test "a failure gets a new entry once its kind has been quiet for two hours" {
+  tab = open_tab("/")
+  start_scenario(tab, "The parked name")
+  plan_change(tab, "Edit www.tallow.example", ["No such name", "1d"], "Mon 12:00")
+  plan_change(tab, "Edit www.tallow.example", ["Alias of tallow.example", "12h"], "Mon 13:00")
+  for stop in ["Mon 12:00", "Mon 12:31", "Mon 13:00", "Mon 13:04", "Tue 03:54"] {
+    tab.click("Next event")
+    expect clock_on(tab) == stop
+  }
+
+  entries = tab.texts(css(".journal li > span"))
+  expect entries[0] == "Someone at Northline couldn't reach www.lumen.example: no such name."
+  expect entries.size == 5 and totals_on(tab, ".visitors")[2] == 143
+
+  // The loss before this one was at Tue 01:54.
+  for (minute, lost) in [(53, 141), (54, 142)] {
+    jump_to(tab, tuesday(1, minutes: minute))
+    expect totals_on(tab, ".visitors")[2] == lost
+  }
+}
+
+test "the journal stops saying that nothing leads to Old mail once a record names it again" {
+  tab = open_tab("/")
+  for name in ["tallow.example", "mail.tallow.example"] { edit_record(tab, name, ["5m"]) }
+  tab.click("Next event")
+  edit_record(tab, "tallow.example", ["New web"])
+  edit_record(tab, "mail.tallow.example", ["New mail"])
+  for _ in 0..2 { tab.click("Next event") }
+  expect clock_on(tab) == "Tue 16:42"
+
+  edit_record(tab, "mail.tallow.example", ["Old mail"])
+  expect tab.texts(css(".journal li > span"))[1]
+    == "Nothing led to Old mail then, but something does now."
+  expect tab.texts(css(".card-mail :is(.headline, li)"))
+    == ["Still needed", "1 record", "0 unexpired", "0 overstaying", "37 mail held"]
 }

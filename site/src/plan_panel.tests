@@ -3,7 +3,7 @@ import ./clock { day }
 import ./dns { Record }
 import ./helpers {
   clock_on, no_loss, open_game, plan_at, pointing, rehearsal_on, repeat_until_report, run_to_report,
-  run_until_shown, start_scenario, tuesday, usual_plan, winning_figures,
+  run_until_shown, set_time, start_scenario, totals_on, tuesday, usual_plan, winning_figures,
 }
 import ./recording { Recording }
 
@@ -215,4 +215,34 @@ test "a retirement says when it's about to be made, and when it's too late" {
   saved = helpers.usual_start(minute)
   tab = helpers.open_saved(Recording { ..saved, plan: [:retire(:web)] })
   expect tab.texts(css(".steps small")) == [note]
+}
+
+test "a step can stop the forwarding, and its dry run tells of the mail that's then left" {
+  tab = open_game(usual_plan())
+  for target in ["Forwarding for Old mail", "Later"] { tab.click(target) }
+  set_time(tab, "Tue 14:00")
+  expect tab.is_checked("Don't forward")
+  expect tab.texts(css(".dry-run.tone-old :is(strong, p)")) == [
+    "0 visitors lost, 0 messages bounced, 15 left waiting.",
+    "The report would have 1 of 2 servers, against 2 of 2 without it.",
+  ]
+  tab.click("Add to plan")
+  expect tab.texts(css(".steps li span"))[5] == "Stop forwarding Old mail."
+
+  for _ in 0..3 { tab.click("Next event") }
+  made = "Your plan stopped forwarding Old mail."
+  expect clock_on(tab) == "Tue 14:00" and tab.texts(css(".journal li > span"))[0] == made
+  expect tab.has_text(css(".toasts"), made)
+  run_to_report(tab)
+  expect tab.texts(css(".goals small"))
+    == ["1 of 2", "6 of 6", winning_figures[2], "1,622 of 1,637"]
+}
+
+test "forwarding Old web brings more visitors to the new site, and the report is clean either way" {
+  (is_forwarded, visitors) = each((false, [1_599, 3_187, 0]), (true, [1_657, 3_129, 0]))
+  var game = usual_plan()
+  if is_forwarded { plan_at(edit game, tuesday(12), :forward(:web, :lumen)) }
+  tab = open_game(game)
+  expect_clean_report(tab)
+  expect totals_on(tab, ".visitors") == visitors
 }

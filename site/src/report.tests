@@ -1,7 +1,8 @@
 import test_tabs { BrowserTab, css, open_tab }
 import ./helpers {
   clock_on, edit_record, forward, forward_at_noon, open_game, open_saved, repeat_until_report,
-  run_to_report, start_scenario, totals_on, tuesday, usual_plan, usual_start, winning_figures,
+  run_to_report, run_until_shown, start_scenario, take_back, totals_on, tuesday, usual_plan,
+  usual_start, winning_figures,
 }
 
 with test_tabs
@@ -139,4 +140,28 @@ test "the question goes when another tab goes back to mend the game" {
   other.click(css(".journal li:last-child [aria-label^=Undo]"))
   other.click("Go back")
   expect asking.count(css("dialog")) == 0 and asking.count(css(".steps li")) == 6
+}
+
+test "a win in the last scenario leads to the list of scenarios, which can be left" {
+  tab = open_tab("/")
+  start_scenario(tab, "The handover")
+  tab.click("Switch on Old web")
+  take_back(tab, "www.tallow.example")
+  edit_record(tab, "mail.tallow.example", ["New mail"])
+  forward(tab, "Old mail", "mail.lumen.example")
+  for server in ["Old web", "Old mail"] { tab.click("Retire {server} when ready") }
+  for (stop, server) in [("Tue 22:35", "Old mail"), ("Wed 14:30", "Old web")] {
+    run_until_shown(tab, "Your plan retired {server}.")
+    expect clock_on(tab) == stop
+  }
+
+  run_to_report(tab)
+  expect tab.count(css(".goals .tone-new")) == 4
+  expect tab.texts(css("dialog button.primary")) == ["Choose a scenario"]
+  tab.click("Choose a scenario")
+  expect tab.texts(css("dialog li :is(h3, button)"))
+    == ["By the book", "Start", "The parked name", "Start", "The handover", "Restart"]
+  tab.click("Keep playing")
+  expect tab.count(css("dialog")) == 0
+  expect clock_on(tab) == "Wed 18:00" and tab.count(css(".journal li")) == 14
 }
