@@ -1,6 +1,7 @@
 // The frame of the dialogs whose change can be made now, or be added to the plan for later.
 import ./clock { day, hour, moment }
-import ./game { Game, Order }
+import ./events { Order }
+import ./game { Game }
 import ./move_dialog { Choice, MoveDialog }
 import ./plan { Change, Timed }
 import ./session

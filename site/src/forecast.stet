@@ -1,6 +1,7 @@
 // Dry runs, which play a copy of the game and its plan to the end of the lease.
 import ./cast { Service }
-import ./game { Game, Order }
+import ./events { Order }
+import ./game { Game }
 import ./goals { Goal }
 import ./outlook
 import ./rehearsal { Rehearsal }

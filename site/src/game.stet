@@ -3,51 +3,15 @@ import ./cast { Name, Provider, Service }
 import ./clock { hour }
 import ./dns { Record }
 import ./drain
+import ./events { Edit, Entry, Event, Order }
 import ./ledger { Fault }
 import ./outlook
 import ./plan { Plan, Step, Timed }
 import ./routing { Route }
 import ./scenario { Scenario }
+import ./tallies { Tally }
 import ./traffic
 import ./world { Move, Trip, World }
-
-// An edit of a record: its position in the journal, and what the record said until then.
-pub data Edit { position: Size, name: Name, before: Record }
-
-pub fn Edit.reversal(self) -> Move { :set_record(@name, @before) }
-
-pub type Event =
-  | made(Move)
-  | planned(Step)
-  | inherited(Move)
-  | took_back(Edit)
-  | moving_day
-  | drained(Service)
-  | ready(Service)
-  | trouble(Trip, Fault)
-  | last_hour
-  | lease_ended
-
-// What was done to the world, if the event is somebody's doing.
-pub fn Event.move(self) -> Move? {
-  match self {
-    :made(move) | :inherited(move) => move
-    :planned(step) => step.move()
-    :took_back(taken) => taken.reversal()
-    else => none
-  }
-}
-
-// What the administrator can ask for: a move by hand, a step for the plan, or to have a record's
-// latest edit taken back.
-pub type Order = now(Move) | later(Step) | take_back(Name)
-
-pub data Entry { at: Int, event: Event }
-
-// The trips that were made in one slot of time, by how they went.
-pub data Tally { direct: Int = 0, by_old: Int = 0, failed: Int = 0 }
-
-pub const slot_minutes = 30
 
 // While a service keeps failing in the same way more often than this, it's one spell of trouble.
 const quiet_minutes = 2 * hour
@@ -579,11 +543,12 @@ fn Game.pass_minute(edit self) -> List<Route> {
   (web_before, mail_before) = (@progress(:web), @progress(:mail))
   waiting = @world.ledger.waiting_ids()
   routes = @world.advance(traffic.trips_at(@scenario, @now() + 1))
+  tallies.add_minute(edit @tallies, @now(), routes)
 
   if @now() == @scenario.moving_day { @note(:moving_day) }
   @note_bounces(waiting)
-  @count(routes)
-  spec counted = self
+  @note_failed_trips(routes)
+  spec trouble_noted = self
   @note_progress(:web, web_before)
   spec web_noted = self
   @note_progress(:mail, mail_before)
@@ -594,9 +559,9 @@ fn Game.pass_minute(edit self) -> List<Route> {
   if @is_over() { @note(:lease_ended) }
 
   // Only the notes of progress can have called a server ready.
-  prove every service: Service { not is_noted(old self, counted, :ready(service)) }
+  prove every service: Service { not is_noted(old self, trouble_noted, :ready(service)) }
   prove every service: Service { not is_noted(both_noted, self, :ready(service)) }
-  proof noted_in_turn(old self, counted, web_noted)
+  proof noted_in_turn(old self, trouble_noted, web_noted)
   proof noted_in_turn(old self, web_noted, both_noted)
 
   // Each failure began a spell or kept one going, and every spell has its entry.
@@ -689,21 +654,13 @@ spec fn only_notes_trouble(before: Game, after: Game) -> Bool {
     }
 }
 
-fn Game.count(edit self, routes: [Route]) {
+fn Game.note_failed_trips(edit self, routes: [Route]) {
   claim only_notes_trouble(old self, self)
   claim every route in routes {
     if route.ending is :failed(fault) { @last_failures.has((route.name.service, fault)) }
   }
 
-  if (@now() - scenario.start - 1) % slot_minutes == 0 { @tallies.push(Tally {}) }
-  slot = @tallies.size - 1
   for route in routes {
-    match route.course() {
-      :direct => @tallies[slot].direct += 1
-      :by_old => @tallies[slot].by_old += 1
-      :failed => @tallies[slot].failed += 1
-    }
-
     if route.ending is :failed(fault) {
       @note_failure(Trip { provider: route.provider, name: route.name }, fault)
     }

@@ -3,7 +3,7 @@
 import icons { Icon }
 import ./cast { Name }
 import ./clock
-import ./game { Edit, Entry, Event }
+import ./events { Edit, Entry, Event }
 import ./session
 import ./words
 

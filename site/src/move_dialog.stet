@@ -2,8 +2,8 @@
 import icons { Icon }
 import widgets/dialog
 import ./cast
+import ./events { Order }
 import ./forecast { Losses }
-import ./game { Order }
 import ./goals { Figures }
 import ./plan_panel { Farewells }
 import ./session

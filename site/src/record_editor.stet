@@ -3,7 +3,7 @@ import ./cast { Name }
 import ./change_dialog { ChangeDialog }
 import ./clock { day, hour }
 import ./dns { Dns, Lifetime, Record, Target }
-import ./game { Edit, Order }
+import ./events { Edit, Order }
 import ./move_dialog { Choice, MoveDialog }
 import ./plan { Change, Timed }
 import ./session

@@ -1,7 +1,8 @@
 // A game can be rebuilt from its moves alone, which is how it's rewound and how it's saved.
 import json { Json }
 import ./cast { Name }
-import ./game { Entry, Game }
+import ./events { Entry }
+import ./game { Game }
 import ./plan { Step }
 import ./scenario { Scenario }
 import ./world { Move }

@@ -2,7 +2,7 @@ import json
 import ./cast { Name }
 import ./clock { day, hour }
 import ./dns { Record }
-import ./game { Event }
+import ./events { Event }
 import ./helpers { plan_at, pointing, tuesday, usual_plan, usual_plan_at }
 
 fn back_to(game: Game, event: Event) -> Game {

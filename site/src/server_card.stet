@@ -4,7 +4,7 @@ import widgets/toasts
 import ./cast { Service }
 import ./clock { moment, span }
 import ./drain
-import ./game { Event }
+import ./events { Event }
 import ./outlook { Outlook }
 import ./post
 import ./scrolling

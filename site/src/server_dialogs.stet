@@ -1,7 +1,7 @@
 // The dialogs that an old server's card opens.
 import ./cast { Name, Service }
 import ./change_dialog { ChangeDialog }
-import ./game { Order }
+import ./events { Order }
 import ./move_dialog { Choice, MoveDialog }
 import ./plan { Change, Timed }
 import ./session

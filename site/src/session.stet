@@ -4,7 +4,8 @@ import widgets/dialog
 import widgets/toasts
 import ./cast { Name, Provider, Service }
 import ./clock { hour }
-import ./game { Edit, Game, Order }
+import ./events { Edit, Order }
+import ./game { Game }
 import ./plan { Step, Timed }
 import ./recording { Recording }
 import ./rehearsal { Rehearsal }

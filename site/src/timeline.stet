@@ -1,8 +1,8 @@
 // The whole scenario from left to right, with a bar for each half hour's trips.
 import ./clock { hour }
-import ./game { Tally, slot_minutes }
 import ./scenario { start }
 import ./session
+import ./tallies { Tally, slot_minutes }
 import ./traffic
 import ./words
 

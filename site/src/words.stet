@@ -3,7 +3,7 @@ import ./cast { old_server }
 import ./clock
 import ./dns { Record, Target }
 import ./drain
-import ./game { Event }
+import ./events { Event }
 import ./plan { Step }
 import ./routing { Course }
 import ./world { Move, World }
