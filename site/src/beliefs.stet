@@ -67,7 +67,7 @@ view Belief(provider: Provider, name: Name) {
   live target = session.world.dns.belief(provider, name)
   live is_outdated = @target != session.world.dns.record(name).target
   live is_in_use = session.game.scenario.is_in_use(name, session.now)
-  live course = routing.plan(session.world.dns, session.world.fleet, provider, name).course()
+  live course = routing.route_for(session.world.dns, session.world.fleet, provider, name).course()
 
   <button
     class="plain belief {if @is_in_use { words.tone(@course) } else { "unused" }}"

@@ -1,4 +1,4 @@
-// The usual order of a move. Each step is ticked by the state of the world, however it got there.
+// The usual order of a move. Each item is ticked by the state of the world, however it got there.
 // Whatever is broken comes before them all.
 import ./cast { Name, Provider, Server, Service }
 import ./clock { hour }
@@ -10,7 +10,7 @@ import ./outlook
 import ./routing
 import ./world { World }
 
-pub table Step | title: Str {
+pub table Item | title: Str {
   shorten      | "Shorten the lifetimes"
   wait         | "Wait for moving day"
   repoint      | "Point away from the old servers"
@@ -19,7 +19,7 @@ pub table Step | title: Str {
   finish       | "See out the lease"
 }
 
-pub fn Step.is_done(self, game: Game) -> Bool {
+pub fn Item.is_done(self, game: Game) -> Bool {
   match self {
     :shorten | :repoint => @names_to_edit(game.world).is_empty()
     :wait => game.now() >= game.scenario.moving_day
@@ -65,9 +65,9 @@ fn finds_a_server(dns: Dns, name: Name) -> Bool {
   Provider.all.all(provider => lookup.follow(dns, provider, name).destination is :server(_))
 }
 
-// The first step that's left, unless the game is over or needs repairs. From moving day on, it's
+// The first item that's left, unless the game is over or needs repairs. From moving day on, it's
 // too late to prepare.
-pub fn current(game: Game) -> Step? {
+pub fn current(game: Game) -> Item? {
   // The harm that must never happen: it gives the usual advice while something is broken.
   claim (result is not none)
     == (game.world.dns.now < game.scenario.lease_ends_at
@@ -75,8 +75,8 @@ pub fn current(game: Game) -> Step? {
       and every name: Name { leads_somewhere(game.world.dns.without_copies(), name) })
 
   if game.is_over() or not repairs(game).is_empty() { return none }
-  Step.all.first_where(
-    step => not step.is_done(game) and not (step == :shorten and Step.wait.is_done(game))
+  Item.all.first_where(
+    item => not item.is_done(game) and not (item == :shorten and Item.wait.is_done(game))
   )
 }
 
@@ -91,8 +91,8 @@ spec fn leads_somewhere(dns: Dns, name: Name) -> Bool {
   }
 }
 
-// The records that stand between the administrator and this step.
-pub fn Step.names_to_edit(self, world: World) -> List<Name> {
+// The records that stand between the administrator and this item.
+pub fn Item.names_to_edit(self, world: World) -> List<Name> {
   Name.all.filter(name => {
     record = world.dns.record(name)
     names_old_server = record.target is :server(server) and server.is_old
@@ -103,6 +103,6 @@ pub fn Step.names_to_edit(self, world: World) -> List<Name> {
 fn is_forwarding_mail(world: World) -> Bool {
   name = world.fleet.mail.forwards_to else return false
   world.fleet.mail.is_on and Provider.all.all(provider => {
-    routing.plan(world.dns, world.fleet, provider, name).ending == :reached(:new_mail)
+    routing.route_for(world.dns, world.fleet, provider, name).ending == :reached(:new_mail)
   })
 }

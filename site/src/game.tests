@@ -36,7 +36,7 @@ fn Game.troubles(self) -> List<(Service, Fault)> {
 fn Game.finish(edit self) -> List<Goal> {
   @run_until(@scenario.lease_ends_at - 1)
   for service in Service.all { _ = @make(:retire(service)) }
-  _ = @step()
+  _ = @play_minute()
   Goal.all.filter(goal => not goal.is_met(@world))
 }
 

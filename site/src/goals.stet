@@ -94,7 +94,7 @@ pub fn names_moved(world: World) -> Int {
 
 fn has_moved(dns: Dns, fleet: Fleet, name: Name) -> Bool {
   Provider.all.all(provider => {
-    route = routing.plan(dns, fleet, provider, name)
+    route = routing.route_for(dns, fleet, provider, name)
     route.ending == :reached(cast.new_server(name.service)) and route.onward is none
   })
 }
@@ -111,7 +111,7 @@ proof fn all_have_moved(dns: Dns, alike: Dns, fleet: Fleet) {
   prove every name: Name {
     every provider: Provider {
       server = cast.new_server(name.service)
-      route = routing.plan(dns, fleet, provider, name)
+      route = routing.route_for(dns, fleet, provider, name)
       (route.ending == :reached(server) and route.onward is none)
         == (dns.now >= fleet.moving_day and lookup.leads_to(alike, provider, name, server))
     }

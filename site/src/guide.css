@@ -16,7 +16,7 @@ ol .current { padding-block: 0.4rem 0.5rem; border-radius: 0.5rem; background: c
 .current strong { font-weight: 700; }
 .current p { font-size: 0.85rem; line-height: 1.35; }
 
-.step-buttons { display: flex; flex-wrap: wrap; gap: 0.3rem; margin-top: 0.35rem; }
-.step-buttons:not(:has(button)) { display: none; }
-.step-buttons button { border: 1px solid var(--primary); background: var(--card); color: var(--primary-text); }
+.item-buttons { display: flex; flex-wrap: wrap; gap: 0.3rem; margin-top: 0.35rem; }
+.item-buttons:not(:has(button)) { display: none; }
+.item-buttons button { border: 1px solid var(--primary); background: var(--card); color: var(--primary-text); }
 .repair p { flex: 1 0 100%; }

@@ -1,7 +1,7 @@
 // The panel that says what's going on and what to do next.
 import icons { Icon }
 import ./cast
-import ./checklist { Repair, Step }
+import ./checklist { Item, Repair }
 import ./scenario
 import ./session
 import ./survey
@@ -36,7 +36,7 @@ pub view Guide() {
           </div>
         </li>
       }
-      for step in Step.all { <StepLine step={step} is_current={@current == step}/> }
+      for item in Item.all { <ItemLine item={item} is_current={@current == item}/> }
     </ol>
     if session.is_over {
       <button class="primary" on.click={session.open(:report)}>"See the report"</button>
@@ -45,7 +45,7 @@ pub view Guide() {
 }
 
 view RepairLine(repair: Repair) {
-  <div class="repair step-buttons">
+  <div class="repair item-buttons">
     match repair {
       :switch_on(service) => {
         label = cast.old_server(service).label
@@ -64,8 +64,8 @@ view RepairLine(repair: Repair) {
   </div>
 }
 
-view StepLine(step: Step, is_current: Bool) {
-  live is_done = step.is_done(session.game)
+view ItemLine(item: Item, is_current: Bool) {
+  live is_done = item.is_done(session.game)
 
   <li class.done={@is_done} class.current={is_current}>
     <Icon
@@ -81,29 +81,29 @@ view StepLine(step: Step, is_current: Bool) {
     />
     <div>
       if @is_done { <span class="sr-only">"Done: "</span> }
-      <strong>{step.title}</strong>
+      <strong>{item.title}</strong>
       if is_current {
-        <p>{hint(step)}</p>
-        <div class="step-buttons"><StepButtons step={step}/></div>
+        <p>{hint(item)}</p>
+        <div class="item-buttons"><ItemButtons item={item}/></div>
       }
     </div>
   </li>
 }
 
-view StepButtons(step: Step) {
-  for name in step.names_to_edit(session.world) {
+view ItemButtons(item: Item) {
+  for name in item.names_to_edit(session.world) {
     <button class="small" on.click={session.open(:record(name))}>
       <Icon name={icons.pencil}/>"Edit {name.short}"
     </button>
   }
-  if step == :forward {
+  if item == :forward {
     <button class="small" on.click={session.open(:forwarding(:mail))}>
       <Icon name={icons.forward}/>"Set forwarding"
     </button>
   }
 }
 
-table hint(step: Step) -> Str {
+table hint(item: Item) -> Str {
   :shorten => "Make them an hour or less. Copies that are already out keep their old lifetime, so do it early."
   :wait    => "Press Run, and watch the long-lived copies give way to short ones. The clock stops on the day."
   :repoint => "Point each at its new server. Providers will follow only as their copies run out."

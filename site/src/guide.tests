@@ -39,7 +39,7 @@ test "doing just what the guide says makes a clean move" {
   expect tab.is_visible("Nobody noticed a thing")
 }
 
-test "a step that was missed isn't ticked" {
+test "an item that was missed isn't ticked" {
   tab = open_tab("/")
   tab.click("Next event")
   expect tab.texts(css(".guide .done strong")) == ["Wait for moving day"]

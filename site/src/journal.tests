@@ -197,7 +197,7 @@ fn play_noting_losses(edit game: Game, deeds: [(Move, Int)]) -> List<Game> {
   for (move, minutes) in deeds {
     for turn in 0..=minutes {
       before = copy game
-      if turn == 0 { _ = game.make(move) } else { _ = game.step() }
+      if turn == 0 { _ = game.make(move) } else { _ = game.play_minute() }
       if losses(game) > losses(before) { befores.push(before) }
     }
   }

@@ -32,7 +32,7 @@ pub fn of(world: World, service: Service) -> Outlook {
   // Nor while anybody, asking for any name at any provider, would be sent or forwarded there.
   claim every trip: Trip {
     if result is :ready | :retired {
-      not routing.plan(world.dns, world.fleet, trip.provider, trip.name).touches(server)
+      not routing.route_for(world.dns, world.fleet, trip.provider, trip.name).touches(server)
     }
   }
 

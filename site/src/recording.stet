@@ -7,8 +7,12 @@ import ./plan { Step }
 import ./scenario { Scenario }
 import ./world { Move }
 
-// `step` is the plan's step that made the move, unless it was made by hand. `takes_back` is the
-// record whose latest edit the move took back, if that's what it did.
+// One move of a saved game. `step` is the plan's step that made it, and `takes_back` is the record
+// whose latest edit it took back. If neither is set, it was made by hand.
+//
+// When one of them is set, `play` ignores `move`, since a step or a take back has to go through its
+// own rules again. It's still written because the first saves had only `at` and `move`, so the
+// format requires it.
 pub data TimedMove { at: Int, move: Move, step: Step? = none, takes_back: Name? = none }
 
 // `plan` has the steps that are still to come.

@@ -122,7 +122,7 @@ test "rewinding a failure gives the game at the end of the minute before, with i
   for _ in 0..12 {
     expect game.make(:forward(:web, none))
     before = copy game
-    _ = game.step()
+    _ = game.play_minute()
     for position in before.journal.size..game.journal.size {
       if game.journal[position].event is :trouble(_, _) { befores.push((position, copy before)) }
     }

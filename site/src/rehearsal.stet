@@ -32,7 +32,7 @@ pub fn Rehearsal.new(game: Game) -> Rehearsal {
     invariant identical(ending(trial), ending(game))
 
     (waiting, sent) = (trial.world.ledger.waiting_ids(), trial.world.ledger.messages.size)
-    routes = trial.step()
+    routes = trial.play_minute()
     if loss_in(trial.world, waiting, sent, routes) is some(loss) { losses.push(loss) }
 
     // To be ready only as the lease ends is to be too late.

@@ -70,7 +70,7 @@ test "the game goes as it was rehearsed, and a rehearsal stays true as the clock
       expect Rehearsal(game).next_loss(now) == rehearsal.next_loss(now)
     }
 
-    _ = game.step()
+    _ = game.play_minute()
     after = losses_so_far(game)
     match rehearsal.next_loss(now) {
       some(loss) if loss.at == now + 1 => expect if loss.name.service == :web {

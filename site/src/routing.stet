@@ -105,7 +105,7 @@ pub proof fn route_stands(before: Dns, after: Dns, fleet: Fleet, route: Route) {
 }
 
 // The route that someone at this provider would take now. Nothing is remembered.
-pub fn plan(dns: Dns, fleet: Fleet, provider: Provider, name: Name) -> Route {
+pub fn route_for(dns: Dns, fleet: Fleet, provider: Provider, name: Name) -> Route {
   claim result.provider == provider and result.name == name and is_route(dns, fleet, result)
   claim every server: Server {
     if result.touches(server) {
@@ -146,10 +146,10 @@ fn knock_onward(fleet: Fleet, now: Int, chain: Chain, service: Service) -> Endin
 
 // A real trip, after which the provider remembers every link that it used.
 pub fn travel(edit dns: Dns, fleet: Fleet, provider: Provider, name: Name) -> Route {
-  claim result == plan(old dns, fleet, provider, name) and was_taken(dns, fleet, result)
+  claim result == route_for(old dns, fleet, provider, name) and was_taken(dns, fleet, result)
   claim only_refreshes(old dns, dns) and dns.now == old dns.now
 
-  route = plan(dns, fleet, provider, name)
+  route = route_for(dns, fleet, provider, name)
   lookup.remember(edit dns, provider, route.first)
   if route.onward is some(onward) { lookup.remember(edit dns, provider, onward) }
   proof route_stands(old dns, dns, fleet, route)

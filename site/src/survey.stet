@@ -9,7 +9,7 @@ import ./routing { Course, Route }
 pub fn routes(game: Game) -> List<Route> {
   names = Name.all.filter(name => game.scenario.is_in_use(name, game.now()))
   Provider.all.flat_map(provider => {
-    names.map(name => routing.plan(game.world.dns, game.world.fleet, provider, name))
+    names.map(name => routing.route_for(game.world.dns, game.world.fleet, provider, name))
   })
 }
 

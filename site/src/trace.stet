@@ -9,7 +9,7 @@ import ./session
 import ./words
 
 pub view TraceDialog(provider: Provider, name: Name) {
-  live route = routing.plan(session.world.dns, session.world.fleet, provider, name)
+  live route = routing.route_for(session.world.dns, session.world.fleet, provider, name)
 
   <dialog.Dialog aria-label="Route" on.close={session.close()}>
     <h2>"{name.label}, from {provider.label}"</h2>

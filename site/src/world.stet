@@ -63,7 +63,7 @@ pub fn World.holds_mail(self, service: Service) -> Bool { service == :mail and @
 // provider, would be sent or forwarded.
 pub proof fn nobody_reaches_a_ready_server(world: World, service: Service, trip: Trip) {
   claim if world.is_ready(service) {
-    not routing.plan(world.dns, world.fleet, trip.provider, trip.name)
+    not routing.route_for(world.dns, world.fleet, trip.provider, trip.name)
       .touches(cast.old_server(service))
   }
 }

@@ -4,7 +4,7 @@ part of game
 
 // Lets a minute pass, unless the lease has ended: first its traffic, and then the plan's steps.
 // Returns the routes that were taken in it.
-pub fn Game.step(edit self) -> List<Route> {
+pub fn Game.play_minute(edit self) -> List<Route> {
   spec is_running = old @world.dns.now < old @scenario.lease_ends_at
   claim @world.dns.now == old @world.dns.now + if is_running { 1 } else { 0 }
   claim is_running or identical(self, old self)
@@ -38,7 +38,7 @@ pub fn Game.step(edit self) -> List<Route> {
 
   if @is_over() { return [] }
   due = @plan.take_due(@now() + 1)
-  routes = @pass_minute()
+  routes = @play_traffic()
   spec arrived = self
   @carry_out_all(due)
   spec changed = self
@@ -61,7 +61,7 @@ pub fn Game.step(edit self) -> List<Route> {
 }
 
 // The minute's traffic, and what the journal has to say of it.
-fn Game.pass_minute(edit self) -> List<Route> {
+fn Game.play_traffic(edit self) -> List<Route> {
   proved require every timed in @plan.timed { timed.at != @world.dns.now + 1 }
   claim identical(@plan, old @plan) and @scenario == old @scenario
 

@@ -24,7 +24,7 @@ pub fn Game.run_for(edit self, minutes: Int) -> List<Route> {
   for _ in 0..minutes {
     invariant @journal.size == entries and identical(ending(self), ending(old self))
 
-    routes.append(@step())
+    routes.append(@play_minute())
     if @journal.size > entries or @is_over() { break }
   }
 
@@ -38,7 +38,7 @@ pub fn Game.run_until(edit self, minute: Int) {
     invariant keeps_journal_true(old self, self) and identical(ending(self), ending(old self))
 
     spec before = self
-    _ = @step()
+    _ = @play_minute()
     proof journal_stays_true(old self, before, self)
   }
 }

@@ -151,13 +151,13 @@ pub spec fn ending(game: Game) -> Game {
 }
 
 spec fn after_minutes(game: Game, minutes: Int) -> Game {
-  if minutes <= 0 { game } else { after_minutes(stepped(game), minutes - 1) }
+  if minutes <= 0 { game } else { after_minutes(a_minute_later(game), minutes - 1) }
 }
 
 // A claim can't call a function that edits, so these three do that to a copy.
-fn stepped(game: Game) -> Game {
+fn a_minute_later(game: Game) -> Game {
   var next = copy game
-  _ = next.step()
+  _ = next.play_minute()
   next
 }
 
@@ -170,6 +170,6 @@ fn moved(world: World, move: Move) -> World {
 fn after_traffic(game: Game) -> Game {
   var next = copy game
   _ = next.plan.take_due(next.now() + 1)
-  _ = next.pass_minute()
+  _ = next.play_traffic()
   next
 }

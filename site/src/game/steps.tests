@@ -40,7 +40,7 @@ test "a retirement is made as the clock arrives, and never in the minute that th
   game.remove_step(:retire(:web))
   game.run_until(added_at)
   expect game.plan_step(:retire(:web)) and game.world.fleet.web.is_on
-  _ = game.step()
+  _ = game.play_minute()
   expect game.world.fleet.web.is_on == game.is_over()
   expect game.plan.retires(:web) == game.is_over()
 }
@@ -81,7 +81,7 @@ test "a plan plays the same game as someone who follows it by hand" (
   var left = game.plan.timed.map(timed => (timed.at, timed.change.move()))
   var retiring: List<Service> = [:web, :mail]
   while by_hand.now() < 2 * day {
-    _ = by_hand.step()
+    _ = by_hand.play_minute()
     now = by_hand.now()
     for (at, move) in left {
       if at == now { expect by_hand.make(move) }

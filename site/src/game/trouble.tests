@@ -5,7 +5,7 @@ test "the journal tells of held mail that bounces, in a minute when no new trip 
   game.repoint()
   game.run_until(game.now() + 2 * hour + 9)
   expect game.make(:forward(:mail, :mail_tallow))
-  expect game.step().all(route => route.ending is :reached(_))
+  expect game.play_minute().all(route => route.ending is :reached(_))
   expect game.world.ledger.bounced == 21
   expect game.journal.last()?.event is some(:trouble(Trip { name: :mail_tallow, .. }, :circle))
 }
