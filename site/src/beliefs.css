@@ -38,7 +38,7 @@ button span { display: flex; align-items: center; justify-content: space-between
 .record:hover { border-color: var(--primary); color: var(--primary-text); }
 
 .belief { color: var(--tone-text); border-color: transparent; background-color: color-mix(in srgb, var(--tone) 7%, var(--card)); }
-.belief.held { background-color: color-mix(in srgb, var(--tone) 15%, var(--card)); }
+.belief.has-copy { background-color: color-mix(in srgb, var(--tone) 15%, var(--card)); }
 .belief.outdated, .belief:hover { border-color: var(--tone); }
 .belief.unused { --tone: var(--input); --tone-text: var(--muted-foreground); }
 .belief.unused span { font-weight: 400; }

@@ -4,7 +4,7 @@ import icons { Icon }
 import extra/data_table
 import ./cast { Name, Provider }
 import ./clock
-import ./dns { Answer }
+import ./dns { Copy }
 import ./routing
 import ./session
 import ./words
@@ -63,7 +63,7 @@ view OwnRecord(name: Name) {
 }
 
 view Belief(provider: Provider, name: Name) {
-  live held = session.world.dns.held(provider, name)
+  live its_copy = session.world.dns.copy_at(provider, name)
   live target = session.world.dns.belief(provider, name)
   live is_outdated = @target != session.world.dns.record(name).target
   live is_in_use = session.game.scenario.is_in_use(name, session.now)
@@ -71,18 +71,18 @@ view Belief(provider: Provider, name: Name) {
 
   <button
     class="plain belief {if @is_in_use { words.tone(@course) } else { "unused" }}"
-    class.held={@held is not none}
+    class.has-copy={@its_copy is not none}
     class.outdated={@is_outdated}
-    class.overstaying={@held is some(answer) and session.now >= answer.expires_at}
+    class.overstaying={@its_copy is some(it) and session.now >= it.expires_at}
     aria-label="{provider.label} on {name.label}: {words.target(@target)}"
     on.click={session.open(:trace(provider, name))}
   >
     <span>
       {words.short_target(@target)} if @is_outdated { <Icon name={icons.history}/> }
     </span>
-    if @held is some(answer) {
-      <small>{time_left(answer, session.now)}</small>
-      <i style.width="{percent_left(answer, session.now)}%"></i>
+    if @its_copy is some(it) {
+      <small>{time_left(it, session.now)}</small>
+      <i style.width="{percent_left(it, session.now)}%"></i>
     } else {
       <small>
         if @is_in_use { "asks afresh" } else { "not announced" }
@@ -91,11 +91,11 @@ view Belief(provider: Provider, name: Name) {
   </button>
 }
 
-fn time_left(answer: Answer, now: Int) -> Text {
-  if now < answer.expires_at { return "expires in {clock.span(answer.expires_at - now)}" }
-  "overstays {clock.span(answer.forgotten_at - now)}"
+fn time_left(it: Copy, now: Int) -> Text {
+  if now < it.expires_at { return "expires in {clock.span(it.expires_at - now)}" }
+  "overstays {clock.span(it.forgotten_at - now)}"
 }
 
-fn percent_left(answer: Answer, now: Int) -> Int {
-  100 * (answer.forgotten_at - now) / (answer.forgotten_at - answer.given_at)
+fn percent_left(it: Copy, now: Int) -> Int {
+  100 * (it.forgotten_at - now) / (it.forgotten_at - it.given_at)
 }

@@ -48,7 +48,7 @@ test "the clock waits while a dialog is open, and goes on afterward" {
   expect clock_on(tab) != "Mon 09:00"
 }
 
-test "an overstay begins in the very minute that the answer expires" {
+test "an overstay begins in the very minute that the copy expires" {
   tab = open_saved(Recording { scenario: :by_the_book, now: 11 * 60 + 40 })
   expect tab.texts(css(".overstaying[aria-label='{molasses}'] small")) == ["overstays 6h"]
   expect tab.texts(css(".card-web li")) == ["1 record", "4 unexpired", "2 overstaying"]

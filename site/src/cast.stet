@@ -34,7 +34,7 @@ pub table Name | label: Str            | short: Str    | service: Service | is_o
   mail_lumen   | "mail.lumen.example"  | "mail.lumen"  | :mail            | false
 }
 
-// A provider's overstay is how many minutes it goes on using an answer that has expired.
+// A provider's overstay is how many minutes it goes on using a copy that has expired.
 pub table Provider | label: Str  | overstay: u16 {
   northline        | "Northline" | 0
   kestrel          | "Kestrel"   | 0

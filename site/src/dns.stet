@@ -13,80 +13,86 @@ pub data Record { target: Target, lifetime: Lifetime }
 // There's a record for each name, in the order of `Name.all`.
 pub type Zone = [Record; 6]
 
-// A record as it was when a provider asked for it.
-pub data Answer { target: Target, given_at: Int, expires_at: Int, forgotten_at: Int }
-  where given_at < expires_at <= forgotten_at
+// A name's record as it was when a provider asked for it. The provider goes on using it after it
+// expires, for the length of its overstay. `copy` is a keyword, so one is usually named `it`.
+pub data Copy {
+  provider: Provider,
+  name: Name,
+  target: Target,
+  given_at: Int,
+  expires_at: Int,
+  forgotten_at: Int,
+} where given_at < expires_at <= forgotten_at
 
-pub data Memory { provider: Provider, name: Name, answer: Answer }
+pub type Dns { pub readonly now: Int, zone: Zone, copies: Map<(Provider, Name), Copy> }
+  claim every key, it in @copies { key == (it.provider, it.name) }
+  // Whatever is done, a provider holds on to a copy, unchanged, until its time is up.
+  claim every method { keeps_copies(old self, self) }
 
-pub type Dns { pub readonly now: Int, zone: Zone, answers: Map<(Provider, Name), Answer> }
-  // Whatever is done, a provider holds on to an answer, unchanged, until its time is up.
-  claim every method { keeps_answers(old self, self) }
-
-pub spec fn keeps_answers(before: Dns, after: Dns) -> Bool {
+pub spec fn keeps_copies(before: Dns, after: Dns) -> Bool {
   after.now >= before.now and every provider: Provider {
     every name: Name {
-      if before.held(provider, name) is some(answer) and after.now < answer.forgotten_at {
-        after.held(provider, name) == answer
+      if before.copy_at(provider, name) is some(it) and after.now < it.forgotten_at {
+        after.copy_at(provider, name) == it
       }
     }
   }
 }
 
-// What traffic can do: the records and the held answers stay as they were, and any other answer
+// What traffic can do: the records and the copies in use stay as they were, and any other copy
 // has only just been given.
 pub spec fn only_refreshes(before: Dns, after: Dns) -> Bool {
-  keeps_answers(before, after) and after.zone == before.zone and every provider: Provider {
+  keeps_copies(before, after) and after.zone == before.zone and every provider: Provider {
     every name: Name {
-      if after.held(provider, name) is some(answer) {
-        before.held(provider, name) == answer or is_new(after, provider, name, answer)
+      if after.copy_at(provider, name) is some(it) {
+        before.copy_at(provider, name) == it or is_new(after, provider, name, it)
       }
     }
   }
 }
 
-// A new answer is the record as it stands. It lasts for the lifetime that the record states, and
+// A new copy is the record as it stands. It lasts for the lifetime that the record states, and
 // then for the provider's overstay.
-spec fn is_new(dns: Dns, provider: Provider, name: Name, answer: Answer) -> Bool {
-  answer.target == dns.record(name).target
-    and answer.given_at == dns.now
-    and answer.expires_at == dns.now + dns.record(name).lifetime
-    and answer.forgotten_at == answer.expires_at + provider.overstay
+spec fn is_new(dns: Dns, provider: Provider, name: Name, it: Copy) -> Bool {
+  it.target == dns.record(name).target
+    and it.given_at == dns.now
+    and it.expires_at == dns.now + dns.record(name).lifetime
+    and it.forgotten_at == it.expires_at + provider.overstay
 }
 
-pub fn Dns.new(zone: Zone, now: Int) -> Dns { Dns { now, zone, answers: Map() } }
+pub fn Dns.new(zone: Zone, now: Int) -> Dns { Dns { now, zone, copies: Map() } }
 
 // The same records, as they look to someone who remembers nothing.
 pub fn Dns.without_copies(self) -> Dns { Dns(@zone, @now) }
 
 pub fn Dns.record(self, name: Name) -> Record { @zone[Int(name)] }
 
-// The answer that the provider is still using for this name, if it has one.
-pub fn Dns.held(self, provider: Provider, name: Name) -> Answer? {
-  claim if result is some(answer) { @now < answer.forgotten_at }
+// The copy that the provider is still using for this name, if it has one.
+pub fn Dns.copy_at(self, provider: Provider, name: Name) -> Copy? {
+  claim if result is some(it) {
+    it.provider == provider and it.name == name and @now < it.forgotten_at
+  }
 
-  answer = try @answers.get((provider, name))
-  if @now < answer.forgotten_at { answer } else { none }
+  it = try @copies.get((provider, name))
+  if @now < it.forgotten_at { it } else { none }
 }
 
-// Every answer that some provider is still using, whether or not it has expired.
-pub fn Dns.memories(self) -> List<Memory> {
-  claim every memory in result { @held(memory.provider, memory.name) == memory.answer }
+// Every copy that some provider is still using, whether or not it has expired.
+pub fn Dns.copies_in_use(self) -> List<Copy> {
+  claim every it in result { @copy_at(it.provider, it.name) == it }
   claim every provider: Provider {
     every name: Name {
-      if @held(provider, name) is some(answer) { result.has(Memory { provider, name, answer }) }
+      if @copy_at(provider, name) is some(it) { result.has(it) }
     }
   }
 
-  var found = List<Memory>()
-  for (provider, name), answer in @answers {
-    invariant every key, seen in @answers {
-      if not _rest.has(key) and @now < seen.forgotten_at {
-        found.has(Memory { provider: key.0, name: key.1, answer: seen })
-      }
+  var found = List<Copy>()
+  for _, it in @copies {
+    invariant every key, seen in @copies {
+      if not _rest.has(key) and @now < seen.forgotten_at { found.has(seen) }
     }
 
-    if @now < answer.forgotten_at { found.push(Memory { provider, name, answer }) }
+    if @now < it.forgotten_at { found.push(it) }
   }
 
   found
@@ -94,20 +100,20 @@ pub fn Dns.memories(self) -> List<Memory> {
 
 // What the provider would say if it were asked now.
 pub fn Dns.belief(self, provider: Provider, name: Name) -> Target {
-  // While it holds an answer, the record makes no difference.
-  claim if @held(provider, name) is some(answer) { result == answer.target }
-  claim if @held(provider, name) is none { result == @record(name).target }
+  // While it holds a copy, the record makes no difference.
+  claim if @copy_at(provider, name) is some(it) { result == it.target }
+  claim if @copy_at(provider, name) is none { result == @record(name).target }
 
-  @held(provider, name)?.target else @record(name).target
+  @copy_at(provider, name)?.target else @record(name).target
 }
 
 pub fn Dns.set_record(edit self, name: Name, record: Record) {
   claim @record(name) == record and @now == old @now
   claim every other: Name { other == name or @record(other) == old @record(other) }
 
-  // No edit reaches an answer that has been handed out, and that includes a shorter lifetime.
+  // No edit reaches a copy that has been handed out, and that includes a shorter lifetime.
   claim every provider: Provider {
-    every asked: Name { @held(provider, asked) == old @held(provider, asked) }
+    every asked: Name { @copy_at(provider, asked) == old @copy_at(provider, asked) }
   }
 
   @zone[Int(name)] = record
@@ -119,16 +125,18 @@ pub fn Dns.tick(edit self) {
   @now += 1
 }
 
-// Has the provider fetch the record, unless it holds an answer already.
+// Has the provider fetch the record, unless it holds a copy already.
 pub fn Dns.ask(edit self, provider: Provider, name: Name) {
-  claim if old @held(provider, name) is none {
-    @held(provider, name) is some(answer) and is_new(self, provider, name, answer)
+  claim if old @copy_at(provider, name) is none {
+    @copy_at(provider, name) is some(it) and is_new(self, provider, name, it)
   }
 
-  if @held(provider, name) is not none { return }
+  if @copy_at(provider, name) is not none { return }
   record = @record(name)
   expires_at = @now + record.lifetime
-  @answers[(provider, name)] = Answer {
+  @copies[(provider, name)] = Copy {
+    provider,
+    name,
     target: record.target,
     given_at: @now,
     expires_at,

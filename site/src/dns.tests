@@ -1,7 +1,7 @@
 import ./clock { hour }
 import ./helpers { pass, sample_dns }
 
-test "a shorter lifetime doesn't shorten an answer that was handed out" {
+test "a shorter lifetime doesn't shorten a copy that was handed out" {
   var dns = sample_dns()
   dns.ask(:northline, :tallow)
   dns.set_record(:tallow, Record { target: :server(:new_web), lifetime: 5 })
@@ -11,12 +11,12 @@ test "a shorter lifetime doesn't shorten an answer that was handed out" {
   expect dns.belief(:kestrel, :tallow) == :server(:new_web)
 
   dns.tick()
-  expect dns.held(:northline, :tallow) is none
+  expect dns.copy_at(:northline, :tallow) is none
   dns.ask(:northline, :tallow)
-  expect dns.held(:northline, :tallow)?.expires_at == day + 5
+  expect dns.copy_at(:northline, :tallow)?.expires_at == day + 5
 }
 
-test "a provider that overstays goes on using an expired answer" {
+test "a provider that overstays goes on using an expired copy" {
   var dns = sample_dns()
   dns.ask(:molasses, :tallow)
   dns.set_record(:tallow, Record { target: :server(:new_web), lifetime: day })

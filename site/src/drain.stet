@@ -1,9 +1,9 @@
 // How long the outside world can go on being led to a server.
 //
-// However many aliases and forwards a trip goes through, its last link is an answer that names the
-// server itself. So those are the only answers and records that have to be watched.
+// However many aliases and forwards a trip goes through, its last link is a copy or a record that
+// names the server itself. So those are the only ones that have to be watched.
 import ./cast { Name, Provider, Server }
-import ./dns { Dns, Memory }
+import ./dns { Copy, Dns }
 import ./lookup
 
 // The records that are still handing out the server's address.
@@ -11,12 +11,12 @@ pub fn records_naming(dns: Dns, server: Server) -> List<Name> {
   Name.all.filter(name => dns.record(name).target == :server(server))
 }
 
-// The answers that name the server and are still in use, whether or not they've expired.
-pub fn stragglers(dns: Dns, server: Server) -> List<Memory> {
-  dns.memories().filter(memory => memory.answer.target == :server(server))
+// The copies that name the server and are still in use, whether or not they've expired.
+pub fn copies_naming(dns: Dns, server: Server) -> List<Copy> {
+  dns.copies_in_use().filter(it => it.target == :server(server))
 }
 
-// When the last answer that names the server will be forgotten, which is now if there's none.
+// When the last copy that names the server will be forgotten, which is now if there's none.
 pub fn last_forgotten_at(dns: Dns, server: Server) -> Int {
   // It's never too early.
   claim result >= dns.now and are_forgotten_by(dns, server, result)
@@ -24,20 +24,20 @@ pub fn last_forgotten_at(dns: Dns, server: Server) -> Int {
   // It's never too late either, since someone holds on right up to that minute.
   claim result == dns.now or any provider: Provider {
     any name: Name {
-      dns.held(provider, name) is some(answer)
-        and answer.target == :server(server)
-        and answer.forgotten_at == result
+      dns.copy_at(provider, name) is some(it)
+        and it.target == :server(server)
+        and it.forgotten_at == result
     }
   }
 
-  stragglers(dns, server).map(straggler => straggler.answer.forgotten_at).max() else dns.now
+  copies_naming(dns, server).map(it => it.forgotten_at).max() else dns.now
 }
 
 spec fn are_forgotten_by(dns: Dns, server: Server, minute: Int) -> Bool {
   every provider: Provider {
     every name: Name {
-      if dns.held(provider, name) is some(answer) and answer.target == :server(server) {
-        answer.forgotten_at <= minute
+      if dns.copy_at(provider, name) is some(it) and it.target == :server(server) {
+        it.forgotten_at <= minute
       }
     }
   }

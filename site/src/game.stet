@@ -51,7 +51,7 @@ pub type Game {
     if entry.event is :took_back(taken) { taken.position < @journal.size }
   }
   // However a game is played, it never cuts a copy short or rewrites the ledger.
-  claim every method { dns.keeps_answers((old self).world.dns, @world.dns) }
+  claim every method { dns.keeps_copies((old self).world.dns, @world.dns) }
   claim every method { ledger.keeps_history((old self).world.ledger, @world.ledger) }
   claim every method { keeps_journal_true(old self, self) }
 

@@ -71,7 +71,7 @@ pub fn figures(world: World) -> Figures {
 spec fn has_run_out(today: Dns, later: Dns) -> Bool {
   every name: Name {
     later.record(name) == today.record(name)
-      and every provider: Provider { later.held(provider, name) is none }
+      and every provider: Provider { later.copy_at(provider, name) is none }
   }
 }
 

@@ -1,5 +1,5 @@
 // Following a name through its aliases. A provider remembers each link of the chain separately, so
-// a chain can mix old answers with new ones.
+// a chain can mix old copies with new ones.
 import ./cast { Name, Provider, Server }
 import ./dns { Dns, only_refreshes }
 
@@ -83,7 +83,7 @@ pub proof fn chain_stands(before: Dns, after: Dns, provider: Provider, start: Na
 }
 
 pub spec fn is_remembered(dns: Dns, provider: Provider, chain: Chain) -> Bool {
-  every name in chain.names { dns.held(provider, name) is not none }
+  every name in chain.names { dns.copy_at(provider, name) is not none }
 }
 
 // Has the provider remember every link of a chain that it has just followed.
@@ -95,7 +95,7 @@ pub fn remember(edit dns: Dns, provider: Provider, chain: Chain) {
   claim every other: Provider {
     every name: Name {
       (other == provider and chain.names.has(name))
-        or dns.held(other, name) == old dns.held(other, name)
+        or dns.copy_at(other, name) == old dns.copy_at(other, name)
     }
   }
 

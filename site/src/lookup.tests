@@ -13,7 +13,7 @@ test "a fresh alias can lead to an old address" {
   expect look_up(edit dns, :harbor, :www_tallow) == :server(:old_web)
   dns.set_record(:tallow, Record { target: :server(:new_web), lifetime: hour })
   pass(edit dns, 2 * hour)
-  expect dns.held(:harbor, :www_tallow) is none
+  expect dns.copy_at(:harbor, :www_tallow) is none
   expect follow(dns, :harbor, :www_tallow)
     == Chain { names: [:www_tallow, :tallow], destination: :server(:old_web) }
 }

@@ -23,8 +23,8 @@ pub fn of(world: World, service: Service) -> Outlook {
   // A server is never marked ready while an unexpired answer leads to it.
   claim every provider: Provider {
     every name: Name {
-      if result is :ready | :retired and world.dns.held(provider, name) is some(answer) {
-        answer.target != :server(server)
+      if result is :ready | :retired and world.dns.copy_at(provider, name) is some(it) {
+        it.target != :server(server)
       }
     }
   }
@@ -81,7 +81,8 @@ pub fn of(world: World, service: Service) -> Outlook {
 // It's the same minute and the same copies are out, but no record names the server any more.
 spec fn is_repointed(before: Dns, after: Dns, server: Server) -> Bool {
   after.now == before.now and every name: Name {
-    after.record(name).target != :server(server)
-      and every provider: Provider { after.held(provider, name) == before.held(provider, name) }
+    after.record(name).target != :server(server) and every provider: Provider {
+      after.copy_at(provider, name) == before.copy_at(provider, name)
+    }
   }
 }

@@ -78,10 +78,10 @@ fn targets(name: Name) -> List<Target> {
 }
 
 fn copies_out(dns: Dns, name: Name) -> Text {
-  copies = dns.memories().filter(memory => memory.name == name)
-  last = copies.max_by(memory => memory.answer.forgotten_at)
+  copies = dns.copies_in_use().filter(it => it.name == name)
+  last = copies.max_by(it => it.forgotten_at)
     else return "No provider remembers this name, so a change reaches everyone at once."
   holders = copies.size.with_noun("provider holds", "providers hold")
-  until = clock.moment(last.answer.forgotten_at)
+  until = clock.moment(last.forgotten_at)
   "{holders} a copy that no edit can reach. The last to let go is {last.provider.label}, at {until}."
 }

@@ -17,7 +17,7 @@ test "repointing a name leaves everyone outdated, until each asks again" {
   edit_record(tab, "tallow.example", ["New web"])
   expect tab.count(css(".outdated")) == 6
 
-  // Only Northline's answer, which had 7h 10m left, and Thrifty's, with 4h 40m, are gone by 17:00.
+  // Only Northline's copy, which had 7h 10m left, and Thrifty's, with 4h 40m, are gone by 17:00.
   jump_to(tab, 17 * hour)
   expect tab.count(css(".outdated")) == 4
   expect tab.count(css(`.belief.tone-failed[aria-label^="Northline"]`)) == 2

@@ -16,7 +16,7 @@ test "a forwarded trip is looked up again, and both lookups are remembered" {
   var dns = sample_dns()
   route = travel(edit dns, forwarding, :harbor, :www_tallow)
   expect route.ending == :reached(:new_web) and route.touches(:old_web)
-  expect dns.memories().map(it => it.name) == [:www_tallow, :tallow, :www_lumen, :lumen]
+  expect dns.copies_in_use().map(it => it.name) == [:www_tallow, :tallow, :www_lumen, :lumen]
   expect route_for(dns, forwarding, :harbor, :mail_tallow).ending == :reached(:old_mail)
 }
 

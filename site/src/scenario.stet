@@ -66,7 +66,7 @@ pub fn Scenario.is_in_use(self, name: Name, minute: Int) -> Bool {
   name.is_old or minute >= @announced_at
 }
 
-// The world at the start, where each provider is partway through an answer for each name in use.
+// The world at the start, where each provider is partway through a copy for each name in use.
 pub fn Scenario.opening(self) -> World {
   claim every name: Name { result.dns.record(name) == @zone()[Int(name)] }
 

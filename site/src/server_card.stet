@@ -101,12 +101,12 @@ fn lateness(minute: Int) -> Text {
 
 view Blockers(service: Service) {
   live records = drain.records_naming(session.world.dns, cast.old_server(service)).size
-  live answers = drain.stragglers(session.world.dns, cast.old_server(service))
-  live overstaying = @answers.count(memory => session.now >= memory.answer.expires_at)
+  live copies = drain.copies_naming(session.world.dns, cast.old_server(service))
+  live overstaying = @copies.count(it => session.now >= it.expires_at)
 
   <ul class="blockers">
     <Blocker count={@records} label={if @records == 1 { "record" } else { "records" }}/>
-    <Blocker count={@answers.size - @overstaying} label="unexpired"/>
+    <Blocker count={@copies.size - @overstaying} label="unexpired"/>
     <Blocker count={@overstaying} label="overstaying"/>
     if service == :mail {
       <Blocker count={session.world.ledger.kept()} label="mail held"/>

@@ -14,10 +14,10 @@ fn web_card(tab: BrowserTab) -> List<Text> {
 
 fn mail_card(tab: BrowserTab) -> List<Text> { tab.texts(css(".card-mail :is(.headline, .detail)")) }
 
-test "the countdown follows the last answer, and shortening the lifetime doesn't move it" {
+test "the countdown follows the last copy, and shortening the lifetime doesn't move it" {
   tab = open_tab("/")
 
-  // Harbor's answer is the last to go, on Tuesday at 07:20.
+  // Harbor's copy is the last to go, on Tuesday at 07:20.
   at_first: List<Text> = [
     "Still needed",
     "If you repoint now, the last copy goes in 22h 20m.",
@@ -29,7 +29,7 @@ test "the countdown follows the last answer, and shortening the lifetime doesn't
   edit_record(tab, "tallow.example", ["5m"])
   expect web_card(tab) == at_first
 
-  // By noon, the answers at Thrifty and Molasses have expired, and both still use them.
+  // By noon, the copies at Thrifty and Molasses have expired, and both still use them.
   edit_record(tab, "tallow.example", ["New web"])
   for _ in 0..3 { tab.click("+1 hour") }
   expect web_card(tab) == [

@@ -35,15 +35,15 @@ view Links(provider: Provider, chain: Chain) {
 }
 
 fn provenance(dns: Dns, provider: Provider, name: Name) -> Text {
-  answer = dns.held(provider, name) else return "Not remembered, so it comes from your record."
-  tense = if dns.now < answer.expires_at { "expires" } else { "expired" }
-  var text = "Remembered since {moment(answer.given_at)}, {tense} {moment(answer.expires_at)}"
-  if answer.forgotten_at > answer.expires_at {
-    text += ", but used until {moment(answer.forgotten_at)}"
+  found = dns.copy_at(provider, name) else return "Not remembered, so it comes from your record."
+  tense = if dns.now < found.expires_at { "expires" } else { "expired" }
+  var text = "Remembered since {moment(found.given_at)}, {tense} {moment(found.expires_at)}"
+  if found.forgotten_at > found.expires_at {
+    text += ", but used until {moment(found.forgotten_at)}"
   }
 
   current = dns.record(name).target
-  if current == answer.target {
+  if current == found.target {
     "{text}."
   } else {
     "{text}. Your record now says: {words.target(current)}."

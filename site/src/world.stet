@@ -32,7 +32,7 @@ pub type World {
   }
   claim every message in @ledger.messages { message.to.service == :mail }
   // These cover any method that's added later, too.
-  claim every method { dns.keeps_answers((old self).dns, @dns) }
+  claim every method { dns.keeps_copies((old self).dns, @dns) }
   claim every method { ledger.keeps_history((old self).ledger, @ledger) }
 
 pub fn World.new(take dns: Dns, moving_day: Int) -> World {
@@ -41,10 +41,10 @@ pub fn World.new(take dns: Dns, moving_day: Int) -> World {
 
 pub fn World.now(self) -> Int { @dns.now }
 
-// No record and no remembered answer names the service's old server, and it holds no mail.
+// No record and no copy names the service's old server, and it holds no mail.
 pub spec fn World.can_spare(self, service: Service) -> Bool { @can_spare_by(service, @dns.now) }
 
-// The same, but for any answers that will be forgotten by this minute.
+// The same, but for any copies that will be forgotten by this minute.
 spec fn World.can_spare_by(self, service: Service, minute: Int) -> Bool {
   holds_mail = service == :mail and @ledger.messages.any(message => message.fate == :kept)
   drain.is_drained_by(@dns, cast.old_server(service), minute) and not holds_mail
@@ -100,9 +100,11 @@ pub fn World.apply(edit self, move: Move) -> Bool {
   claim result == not (move is :retire(service) and not (old self).is_ready(service))
   claim result or identical(self, old self)
 
-  // Nothing that the administrator does reaches an answer that has been handed out.
+  // Nothing that the administrator does reaches a copy that has been handed out.
   claim every provider: Provider {
-    every name: Name { @dns.held(provider, name) == old @dns.held(provider, name) }
+    every name: Name {
+      @dns.copy_at(provider, name) == old @dns.copy_at(provider, name)
+    }
   }
 
   // A move does what it says, and nothing else.

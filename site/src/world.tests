@@ -145,6 +145,6 @@ test "each kept message is passed on by what its own provider believes" {
   expect world.apply(:forward(:mail, :mail_lumen))
   world.idle(post.retry_interval)
   expect world.fates() == [:delivered, :bounced(:no_such_name), :bounced(:no_such_name)]
-  expect Provider.all.filter(it => world.dns.held(it, :mail_lumen) is not none)
+  expect Provider.all.filter(it => world.dns.copy_at(it, :mail_lumen) is not none)
     == [:harbor, :campus]
 }

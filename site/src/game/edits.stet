@@ -45,7 +45,7 @@ pub fn Game.take_back(edit self, name: Name) -> Bool {
   claim @world.visitors == old @world.visitors
   claim every provider: Provider {
     every asked: Name {
-      @world.dns.held(provider, asked) == old @world.dns.held(provider, asked)
+      @world.dns.copy_at(provider, asked) == old @world.dns.copy_at(provider, asked)
     }
   }
 

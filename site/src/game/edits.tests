@@ -54,7 +54,7 @@ test "taking back leaves the copies and the losses of the time that the edit sto
   game.run_until(18 * hour)
   before = copy game.world
   expect before.visitors.lost > 0 and game.take_back(:tallow)
-  expect game.world.dns.memories() == before.dns.memories()
+  expect game.world.dns.copies_in_use() == before.dns.copies_in_use()
   expect game.world.visitors == before.visitors
 
   // The copies go on losing visitors, which is news after a move.
