@@ -112,11 +112,11 @@ test "the journal calls a mail server ready only once its mail has gone, forward
   game.point(:mail_tallow, :server(:new_mail), hour)
   expect game.make(:forward(:mail, :www_lumen))
   game.run_until(game.now() + 7 * hour)
-  expect game.world.ledger.kept() > 0 and game.milestones() == [:drained(:mail)]
+  expect game.world.ledger.held() > 0 and game.milestones() == [:drained(:mail)]
 
   expect game.make(:forward(:mail, :mail_lumen))
   game.run_until(game.now() + 10)
-  expect game.world.ledger.kept() == 0 and game.milestones() == [:drained(:mail), :ready(:mail)]
+  expect game.world.ledger.held() == 0 and game.milestones() == [:drained(:mail), :ready(:mail)]
 }
 
 test "a server whose plug was pulled too soon doesn't count as retired" {

@@ -9,8 +9,8 @@ pub table Fault | label: Str {
   switched_off  | "was on the old server when it was switched off"
 }
 
-// A message that's `retrying` is still with its sender, and one that's `kept` is on the old server.
-pub type Fate = retrying | kept | delivered | bounced(Fault)
+// A message that's `retrying` is still with its sender, and one that's `held` is on the old server.
+pub type Fate = retrying | held | delivered | bounced(Fault)
 
 pub table Status | label: Str {
   delivered      | "Delivered"
@@ -20,7 +20,7 @@ pub table Status | label: Str {
 
 pub table status_of(fate: Fate) -> Status {
   :delivered         => :delivered
-  :retrying or :kept => :waiting
+  :retrying or :held => :waiting
   :bounced(_)        => :bounced
 }
 
@@ -36,7 +36,7 @@ pub type Ledger {
   // Every message is counted once, and under the right heading.
   claim @delivered + @waiting + @bounced == @messages.size
   claim @delivered == @messages.count(message => message.fate == :delivered)
-  claim @waiting == @messages.count(message => message.fate is :retrying | :kept)
+  claim @waiting == @messages.count(message => message.fate is :retrying | :held)
   claim @bounced == @messages.count(message => message.fate is :bounced(_))
   claim every method { keeps_history(old self, self) }
 
@@ -44,7 +44,7 @@ pub type Ledger {
 pub spec fn keeps_history(before: Ledger, after: Ledger) -> Bool {
   after.messages.size >= before.messages.size and every id in 0..before.messages.size {
     (was, now) = (before.messages[id], after.messages[id])
-    now == Message { ..was, fate: now.fate } and (was.fate is :retrying | :kept or now == was)
+    now == Message { ..was, fate: now.fate } and (was.fate is :retrying | :held or now == was)
   }
 }
 
@@ -78,7 +78,7 @@ pub fn Ledger.update(edit self, id: Size, fate: Fate) {
 
 pub fn Ledger.waiting_ids(self) -> List<Size> {
   claim every id in 0..@messages.size {
-    result.has(id) == (@messages[id].fate is :retrying | :kept)
+    result.has(id) == (@messages[id].fate is :retrying | :held)
   }
 
   claim every id in result { id < @messages.size }
@@ -93,7 +93,7 @@ pub fn Ledger.waiting_ids(self) -> List<Size> {
 }
 
 // How many messages are on the old server.
-pub fn Ledger.kept(self) -> Int { @messages.count(message => message.fate == :kept) }
+pub fn Ledger.held(self) -> Int { @messages.count(message => message.fate == :held) }
 
 // How many messages have bounced because they were on the old server when its plug was pulled.
 pub fn Ledger.bounced_by_plug(self) -> Int {
@@ -101,17 +101,17 @@ pub fn Ledger.bounced_by_plug(self) -> Int {
 }
 
 // What was on the old server has bounced, and the rest is as it was.
-pub spec fn bounces_kept(before: Ledger, after: Ledger) -> Bool {
+pub spec fn bounces_held(before: Ledger, after: Ledger) -> Bool {
   after.messages.size == before.messages.size and every id in 0..before.messages.size {
     was = before.messages[id].fate
-    after.messages[id].fate == if was == :kept { :bounced(:switched_off) } else { was }
+    after.messages[id].fate == if was == :held { :bounced(:switched_off) } else { was }
   }
 }
 
-pub fn Ledger.bounce_kept(edit self) {
-  claim bounces_kept(old self, self)
+pub fn Ledger.bounce_held(edit self) {
+  claim bounces_held(old self, self)
 
   for id in 0..@messages.size {
-    if @messages[id].fate == :kept { @update(id, :bounced(:switched_off)) }
+    if @messages[id].fate == :held { @update(id, :bounced(:switched_off)) }
   }
 }

@@ -50,7 +50,7 @@ fn note(fate: Fate) -> Text {
   match fate {
     :delivered => ""
     :retrying => "the sender is retrying"
-    :kept => "held on the old server"
+    :held => "held on the old server"
     :bounced(fault) => fault.label
   }
 }

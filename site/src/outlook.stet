@@ -55,7 +55,7 @@ pub fn of(world: World, service: Service) -> Outlook {
   spec is_running = world.fleet.old_one(service).is_on
   spec is_in_records = any name: Name { world.dns.record(name).target == :server(server) }
   spec is_drained = drain.is_drained_by(world.dns, server, world.dns.now)
-  spec holds_mail = service == :mail and world.ledger.messages.any(message => message.fate == :kept)
+  spec holds_mail = service == :mail and world.ledger.messages.any(message => message.fate == :held)
   claim (result is :in_records(_)) == (is_running and is_in_records)
   claim (result is :holding_mail(_)) == (is_running and not is_in_records and holds_mail)
   claim (result is :draining(_))

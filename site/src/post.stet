@@ -17,7 +17,7 @@ pub const patience = 8 * hour
 // A message that's sent in this minute.
 pub spec fn first_fate(ending: Ending, fleet: Fleet, now: Int) -> Fate {
   match ending {
-    :reached(:old_mail) => if now < fleet.moving_day { :delivered } else { :kept }
+    :reached(:old_mail) => if now < fleet.moving_day { :delivered } else { :held }
     :reached(_) => :delivered
     :failed(fault) => if fault == :no_answer { :retrying } else { :bounced(fault) }
   }
@@ -37,12 +37,12 @@ spec fn was_resent(dns: Dns, fleet: Fleet, message: Message, fate: Fate) -> Bool
 
 // A message that the old server holds. Its own provider looks up the forwarding name.
 spec fn was_passed_on(dns: Dns, fleet: Fleet, message: Message, fate: Fate) -> Bool {
-  name = fleet.mail.forwards_to else return fate == :kept
+  name = fleet.mail.forwards_to else return fate == :held
   any ending: Ending {
     routing.was_relayed(dns, fleet, message.provider, name, ending)
       and fate == match ending {
         :reached(_) => :delivered
-        :failed(fault) => if fault == :no_answer { :kept } else { :bounced(fault) }
+        :failed(fault) => if fault == :no_answer { :held } else { :bounced(fault) }
       }
   }
 }
@@ -53,7 +53,7 @@ pub spec fn is_next_fate(dns: Dns, fleet: Fleet, message: Message, fate: Fate) -
 
   match message.fate {
     :retrying => was_resent(dns, fleet, message, fate)
-    :kept => was_passed_on(dns, fleet, message, fate)
+    :held => was_passed_on(dns, fleet, message, fate)
     else => fate == message.fate
   }
 }
@@ -84,7 +84,7 @@ pub fn send(edit ledger: Ledger, route: Route, fleet: Fleet, now: Int) {
 
 // The staff read the old mailboxes until moving day, and only the new ones after that.
 table fate_of(ending: Ending, has_moved: Bool) -> Fate {
-  :reached(:old_mail) | true => :kept
+  :reached(:old_mail) | true => :held
   :reached(_)         | _    => :delivered
   :failed(:no_answer) | _    => :retrying
   :failed(fault)      | _    => :bounced(fault)
@@ -111,7 +111,7 @@ pub fn retry_waiting(edit ledger: Ledger, edit dns: Dns, fleet: Fleet) {
     message = ledger.messages[id]
     match message.fate {
       :retrying => ledger.update(id, resend(edit dns, fleet, message))
-      :kept => ledger.update(id, pass_on(edit dns, fleet, message))
+      :held => ledger.update(id, pass_on(edit dns, fleet, message))
       else => continue
     }
 
@@ -142,7 +142,7 @@ fn pass_on(edit dns: Dns, fleet: Fleet, message: Message) -> Fate {
   claim was_passed_on(dns, fleet, message, result)
   claim only_refreshes(old dns, dns) and dns.now == old dns.now
 
-  name = fleet.mail.forwards_to else return :kept
+  name = fleet.mail.forwards_to else return :held
   fate = fate_of(routing.relay(edit dns, fleet, message.provider, name), has_moved: true)
-  if fate == :retrying { :kept } else { fate }
+  if fate == :retrying { :held } else { fate }
 }

@@ -109,7 +109,7 @@ view Blockers(service: Service) {
     <Blocker count={@copies.size - @overstaying} label="unexpired"/>
     <Blocker count={@overstaying} label="overstaying"/>
     if service == :mail {
-      <Blocker count={session.world.ledger.kept()} label="mail held"/>
+      <Blocker count={session.world.ledger.held()} label="mail held"/>
     }
   </ul>
 }

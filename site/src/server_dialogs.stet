@@ -37,7 +37,7 @@ pub view ForwardingEditor(service: Service, step: Timed? = none) {
 }
 
 pub view PlugDialog(service: Service) {
-  live held = if service == :mail { session.world.ledger.kept() } else { 0 }
+  live held = if service == :mail { session.world.ledger.held() } else { 0 }
 
   <MoveDialog
     title="Pull the plug on {cast.old_server(service).label}?"

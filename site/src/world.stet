@@ -28,7 +28,7 @@ pub type World {
 }
   // Mail waits on the old server only while that's on, and only once the staff have left it.
   claim every message in @ledger.messages {
-    if message.fate == :kept { @fleet.mail.is_on and @dns.now >= @fleet.moving_day }
+    if message.fate == :held { @fleet.mail.is_on and @dns.now >= @fleet.moving_day }
   }
   claim every message in @ledger.messages { message.to.service == :mail }
   // These cover any method that's added later, too.
@@ -46,7 +46,7 @@ pub spec fn World.can_spare(self, service: Service) -> Bool { @can_spare_by(serv
 
 // The same, but for any copies that will be forgotten by this minute.
 spec fn World.can_spare_by(self, service: Service, minute: Int) -> Bool {
-  holds_mail = service == :mail and @ledger.messages.any(message => message.fate == :kept)
+  holds_mail = service == :mail and @ledger.messages.any(message => message.fate == :held)
   drain.is_drained_by(@dns, cast.old_server(service), minute) and not holds_mail
 }
 
@@ -57,7 +57,7 @@ pub fn World.is_ready(self, service: Service) -> Bool {
   drain.is_drained(@dns, cast.old_server(service)) and not @holds_mail(service)
 }
 
-pub fn World.holds_mail(self, service: Service) -> Bool { service == :mail and @ledger.kept() > 0 }
+pub fn World.holds_mail(self, service: Service) -> Bool { service == :mail and @ledger.held() > 0 }
 
 // The harm that must never happen: a ready server is where somebody, asking for any name at any
 // provider, would be sent or forwarded.
@@ -69,15 +69,15 @@ pub proof fn nobody_reaches_a_ready_server(world: World, service: Service, trip:
 }
 
 // Whether the message's provider sends it to the mailboxes that the staff are reading now, either
-// straight or by the old server's forwarding. That's the only way for a message that's kept there,
+// straight or by the old server's forwarding. That's the only way for a message that's held there,
 // and no way for one that never gets there. This is worded without the rules in post.stet.
-spec fn reaches_staff(world: World, message: Message, was_kept: Bool) -> Bool {
+spec fn reaches_staff(world: World, message: Message, was_held: Bool) -> Bool {
   old_mail = world.fleet.mail
   goes_to_old = lookup.leads_to(world.dns, message.provider, message.to, :old_mail)
   if world.dns.now < world.fleet.moving_day { return old_mail.is_on and goes_to_old }
 
-  (not was_kept and lookup.leads_to(world.dns, message.provider, message.to, :new_mail))
-    or ((was_kept or goes_to_old)
+  (not was_held and lookup.leads_to(world.dns, message.provider, message.to, :new_mail))
+    or ((was_held or goes_to_old)
       and old_mail.is_on
       and old_mail.forwards_to is some(name)
       and lookup.leads_to(world.dns, message.provider, name, :new_mail))
@@ -86,13 +86,13 @@ spec fn reaches_staff(world: World, message: Message, was_kept: Bool) -> Bool {
 proof fn retried_mail_is_read(world: World, message: Message) {
   require post.is_next_fate(world.dns, world.fleet, message, :delivered)
     and message.to.service == :mail
-  require message.fate == :retrying or (message.fate == :kept and world.fleet.mail.is_on)
-  claim reaches_staff(world, message, message.fate == :kept)
+  require message.fate == :retrying or (message.fate == :held and world.fleet.mail.is_on)
+  claim reaches_staff(world, message, message.fate == :held)
 }
 
-proof fn no_retry_is_kept_once_drained(world: World, message: Message) {
-  require drain.is_drained_by(world.dns, :old_mail, world.dns.now) and message.fate != :kept
-  claim not post.is_next_fate(world.dns, world.fleet, message, :kept)
+proof fn no_retry_is_held_once_drained(world: World, message: Message) {
+  require drain.is_drained_by(world.dns, :old_mail, world.dns.now) and message.fate != :held
+  claim not post.is_next_fate(world.dns, world.fleet, message, :held)
 }
 
 // Returns false, and changes nothing, for an attempt to retire a server that isn't ready.
@@ -130,7 +130,7 @@ pub fn World.apply(edit self, move: Move) -> Bool {
 
   // Only pulling the plug touches the mail, and that bounces just what the old server held.
   claim if move == :pull_plug(:mail) {
-    ledger.bounces_kept(old @ledger, @ledger)
+    ledger.bounces_held(old @ledger, @ledger)
   } else {
     @ledger == old @ledger
   }
@@ -145,7 +145,7 @@ pub fn World.apply(edit self, move: Move) -> Bool {
     }
     :pull_plug(service) => {
       @fleet.old_one(service).is_on = false
-      if service == :mail { @ledger.bounce_kept() }
+      if service == :mail { @ledger.bounce_held() }
     }
   }
 
@@ -198,8 +198,8 @@ pub fn World.advance(edit self, trips: [Trip]) -> List<Route> {
   // The harm that must never happen: a message is counted as delivered, and nobody will read it.
   claim every id, message in @ledger.messages {
     was_delivered = id < old @ledger.messages.size and old @ledger.messages[id].fate == :delivered
-    was_kept = id < old @ledger.messages.size and old @ledger.messages[id].fate == :kept
-    if message.fate == :delivered and not was_delivered { reaches_staff(self, message, was_kept) }
+    was_held = id < old @ledger.messages.size and old @ledger.messages[id].fate == :held
+    if message.fate == :delivered and not was_delivered { reaches_staff(self, message, was_held) }
   }
 
   // Each visitor is counted once, by where the trip ended.
@@ -222,7 +222,7 @@ pub fn World.advance(edit self, trips: [Trip]) -> List<Route> {
     invariant @ledger.messages.size >= after_retries.ledger.messages.size
     invariant every id, message in after_retries.ledger.messages { @ledger.messages[id] == message }
     invariant every id in after_retries.ledger.messages.size..@ledger.messages.size {
-      if (old self).can_spare_by(:mail, @dns.now) { @ledger.messages[id].fate != :kept }
+      if (old self).can_spare_by(:mail, @dns.now) { @ledger.messages[id].fate != :held }
     }
 
     route = routing.travel(edit @dns, @fleet, trip.provider, trip.name)
@@ -252,18 +252,18 @@ pub fn World.advance(edit self, trips: [Trip]) -> List<Route> {
 
   prove every id, message in old @ledger.messages {
     if message.fate != :delivered and @ledger.messages[id].fate == :delivered {
-      reaches_staff(self, message, message.fate == :kept)
+      reaches_staff(self, message, message.fate == :held)
     }
   } by {
     retried_mail_is_read(self, message)
   }
 
   prove if (old self).can_spare_by(:mail, @dns.now) {
-    every message in @ledger.messages { message.fate != :kept }
+    every message in @ledger.messages { message.fate != :held }
   } by {
     prove drain.is_drained_by(@dns, :old_mail, @dns.now)
-    prove every id, message in old @ledger.messages { @ledger.messages[id].fate != :kept } by {
-      no_retry_is_kept_once_drained(self, message)
+    prove every id, message in old @ledger.messages { @ledger.messages[id].fate != :held } by {
+      no_retry_is_held_once_drained(self, message)
     }
   }
 

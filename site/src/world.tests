@@ -14,7 +14,7 @@ fn World.idle(edit self, minutes: Int) {
 fn World.fates(self) -> List<Fate> { @ledger.messages.map(message => message.fate) }
 
 // A world in which one message reached the old server at minute 1, after the staff had moved.
-fn with_kept_message() -> World {
+fn with_held_message() -> World {
   var world = World(sample_dns(), 0)
   _ = world.advance([letter])
   world
@@ -24,11 +24,11 @@ test "the old mailboxes are read until moving day, and not after" {
   var world = World(sample_dns(), 2)
   _ = world.advance([letter])
   _ = world.advance([letter])
-  expect world.fates() == [:delivered, :kept]
+  expect world.fates() == [:delivered, :held]
 }
 
 test "a drained server isn't ready until it has passed on its mail" {
-  var world = with_kept_message()
+  var world = with_held_message()
   expect world.apply(to_new_mail)
   world.idle(day)
   expect drain.is_drained(world.dns, :old_mail)
@@ -40,23 +40,23 @@ test "a drained server isn't ready until it has passed on its mail" {
   expect world.apply(:retire(:mail)) and not world.fleet.mail.is_on and world.fleet.web.is_on
 }
 
-test "forwarding in a circle bounces the mail that was kept" {
-  var world = with_kept_message()
+test "forwarding in a circle bounces the mail that was held" {
+  var world = with_held_message()
   expect world.apply(:forward(:mail, :mail_tallow))
   world.idle(post.retry_interval)
   expect world.fates() == [:bounced(:circle)]
 }
 
-test "kept mail stays where it is while nothing answers at the forwarding name" {
-  var world = with_kept_message()
+test "held mail stays where it is while nothing answers at the forwarding name" {
+  var world = with_held_message()
   expect world.apply(:set_record(:mail_lumen, Record { target: :server(:new_web), lifetime: 5 }))
   expect world.apply(:forward(:mail, :mail_lumen))
   world.idle(day)
-  expect world.fates() == [:kept]
+  expect world.fates() == [:held]
 }
 
-test "pulling the plug bounces kept mail, and senders try for eight hours" {
-  var world = with_kept_message()
+test "pulling the plug bounces held mail, and senders try for eight hours" {
+  var world = with_held_message()
   expect world.apply(:pull_plug(:mail))
   world.idle(8)
   _ = world.advance([letter])
@@ -88,11 +88,11 @@ test "a sender that's retrying finds the new address, but a visitor is gone" {
 }
 
 // The forwarding dialog offers only mail names, but a saved game can hold any move.
-test "kept mail that's forwarded to a website isn't delivered" {
-  var world = with_kept_message()
+test "held mail that's forwarded to a website isn't delivered" {
+  var world = with_held_message()
   expect world.apply(:forward(:mail, each(Name.tallow, Name.lumen)))
   world.idle(post.retry_interval)
-  expect world.fates() == [:kept]
+  expect world.fates() == [:held]
 }
 
 test "a server that's switched on again forwards as it did" {
@@ -116,7 +116,7 @@ test "pulling the plug again doesn't bounce mail that's still with its sender" {
 
 test "a message that's retried into the old mailboxes is delivered only while they're read" {
   // The retry comes at minute 10.
-  (moving_day, fate) = each((11, Fate.delivered), (10, Fate.kept))
+  (moving_day, fate) = each((11, Fate.delivered), (10, Fate.held))
   var world = World(sample_dns(), moving_day)
   expect world.apply(:pull_plug(:mail))
   _ = world.advance([letter])
@@ -127,7 +127,7 @@ test "a message that's retried into the old mailboxes is delivered only while th
   expect world.fates() == [fate]
 }
 
-test "each kept message is passed on by what its own provider believes" {
+test "each held message is passed on by what its own provider believes" {
   var world = World(sample_dns(), 0)
   expect world.apply(:set_record(:mail_lumen, Record { target: :nothing, lifetime: hour }))
   _ = world.advance([

@@ -116,7 +116,7 @@ fn Game.play_traffic(edit self) -> List<Route> {
   }
 
   claim every id, message in old @world.ledger.messages {
-    if message.fate is :retrying | :kept and @world.ledger.messages[id].fate is :bounced(fault) {
+    if message.fate is :retrying | :held and @world.ledger.messages[id].fate is :bounced(fault) {
       tells_of(@journal, :mail, fault)
     }
   }
@@ -153,7 +153,7 @@ fn Game.play_traffic(edit self) -> List<Route> {
 
   // So did each waiting message that bounced.
   prove every id, message in old @world.ledger.messages {
-    if message.fate is :retrying | :kept and @world.ledger.messages[id].fate is :bounced(fault) {
+    if message.fate is :retrying | :held and @world.ledger.messages[id].fate is :bounced(fault) {
       @last_failures.has((:mail, fault))
     }
   }
