@@ -73,7 +73,7 @@ view Belief(provider: Provider, name: Name) {
     class="plain belief {if @is_in_use { words.tone(@course) } else { "unused" }}"
     class.has-copy={@its_copy is not none}
     class.outdated={@is_outdated}
-    class.overstaying={@its_copy is some(it) and session.now >= it.expires_at}
+    class.overstaying={@its_copy is some(it) and it.has_expired(session.now)}
     aria-label="{provider.label} on {name.label}: {words.target(@target)}"
     on.click={session.open(:trace(provider, name))}
   >
@@ -92,8 +92,8 @@ view Belief(provider: Provider, name: Name) {
 }
 
 fn time_left(it: Copy, now: Int) -> Text {
-  if now < it.expires_at { return "expires in {clock.span(it.expires_at - now)}" }
-  "overstays {clock.span(it.forgotten_at - now)}"
+  if it.has_expired(now) { return "overstays {clock.span(it.forgotten_at - now)}" }
+  "expires in {clock.span(it.expires_at - now)}"
 }
 
 fn percent_left(it: Copy, now: Int) -> Int {

@@ -24,6 +24,8 @@ pub data Copy {
   forgotten_at: Int,
 } where given_at < expires_at <= forgotten_at
 
+pub fn Copy.has_expired(self, now: Int) -> Bool { now >= @expires_at }
+
 pub type Dns { pub readonly now: Int, zone: Zone, copies: Map<(Provider, Name), Copy> }
   claim every key, it in @copies { key == (it.provider, it.name) }
   // Whatever is done, a provider holds on to a copy, unchanged, until its time is up.

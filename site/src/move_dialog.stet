@@ -7,6 +7,7 @@ import ./forecast { Losses }
 import ./goals { Figures }
 import ./plan_panel { Farewells }
 import ./session
+import ./words
 
 // `order` is none while the form says what's true already, or has a time that's refused.
 pub view MoveDialog(
@@ -77,13 +78,13 @@ view DryRun(order: Order?) {
 fn altered_figures(changed: Figures, unchanged: Figures) -> Text? {
   var with_it = List<Text>(), without_it = List<Text>()
   if changed.servers != unchanged.servers {
-    with_it.push("{changed.servers} of 2 servers")
-    without_it.push("{unchanged.servers} of 2")
+    with_it.push("{words.figure(:servers_retired, changed)} servers")
+    without_it.push(words.figure(:servers_retired, unchanged))
   }
 
   if changed.names != unchanged.names {
-    with_it.push("{changed.names} of 6 names")
-    without_it.push("{unchanged.names} of 6")
+    with_it.push("{words.figure(:names_moved, changed)} names")
+    without_it.push(words.figure(:names_moved, unchanged))
   }
 
   if with_it.is_empty() { return none }

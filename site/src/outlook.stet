@@ -29,7 +29,8 @@ pub fn of(world: World, service: Service) -> Outlook {
     }
   }
 
-  // Nor while anybody, asking for any name at any provider, would be sent or forwarded there.
+  // The harm that must never happen: a ready server is where somebody, asking for any name at any
+  // provider, would be sent or forwarded.
   claim every trip: Trip {
     if result is :ready | :retired {
       not routing.route_for(world.dns, world.fleet, trip.provider, trip.name).touches(server)

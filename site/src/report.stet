@@ -4,6 +4,7 @@ import widgets/dialog
 import ./goals { Figures, Goal }
 import ./scenario { Scenario }
 import ./session
+import ./words
 import ./world { World }
 
 pub view Report() {
@@ -65,15 +66,6 @@ view GoalLine(goal: Goal, is_met: Bool, figures: Figures) {
       if is_met { "Met: " } else { "Missed: " }
     </span>
     <strong>{goal.label}</strong>
-    <small>{evidence(goal, figures)}</small>
+    <small>{words.figure(goal, figures)}</small>
   </li>
-}
-
-fn evidence(goal: Goal, figures: Figures) -> Text {
-  match goal {
-    :servers_retired => "{figures.servers} of 2"
-    :names_moved => "{figures.names} of 6"
-    :no_visitor_lost => "{figures.served.with_commas()} served, {figures.lost.with_commas()} lost"
-    :mail_delivered => "{figures.delivered.with_commas()} of {figures.sent.with_commas()}"
-  }
 }

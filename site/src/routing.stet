@@ -23,6 +23,8 @@ pub fn Fleet.is_on(self, server: Server, now: Int) -> Bool {
   if server.is_old { @old_one(server.service).is_on } else { now >= @moving_day }
 }
 
+pub fn Fleet.has_old_one_on(self) -> Bool { @web.is_on or @mail.is_on }
+
 // A route has the lookup of the name that was asked for, and a second if that was forwarded.
 pub data Route { provider: Provider, name: Name, first: Chain, onward: Chain?, ending: Ending }
 

@@ -102,7 +102,7 @@ fn lateness(minute: Int) -> Text {
 view Blockers(service: Service) {
   live records = drain.records_naming(session.world.dns, cast.old_server(service)).size
   live copies = drain.copies_naming(session.world.dns, cast.old_server(service))
-  live overstaying = @copies.count(it => session.now >= it.expires_at)
+  live overstaying = @copies.count(it => it.has_expired(session.now))
 
   <ul class="blockers">
     <Blocker count={@records} label={if @records == 1 { "record" } else { "records" }}/>

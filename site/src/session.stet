@@ -86,7 +86,7 @@ fn announce_from(first: Size) {
       :ready(_) | :drained(_) => continue
       :planned(_) if steps > 1 => continue
       // The plan may have retired the last server in this very minute.
-      :last_hour if not (@world.fleet.web.is_on or @world.fleet.mail.is_on) => continue
+      :last_hour if not @world.fleet.has_old_one_on() => continue
       :trouble(_, _) => announce(words.event(entry.event), :error, first + i)
       else => announce(words.event(entry.event), :info, first + i)
     }

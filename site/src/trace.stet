@@ -36,7 +36,7 @@ view Links(provider: Provider, chain: Chain) {
 
 fn provenance(dns: Dns, provider: Provider, name: Name) -> Text {
   found = dns.copy_at(provider, name) else return "Not remembered, so it comes from your record."
-  tense = if dns.now < found.expires_at { "expires" } else { "expired" }
+  tense = if found.has_expired(dns.now) { "expired" } else { "expires" }
   var text = "Remembered since {moment(found.given_at)}, {tense} {moment(found.expires_at)}"
   if found.forgotten_at > found.expires_at {
     text += ", but used until {moment(found.forgotten_at)}"

@@ -1,9 +1,10 @@
 // How the console words and colors things.
-import ./cast { old_server }
+import ./cast { Name, Service, old_server }
 import ./clock
 import ./dns { Record, Target }
 import ./drain
 import ./events { Event }
+import ./goals { Figures, Goal }
 import ./plan { Step }
 import ./routing { Course }
 import ./world { Move, World }
@@ -69,6 +70,16 @@ pub fn step(step: Step) -> Text {
 
 pub fn setting(record: Record) -> Text {
   "“{target(record.target)}”, with a lifetime of {clock.span(record.lifetime)}"
+}
+
+// What the report says beside a goal.
+pub fn figure(goal: Goal, figures: Figures) -> Text {
+  match goal {
+    :servers_retired => "{figures.servers} of {Service.all.size}"
+    :names_moved => "{figures.names} of {Name.all.size}"
+    :no_visitor_lost => "{figures.served.with_commas()} served, {figures.lost.with_commas()} lost"
+    :mail_delivered => "{figures.delivered.with_commas()} of {figures.sent.with_commas()}"
+  }
 }
 
 fn deed(move: Move) -> Text {

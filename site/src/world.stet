@@ -59,15 +59,6 @@ pub fn World.is_ready(self, service: Service) -> Bool {
 
 pub fn World.holds_mail(self, service: Service) -> Bool { service == :mail and @ledger.held() > 0 }
 
-// The harm that must never happen: a ready server is where somebody, asking for any name at any
-// provider, would be sent or forwarded.
-pub proof fn nobody_reaches_a_ready_server(world: World, service: Service, trip: Trip) {
-  claim if world.is_ready(service) {
-    not routing.route_for(world.dns, world.fleet, trip.provider, trip.name)
-      .touches(cast.old_server(service))
-  }
-}
-
 // Whether the message's provider sends it to the mailboxes that the staff are reading now, either
 // straight or by the old server's forwarding. That's the only way for a message that's held there,
 // and no way for one that never gets there. This is worded without the rules in post.stet.

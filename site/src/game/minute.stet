@@ -136,8 +136,8 @@ fn Game.play_traffic(edit self) -> List<Route> {
   @note_progress(:mail, mail_before)
   spec both_noted = self
 
-  is_any_on = @world.fleet.web.is_on or @world.fleet.mail.is_on
-  if is_any_on and @now() == @scenario.lease_ends_at - hour { @note(:last_hour) }
+  is_last_hour = @now() == @scenario.lease_ends_at - hour
+  if is_last_hour and @world.fleet.has_old_one_on() { @note(:last_hour) }
   if @is_over() { @note(:lease_ended) }
 
   // Only the notes of progress can have called a server ready.
