@@ -9,13 +9,14 @@ import ./journal { Journal }
 import ./mail_log { MailLog }
 import ./map { TrafficMap }
 import ./plan_panel { PlanPanel }
-import ./record_editor { RecordEditor, TakeBackDialog }
+import ./record_editor { RecordEditor }
 import ./report { Report }
 import ./scenarios { ScenarioChooser }
 import ./scoreboard { MailTotals, VisitorTotals }
 import ./server_card { ServerCard }
 import ./server_dialogs { ForwardingEditor, PlugDialog }
 import ./session { Sheet }
+import ./take_back_dialog { TakeBackDialog }
 import ./timeline { Timeline }
 import ./top_bar { TopBar }
 import ./trace { TraceDialog }

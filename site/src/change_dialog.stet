@@ -1,8 +1,9 @@
 // The frame of the dialogs whose change can be made now, or be added to the plan for later.
+import ./choice { Choice }
 import ./clock { day, hour, moment }
 import ./events { Order }
 import ./game { Game }
-import ./move_dialog { Choice, MoveDialog }
+import ./move_dialog { MoveDialog }
 import ./plan { Change, Timed }
 import ./session
 

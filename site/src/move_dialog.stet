@@ -3,9 +3,9 @@ import icons { Icon }
 import widgets/dialog
 import ./cast
 import ./events { Order }
+import ./farewells { Farewells }
 import ./forecast { Losses }
 import ./goals { Figures }
-import ./plan_panel { Farewells }
 import ./session
 import ./words
 
@@ -103,24 +103,4 @@ fn describe(losses: Losses) -> Text {
   bounced = "{losses.bounced.with_noun("message", "messages")} bounced"
   waiting = if losses.waiting > 0 { ", {losses.waiting.with_commas()} left waiting" } else { "" }
   "{lost}, {bounced}{waiting}."
-}
-
-// One radio button in a `.choices` fieldset.
-pub view Choice(
-  group: HtmlName,
-  is_chosen: Bool,
-  takes_focus: Bool = true,
-  on.choose,
-  children: view(),
-) {
-  <label class="choice">
-    <input
-      type="radio"
-      name={group}
-      checked={is_chosen}
-      autofocus={is_chosen and takes_focus}
-      on.change={on.choose()}
-    />
-    <span>children()</span>
-  </label>
 }

@@ -3,7 +3,7 @@
 .steps:only-child { grid-column: 1 / -1; }
 h2 small { margin-left: 0.3rem; color: var(--muted-foreground); font-weight: 400; }
 
-ol, ul { margin: 0; padding: 0; list-style: none; }
+ol { margin: 0; padding: 0; list-style: none; }
 li { margin: 0; }
 
 ol li { display: flex; align-items: center; gap: 0.25rem 0.5rem; min-height: 2.1rem; padding-block: 0.15rem; border-top: 1px solid var(--border); }
@@ -12,7 +12,6 @@ ol div { display: grid; flex: 1; }
 ol small { color: var(--muted-foreground); }
 
 .rehearsal :global(.goals li) { padding-block: 0.3rem; }
-.farewells b { font-weight: 600; }
 .next-loss { color: var(--tone-text, var(--muted-foreground)); }
 
 /* On a phone, a step's words get a line to themselves, below its time and its buttons. */

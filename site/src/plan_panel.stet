@@ -2,9 +2,10 @@
 import icons { Icon }
 import ./cast { Service }
 import ./clock { moment }
+import ./farewells { Farewells }
 import ./ledger { Fault }
 import ./plan { Step }
-import ./rehearsal { Loss, Rehearsal }
+import ./rehearsal { Loss }
 import ./report { Goals }
 import ./session
 import ./words
@@ -99,25 +100,6 @@ view RehearsalPart() {
 
 // This reads nothing that the clock changes, so it isn't drawn again at each frame.
 view RehearsedGoals() { <Goals world={session.rehearsed.end}/> }
-
-pub view Farewells(rehearsed: Rehearsal) {
-  <ul class="farewells">
-    for service in Service.all {
-      farewell = rehearsed.farewell(service, session.now) else continue
-      <li>
-        "{cast.old_server(service).label}: "
-        <b>
-          match farewell {
-            :retired(at) => "Retired at {moment(at)}"
-            :left_on(since) if since == session.now => "Ready from now on, but left on"
-            :left_on(since) => "Ready from {moment(since)}, but left on"
-            :not_ready => "Not ready in time"
-          }
-        </b>
-      </li>
-    }
-  </ul>
-}
 
 fn describe(loss: Loss) -> Text {
   outcome = if loss.name.service == :web { "A visitor is lost" } else { "A message bounces" }

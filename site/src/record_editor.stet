@@ -1,10 +1,9 @@
-// The dialogs that edit one record, or a step that will, and that take an edit back.
+// The dialog that edits one record, or a step that will.
 import ./cast { Name }
 import ./change_dialog { ChangeDialog }
+import ./choice { Choice }
 import ./clock { day, hour }
-import ./dns { Dns, Lifetime, Record, Target }
-import ./events { Edit, Order }
-import ./move_dialog { Choice, MoveDialog }
+import ./dns { Lifetime, Record, Target }
 import ./plan { Change, Timed }
 import ./session
 import ./words
@@ -45,23 +44,8 @@ pub view RecordEditor(name: Name, step: Timed? = none) {
         </Choice>
       }
     </fieldset>
-    <p class="copies">{copies_out(session.world.dns, name)}</p>
+    <p class="copies">{words.copies_out(session.world.dns, name)}</p>
   </ChangeDialog>
-}
-
-pub view TakeBackDialog(chosen: Edit) {
-  <MoveDialog
-    title="Take back the edit of {chosen.name.label}?"
-    order={Order.take_back(chosen.name)}
-    accept="Take back"
-  >
-    <p class="restored">
-      "The record will say "
-      <strong>{words.setting(chosen.before)}</strong>
-      ". The clock, your other moves and your plan stay as they are."
-    </p>
-    <p class="copies">{copies_out(session.world.dns, chosen.name)}</p>
-  </MoveDialog>
 }
 
 fn targets(name: Name) -> List<Target> {
@@ -75,13 +59,4 @@ fn targets(name: Name) -> List<Target> {
 
   choices.push(:nothing)
   choices
-}
-
-fn copies_out(dns: Dns, name: Name) -> Text {
-  copies = dns.copies_in_use().filter(it => it.name == name)
-  last = copies.max_by(it => it.forgotten_at)
-    else return "No provider remembers this name, so a change reaches everyone at once."
-  holders = copies.size.with_noun("provider holds", "providers hold")
-  until = clock.moment(last.forgotten_at)
-  "{holders} a copy that no edit can reach. The last to let go is {last.provider.label}, at {until}."
 }

@@ -1,8 +1,9 @@
 // The dialogs that an old server's card opens.
 import ./cast { Name, Service }
 import ./change_dialog { ChangeDialog }
+import ./choice { Choice }
 import ./events { Order }
-import ./move_dialog { Choice, MoveDialog }
+import ./move_dialog { MoveDialog }
 import ./plan { Change, Timed }
 import ./session
 

@@ -1,7 +1,7 @@
 // How the console words and colors things.
 import ./cast { Name, Service, old_server }
 import ./clock
-import ./dns { Record, Target }
+import ./dns { Dns, Record, Target }
 import ./drain
 import ./events { Event }
 import ./goals { Figures, Goal }
@@ -70,6 +70,16 @@ pub fn step(step: Step) -> Text {
 
 pub fn setting(record: Record) -> Text {
   "“{target(record.target)}”, with a lifetime of {clock.span(record.lifetime)}"
+}
+
+// What a dialog says of the copies that a change to this record won't reach.
+pub fn copies_out(dns: Dns, name: Name) -> Text {
+  copies = dns.copies_in_use().filter(it => it.name == name)
+  last = copies.max_by(it => it.forgotten_at)
+    else return "No provider remembers this name, so a change reaches everyone at once."
+  holders = copies.size.with_noun("provider holds", "providers hold")
+  until = clock.moment(last.forgotten_at)
+  "{holders} a copy that no edit can reach. The last to let go is {last.provider.label}, at {until}."
 }
 
 // What the report says beside a goal.
