@@ -1,11 +1,12 @@
 import json
 import test_tabs { BrowserTab, css, open_tab }
 import ./recording { Recording, TimedMove }
-import ./cast { Name, Server }
+import ./cast { Name, Server, Service }
 import ./clock { day, hour }
 import ./dns { Dns, Record }
 import ./game { Game }
 import ./plan { Change, Step, Timed }
+import ./traffic
 
 // The old names lead to the old servers for a day at a time, and www is an alias for an hour.
 pub fn sample_dns() -> Dns {
@@ -100,6 +101,17 @@ pub fn jump_to(tab: BrowserTab, minute: Int) {
 }
 
 pub fn tuesday(hours: Int, minutes: Int = 0) -> Int { day + hours * hour + minutes }
+
+// By the book's trips after `from` and up to `to`, counted straight from the traffic.
+pub fn trips(service: Service, from: Int, to: Int, is_old: Bool = true) -> Int {
+  var count = 0
+  for minute in from + 1..=to {
+    count += traffic.trips_at(:by_the_book, minute)
+      .count(it => it.name.service == service and it.name.is_old == is_old)
+  }
+
+  count
+}
 
 // By the book, with both old lifetimes cut to 5m, and both names repointed on moving day.
 pub fn usual_start(

@@ -34,9 +34,9 @@ test "the editor says who holds copies, and dry-runs the draft" {
   expect tab.texts(css(".dry-run strong")) == [as_it_is]
 
   tab.click("New web")
-  forecast = tab.texts(css(".dry-run.tone-failed strong"))[0]
-  expect forecast.ends_with(" visitors lost, 0 messages bounced, 261 left waiting.")
-  expect not forecast.starts_with("0") and tab.is_visible("Without this change: {as_it_is}")
+  warning = tab.texts(css(".dry-run.tone-failed strong"))[0]
+  expect warning.ends_with(" visitors lost, 0 messages bounced, 261 left waiting.")
+  expect not warning.starts_with("0") and tab.is_visible("Without this change: {as_it_is}")
 }
 
 test "a draft that's abandoned changes nothing, and doesn't come back" {

@@ -1,21 +1,9 @@
 import test_tabs { BrowserTab, css, open_tab }
-import ./cast { Service }
 import ./clock { day, hour }
-import ./helpers { jump_to, pull_plug, totals_on }
+import ./helpers { jump_to, pull_plug, totals_on, trips }
 import ./traffic
 
 with test_tabs
-
-// The trips after `from` and up to `to`, counted straight from the traffic.
-fn trips(service: Service, from: Int, to: Int, is_old: Bool = true) -> Int {
-  var count = 0
-  for minute in from + 1..=to {
-    count += traffic.trips_at(:by_the_book, minute)
-      .count(it => it.name.service == service and it.name.is_old == is_old)
-  }
-
-  count
-}
 
 test "the totals put each visitor and message under the right heading" {
   tab = open_tab("/")
@@ -110,36 +98,4 @@ test "the timeline puts trips that go straight to a new server on top" {
     trips(:web, noon, noon + 30, is_old: false) + trips(:mail, noon, noon + 30, is_old: false)
   block = ".timeline .tone-new[x='{noon + 2}'][height='{direct}'][y='{150 - by_old - direct}']"
   expect tab.count(css(block)) == 1
-}
-
-test "the dry run for pulling the plug counts everyone who's still to come" {
-  tab = open_tab("/")
-  tab.click("Pull the plug on Old web")
-  lost = trips(:web, 9 * hour, 2 * day).with_commas()
-  held = trips(:mail, day + 12 * hour - 1, 2 * day)
-  expect tab.texts(css(".dry-run strong"))
-    == ["{lost} visitors lost, 0 messages bounced, {held} left waiting."]
-  tab.click("Cancel")
-
-  // Senders give up after eight hours, so the last eight hours' mail is still waiting at the end.
-  tab.click("Pull the plug on Old mail")
-  bounced = trips(:mail, 9 * hour, 2 * day - 8 * hour).with_commas()
-  waiting = trips(:mail, 2 * day - 8 * hour, 2 * day)
-  expect tab.texts(css(".dry-run strong"))
-    == ["0 visitors lost, {bounced} messages bounced, {waiting} left waiting."]
-}
-
-test "a dry run doesn't pass mail that would never be delivered" {
-  tab = open_tab("/")
-  noon = day + 12 * hour
-  for _ in 0..2 { tab.click("Next event") }
-  tab.click("Forwarding for Old mail")
-  held = trips(:mail, noon - 1, 2 * day)
-  stranded = "0 visitors lost, 0 messages bounced, {held} left waiting."
-  expect tab.texts(css(".dry-run.tone-old strong")) == [stranded]
-
-  tab.click("mail.lumen.example")
-  expect tab.texts(css(".dry-run.tone-new strong"))
-    == ["No visitor is lost and no message bounces."]
-  expect tab.is_visible("Without this change: {stranded}")
 }

@@ -1,8 +1,9 @@
-// Dry runs, which play a copy of the game and its plan to the end of the lease.
+// Dry runs, which play a copy of the game and its plan to the end of the lease. What the page says
+// of one is in dry_run_panel.stet.
 import ./cast { Service }
 import ./events { Order }
 import ./game { Game }
-import ./goals { Goal }
+import ./goals { Figures, Goal }
 import ./outlook
 import ./rehearsal { Rehearsal }
 import ./world { World }
@@ -41,31 +42,63 @@ pub fn between(today: World, end: World) -> Losses {
   }
 }
 
-// How the ending with a change compares with the ending without it.
 pub type Likeness = same | same_losses | other_losses
 
-pub fn compare(today: World, changed: Rehearsal, unchanged: Rehearsal) -> Likeness {
-  claim (result == :other_losses) == (between(today, changed.end) != between(today, unchanged.end))
+// How the ending with a change compares with the ending without it.
+pub data Comparison {
+  likeness: Likeness,
+  losses: Losses,
+  losses_without: Losses,
+  figures: Figures,
+  figures_without: Figures,
+  // The goals for which those figures differ.
+  altered: List<Goal>,
+  // The old servers to warn of.
+  off_too_soon: List<Service>,
+}
+
+pub fn compare(today: World, changed: Rehearsal, unchanged: Rehearsal) -> Comparison {
+  claim result.losses == between(today, changed.end)
+  claim result.losses_without == between(today, unchanged.end)
+  claim (result.likeness == :other_losses) == (result.losses != result.losses_without)
 
   // The harm that must never happen: a change is called the same, and the report then differs.
-  claim if result == :same { goals.figures(changed.end) == goals.figures(unchanged.end) }
+  claim if result.likeness == :same { goals.figures(changed.end) == goals.figures(unchanged.end) }
 
-  if between(today, changed.end) != between(today, unchanged.end) { return :other_losses }
-  if goals.figures(changed.end) != goals.figures(unchanged.end) { return :same_losses }
+  (losses, losses_without) = (between(today, changed.end), between(today, unchanged.end))
+  (figures, figures_without) = (goals.figures(changed.end), goals.figures(unchanged.end))
+  altered = Goal.all.filter(goal => is_altered(goal, figures, figures_without))
   do_servers_end_alike = Service.all.all(
     service => changed.farewell(service, today.now()) == unchanged.farewell(service, today.now())
   )
-  if do_servers_end_alike { :same } else { :same_losses }
+  likeness: Likeness = if losses != losses_without {
+    :other_losses
+  } else if altered.is_empty() and do_servers_end_alike {
+    :same
+  } else {
+    :same_losses
+  }
+
+  off_too_soon = left_off_too_soon(changed.end, unchanged.end, altered)
+  Comparison { likeness, losses, losses_without, figures, figures_without, altered, off_too_soon }
+}
+
+fn is_altered(goal: Goal, one: Figures, other: Figures) -> Bool {
+  match goal {
+    :servers_retired => one.servers != other.servers
+    :names_moved => one.names != other.names
+    :no_visitor_lost => one.served != other.served or one.lost != other.lost
+    :mail_delivered => one.delivered != other.delivered or one.sent != other.sent
+  }
 }
 
 // The old servers that would end off too soon. They're news only if the change brings that about,
 // or alters the report's figure for servers or for names.
-pub fn left_off_too_soon(changed: World, unchanged: World) -> List<Service> {
-  (with_it, without_it) = (goals.figures(changed), goals.figures(unchanged))
-  is_altered = with_it.servers != without_it.servers or with_it.names != without_it.names
+fn left_off_too_soon(changed: World, unchanged: World, altered: [Goal]) -> List<Service> {
+  is_beside_a_figure = altered.has(:servers_retired) or altered.has(:names_moved)
   Service.all.filter(service => {
     outlook.of(changed, service) == :off_too_soon
-      and (is_altered or outlook.of(unchanged, service) != :off_too_soon)
+      and (is_beside_a_figure or outlook.of(unchanged, service) != :off_too_soon)
   })
 }
 
