@@ -1,35 +1,23 @@
 // An old server: how long until it can go, what's holding it up, and its controls.
 import icons { Icon }
-import widgets/toasts
 import ./cast { Service }
 import ./clock { moment, span }
 import ./drain
-import ./events { Event }
+import ./notices
 import ./outlook { Outlook }
 import ./post
-import ./scrolling
 import ./session
-import ./words
 
 pub view ServerCard(service: Service) {
   live server = cast.old_server(service)
   live state = outlook.of(session.world, service)
-  live news: Event? = match @state {
-    :ready => :ready(service)
-    :holding_mail(none) => :drained(service)
-    else => none
-  }
+  live news = notices.card_news(@state, service)
 
-  // A toast that has a button goes when its task is stopped, so this one is never out of date.
   task announce {
     run while not session.is_over
     restart on @news
 
-    event = @news else return
-    if await toasts.show_with_button(words.event(event), "Show") {
-      Window.focus("card-{service.name}")
-      await scrolling.clear_the_bar("card-{service.name}")
-    }
+    if @news is some(news) { await notices.announce_card(service, news) }
   }
 
   <section

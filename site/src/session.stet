@@ -1,18 +1,16 @@
 // The game that's being played, and the clock that drives it.
 import storage
 import widgets/dialog
-import widgets/toasts
 import ./cast { Name, Provider, Service }
 import ./clock { hour }
 import ./events { Edit, Order }
 import ./game { Game }
+import ./notices
 import ./plan { Step, Timed }
 import ./recording { Recording }
 import ./rehearsal { Rehearsal }
 import ./scenario { Scenario }
-import ./scrolling
 import ./sparks
-import ./words
 
 pub table Speed | label: Str | minutes_a_second: F64 {
   slow          | "Slow"     | 10.0
@@ -74,43 +72,12 @@ fn run_for(minutes: Int) {
   // While the clock is running, a save for each hour is enough.
   if not @is_playing or @game.now() / hour > began_at / hour { save() }
 
-  if @game.is_over() { @sheet = :report } else { announce_from(entries) }
-}
-
-fn announce_from(first: Size) {
-  entries = @game.journal[first..]
-  steps = entries.count(entry => entry.event is :planned(_))
-  for i, entry in entries {
-    match entry.event {
-      // A server's card announces these, so that it can take them back.
-      :ready(_) | :drained(_) => continue
-      :planned(_) if steps > 1 => continue
-      // The plan may have retired the last server in this very minute.
-      :last_hour if not @world.fleet.has_old_one_on() => continue
-      :trouble(_, _) => announce(words.event(entry.event), :error, first + i)
-      else => announce(words.event(entry.event), :info, first + i)
-    }
-  }
-
-  if steps > 1 and entries.find_last_where(entry => entry.event is :planned(_)) is some(newest) {
-    announce("Your plan made {steps} steps.", :info, first + newest)
-  }
-}
-
-// A toast that has a button goes when its action is stopped.
-action announce(text: Text, kind: toasts.Kind, position: Size) {
-  overlap if running
-
-  if await toasts.show_with_button(text, "See journal", kind: kind, duration: 5s) {
-    Window.focus("journal")
-    Window.scroll_to("entry-{position}")
-    await scrolling.clear_the_bar("entry-{position}")
-  }
+  if @game.is_over() { @sheet = :report } else { notices.announce_entries(@game, entries) }
 }
 
 // The notices of the game that's left go with it.
 fn replace_game(take next: Game) {
-  announce.stop()
+  notices.withdraw()
   @game = next
   @rehearsed = Rehearsal(@game)
 }
