@@ -40,7 +40,7 @@ pub view Report() {
   </dialog.Dialog>
 }
 
-// The main button after a win.
+// The main button after a win. A claim in app.stet names this view, as one that may start a game.
 pub view MoveOn() {
   if Scenario.all.get(Int(session.game.scenario) + 1) is some(next) {
     <button class="primary" on.click={session.start(next)}>"Next: {next.title}"</button>

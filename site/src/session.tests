@@ -2,6 +2,7 @@ import test_tabs { css, open_tab, wait }
 import ./helpers {
   clock_on, edit_record, forward, forward_at_noon, open_saved, start_scenario, tuesday, usual_start,
 }
+import ./recording { Recording, TimedMove }
 
 with test_tabs
 
@@ -40,7 +41,7 @@ test "a save that can't be read gives a fresh game" {
 test "a forged save can't retire a server that isn't ready, or run past the lease" {
   forged = Recording {
     scenario: :by_the_book,
-    moves: [recording.TimedMove { at: -5, move: :retire(:web) }],
+    moves: [TimedMove { at: -5, move: :retire(:web) }],
     now: 999_999_999,
   }
 
