@@ -217,6 +217,12 @@ pub fn World.advance(edit self, trips: [Trip]) -> List<Route> {
     }
 
     route = routing.travel(edit @dns, @fleet, trip.provider, trip.name)
+
+    // Once its last copy has gone, no trip reaches the old mail server.
+    prove if (old self).can_spare_by(:mail, @dns.now) {
+      drain.is_drained_by(@dns, :old_mail, @dns.now) and route.ending != :reached(:old_mail)
+    }
+
     match (trip.name.service, route.ending) {
       (:mail, _) => post.send(edit @ledger, route, @fleet, @dns.now)
       (:web, :reached(:old_web)) => @visitors.old_site += 1

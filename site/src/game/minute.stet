@@ -37,6 +37,8 @@ pub fn Game.play_minute(edit self) -> List<Route> {
   }
 
   if @is_over() { return [] }
+
+  // The steps come out first, since a game can't be in a minute that its plan still has a step for.
   due = @plan.take_due(@now() + 1)
   routes = @play_traffic()
   spec arrived = self
@@ -135,16 +137,20 @@ fn Game.play_traffic(edit self) -> List<Route> {
   spec web_noted = self
   @note_progress(:mail, mail_before)
   spec both_noted = self
+  @note_lease()
 
-  is_last_hour = @now() == @scenario.lease_ends_at - hour
-  if is_last_hour and @world.fleet.has_old_one_on() { @note(:last_hour) }
-  if @is_over() { @note(:lease_ended) }
+  // Those calls all come after the clock has moved on.
+  prove are_new_entries_current(old self, trouble_noted)
+  prove are_new_entries_current(old self, both_noted)
 
-  // Only the notes of progress can have called a server ready.
-  prove every service: Service { not is_noted(old self, trouble_noted, :ready(service)) }
-  prove every service: Service { not is_noted(both_noted, self, :ready(service)) }
+  // Each kind of news is noted by just one of those calls.
+  prove every event: Event {
+    if is_noted(old self, trouble_noted, event) { event is :moving_day | :trouble(_, _) }
+  }
+
   proof noted_in_turn(old self, trouble_noted, web_noted)
   proof noted_in_turn(old self, web_noted, both_noted)
+  proof noted_in_turn(old self, both_noted, self)
 
   // Each failure began a spell or kept one going, and every spell has its entry.
   prove every route in routes {
@@ -182,4 +188,20 @@ fn Game.note_progress(edit self, service: Service, before: Event?) {
   }
 
   if @progress(service) is some(event) and before != event { @note(event) }
+}
+
+fn Game.note_lease(edit self) {
+  claim identical(@world, old @world) and @scenario == old @scenario
+  claim identical(@last_failures, old @last_failures) and are_new_entries_current(old self, self)
+  claim every event: Event {
+    is_noted(old self, self, event) == match event {
+      :last_hour => @now() == @scenario.lease_ends_at - hour and @world.fleet.has_old_one_on()
+      :lease_ended => @is_over()
+      else => false
+    }
+  }
+
+  is_last_hour = @now() == @scenario.lease_ends_at - hour
+  if is_last_hour and @world.fleet.has_old_one_on() { @note(:last_hour) }
+  if @is_over() { @note(:lease_ended) }
 }
