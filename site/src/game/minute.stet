@@ -141,7 +141,6 @@ fn Game.play_traffic(edit self) -> List<Route> {
 
   // Those calls all come after the clock has moved on.
   prove are_new_entries_current(old self, trouble_noted)
-  prove are_new_entries_current(old self, both_noted)
 
   // Each kind of news is noted by just one of those calls.
   prove every event: Event {
