@@ -11,24 +11,29 @@ import ./outlook { Outlook }
 import ./routing { Fleet }
 import ./words
 
-// Tells of the journal's entries from this position on, which are all of one minute. The plan's
-// steps come last in a minute, and share one notice.
-pub fn announce_entries(game: Game, first: Size) {
-  var steps = List<Size>()
+// `position` is that of the journal's entry that it leads to.
+pub data Notice { text: Text, kind: toasts.Kind = :info, position: Size }
+
+// The notices for the journal's entries from this position on, which are all of one minute. The
+// plan's steps come last in a minute, and share one notice.
+pub fn of_entries(game: Game, first: Size) -> List<Notice> {
+  var found = List<Notice>(), steps = List<Size>()
   for position in first..game.journal.size {
     event = game.journal[position].event
     if event is :planned(_) {
       steps.push(position)
     } else if kind_of_notice(event, game.world.fleet) is some(kind) {
-      show_entry(words.event(event), kind, position)
+      found.push(Notice { text: words.event(event), kind, position })
     }
   }
 
   match steps {
     [] => {}
-    [only] => show_entry(words.event(game.journal[only].event), :info, only)
-    [.., newest] => show_entry("Your plan made {steps.size} steps.", :info, newest)
+    [only] => found.push(Notice { text: words.event(game.journal[only].event), position: only })
+    [.., last] => found.push(Notice { text: "Your plan made {steps.size} steps.", position: last })
   }
+
+  found
 }
 
 fn kind_of_notice(event: Event, fleet: Fleet) -> toasts.Kind? {
@@ -42,16 +47,16 @@ fn kind_of_notice(event: Event, fleet: Fleet) -> toasts.Kind? {
   }
 }
 
-action show_entry(text: Text, kind: toasts.Kind, position: Size) {
+pub action show(notice: Notice) {
   overlap if running
 
-  if await toasts.show_with_button(text, "See journal", kind: kind, duration: 5s) {
-    await lead_to("journal", line: "entry-{position}")
+  if await toasts.show_with_button(notice.text, "See journal", kind: notice.kind, duration: 5s) {
+    await lead_to("journal", line: "entry-{notice.position}")
   }
 }
 
 // Removes the notices of the journal's entries, for when their game is left.
-pub fn withdraw() { show_entry.stop() }
+pub fn withdraw() { show.stop() }
 
 // What there is to announce of a card in this state.
 pub fn card_news(state: Outlook, service: Service) -> Event? {

@@ -9,7 +9,7 @@ live saved =
 
 pub fn load() -> Game { @saved.value.play() }
 
-pub fn save(game: Game) { @saved.set(recording.of(game)) }
+pub fn save(take latest: Recording) { @saved.set(latest) }
 
 // A save that can't be read leaves the game as it is.
 fn follow_other_tab() {

@@ -53,8 +53,11 @@ pub fn remove_step(step: Step) {
 
 fn rehearse_and_save() {
   @rehearsed = Rehearsal(@game)
-  saving.save(@game)
+  save()
 }
+
+// Handing over the game itself would have it copied at its next change.
+fn save() { saving.save(recording.of(@game)) }
 
 pub fn start(scenario: Scenario) {
   replace_game(Game(scenario))

@@ -33,14 +33,18 @@ fn run_for(minutes: Int) {
   if @game.journal.size > entries or @game.is_over() { @is_playing = false }
 
   // While the clock is running, a save for each hour is enough.
-  if not @is_playing or @game.now() / hour > began_at / hour { saving.save(@game) }
+  if not @is_playing or @game.now() / hour > began_at / hour { save() }
 
-  if @game.is_over() { @sheet = :report } else { notices.announce_entries(@game, entries) }
+  if @game.is_over() {
+    @sheet = :report
+  } else {
+    for notice in notices.of_entries(@game, entries) { notices.show(notice) }
+  }
 }
 
 fn pause() {
   @is_playing = false
-  saving.save(@game)
+  save()
 }
 
 pub fn toggle_clock() {
