@@ -1,6 +1,7 @@
 import test_tabs { BrowserTab, css, open_tab }
 import ./helpers {
-  edit_record, forward, jump_to, open_game, run_to_report, start_scenario, tuesday, usual_plan_at,
+  clock_on, edit_record, forward, jump_to, open_game, run_to_report, start_scenario, tuesday,
+  usual_plan_at, winning_figures,
 }
 
 with test_tabs
@@ -37,6 +38,35 @@ test "doing just what the guide says makes a clean move" {
   expect tab.count(css(".guide .done")) == 6
   tab.click("See the report")
   expect tab.is_visible("Nobody noticed a thing")
+}
+
+// If this has to change, so does "How to win By the book" in README.md.
+test "the README's example runs as it's shown" {
+  tab = open_tab("/")
+  expect clock_on(tab) == "Mon 09:00"
+  save(tab, "Edit tallow", "5m")
+  save(tab, "Edit mail.tallow", "5m")
+  tab.click("Next event")
+  expect clock_on(tab) == "Tue 12:00"
+  save(tab, "Edit tallow", "New web")
+  save(tab, "Edit mail.tallow", "New mail")
+  expect tab.texts(css(".headline")) == ["3h 2m to go", "Holding mail"]
+  save(tab, "Set forwarding", "mail.lumen.example")
+  for (stop, server) in [("Tue 15:02", "Old web"), ("Tue 16:42", "Old mail")] {
+    tab.click("Next event")
+    expect clock_on(tab) == stop
+    tab.click("Retire {server}")
+  }
+
+  tab.click("Next event")
+  expect clock_on(tab) == "Wed 00:00" and tab.is_visible("Nobody noticed a thing")
+  expect tab.texts(css(".goals small")) == winning_figures
+  expect tab.texts(css(".goals strong")) == [
+    "Both old servers are retired",
+    "Every name leads to a new server",
+    "No visitor was lost",
+    "Every message was delivered",
+  ]
 }
 
 test "an item that was missed isn't ticked" {
