@@ -5,7 +5,7 @@ import ./cast { Name, Server, Service }
 import ./clock { day, hour }
 import ./dns { Dns, Record }
 import ./game { Game }
-import ./plan { Change, Step, Timed }
+import ./plan { Change, Timed }
 import ./traffic
 
 // The old names lead to the old servers for a day at a time, and www is an alias for an hour.

@@ -3,7 +3,7 @@ import ./cast { Name }
 import ./change_dialog { ChangeDialog }
 import ./choice { Choice }
 import ./clock { day, hour }
-import ./dns { Lifetime, Record, Target }
+import ./dns { Lifetime, Target }
 import ./plan { Change, Timed }
 import ./session
 import ./words

@@ -1,4 +1,4 @@
-import test_tabs { BrowserTab, css, open_tab }
+import test_tabs { css, open_tab }
 import ./clock { day, hour }
 import ./helpers { jump_to, pull_plug, totals_on, trips }
 import ./traffic
